@@ -1,0 +1,3 @@
+# formulas
+
+Turns formulas written over named columns and cells into spreadsheet text. SPEC.md describes it.
