@@ -1,0 +1,69 @@
+// Puts text between quotes, so that nothing in it can be read as part of a formula.
+
+// Returns a string as it's written in a formula.
+pub fn quote_string(text: Str) -> Text {
+  claim is_quoted(result.bytes, text.bytes, '"')
+
+  quote(text, '"')
+}
+
+// Returns a sheet's name as it's written in a reference. Quotes are always allowed, so this doesn't
+// try to tell which names need them, as "Q1" and "R2C2" do.
+pub fn quote_sheet_name(name: Str) -> Text {
+  claim is_quoted(result.bytes, name.bytes, '\'')
+
+  quote(name, '\'')
+}
+
+fn quote(text: Str, mark: Ascii) -> Text {
+  claim result.bytes == [mark] + doubled(text.bytes, mark) + [mark]
+  claim is_quoted(result.bytes, text.bytes, mark) by { reads_back(text.bytes, mark, [mark]) }
+
+  var quoted: List<u8> = [mark]
+  for at, byte in text.bytes {
+    invariant quoted == [mark] + doubled(text.bytes[..at], mark)
+
+    quoted.push(byte)
+    if byte == mark { quoted.push(mark) }
+  }
+
+  quoted.push(mark)
+  quoted.into_text() else panic("repeating an ASCII character leaves text valid")
+}
+
+spec fn doubled(text: [u8], mark: u8) -> [u8] {
+  last = text.last() else return []
+  doubled(text[..text.size - 1], mark) + if last == mark { [mark, mark] } else { [last] }
+}
+
+// Whether a spreadsheet reads all of `written` as one quoted piece, and finds `text` in it.
+spec fn is_quoted(written: [u8], text: [u8], mark: u8) -> Bool {
+  written.size >= 2
+    and written[0] == mark
+    and contents(written[1..], mark) == text
+    and unread(written[1..], mark) == [mark]
+}
+
+// A spreadsheet reads on from an opening quote until it meets one that isn't doubled. This is what
+// it has read by then.
+spec fn contents(written: [u8], mark: u8) -> [u8] {
+  first = written.first() else return []
+  if first != mark { return [first] + contents(written[1..], mark) }
+  if written.size > 1 and written[1] == mark { [mark] + contents(written[2..], mark) } else { [] }
+}
+
+// This is what's left at that point, starting with the closing quote.
+spec fn unread(written: [u8], mark: u8) -> [u8] {
+  first = written.first() else return []
+  if first != mark { return unread(written[1..], mark) }
+  if written.size > 1 and written[1] == mark { unread(written[2..], mark) } else { written }
+}
+
+proof fn reads_back(text: [u8], mark: u8, rest: [u8]) {
+  claim contents(doubled(text, mark) + rest, mark) == text + contents(rest, mark)
+  claim unread(doubled(text, mark) + rest, mark) == unread(rest, mark)
+
+  if text.last() is some(last) {
+    reads_back(text[..text.size - 1], mark, doubled([last], mark) + rest)
+  }
+}
