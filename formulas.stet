@@ -2,11 +2,42 @@
 
 pub module
 
+import ./core/address
 import ./core/cell
+import ./core/design
+import ./core/fill { fill }
+import ./core/grid
+import ./core/layout { Layout }
 import ./core/quoting
+import ./core/refusal
 
+pub type ColumnNumber = address.ColumnNumber
+
+pub type RowNumber = address.RowNumber
+
+// What you describe.
+pub type Sheet = design.Sheet
+pub type Block = design.Block
+pub type NamedCell = design.NamedCell
+pub type Table = design.Table
+pub type Column = design.Column
 pub type Value = cell.Value
+
+// What you get back.
+pub type Workbook = grid.Workbook
+pub type Grid = grid.Grid
+pub type Row = grid.Row
+pub type RowKind = grid.RowKind
 pub type Cell = cell.Cell
+pub type Address = address.Address
+
+// Why you didn't.
+pub type Refusal = refusal.Refusal
+pub type Place = refusal.Place
+pub type Reason = refusal.Reason
+
+// Places the blocks, and returns the contents of every cell.
+pub fn build(sheets: [Sheet]) -> Workbook fails Refusal { fill(Layout.of(sheets)) }
 
 // Returns text as a string that can go in a formula, whatever it holds.
 pub fn quote_string(text: Str) -> Text { quoting.quote_string(text) }

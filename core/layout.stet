@@ -1,0 +1,133 @@
+// Decides where every block goes, so that names can then be turned into addresses.
+
+import unicode
+import ./address { Address, ColumnNumber, RowNumber, max_columns }
+import ./design { NamedCell, Sheet, Table }
+import ./limits
+import ./refusal { Refusal }
+
+// Tables and named cells are each found by a name that's unique in the workbook.
+pub data Layout {
+  sheets: List<PlacedSheet> = [],
+  notes: List<PlacedNote> = [],
+  cells: Map<Text, PlacedCell> = Map(),
+  tables: Map<Text, PlacedTable> = Map(),
+}
+
+pub data PlacedSheet { name: Text, height: Size = 0 }
+
+// Here and below, `sheet` is an index into the layout's sheets.
+pub data PlacedNote { text: Str, sheet: Size, row: RowNumber }
+
+pub data PlacedCell { cell: read NamedCell, sheet: Size, address: Address }
+
+pub data PlacedTable {
+  table: read Table,
+  sheet: Size,
+  heading_row: RowNumber,
+  column_indexes: Map<Text, Size>,
+}
+
+pub fn Layout.of(sheets: [Sheet]) -> Layout fails Refusal {
+  check_sheet_names(sheets)
+
+  var layout = Layout {}
+  for index, sheet in sheets {
+    var placed = PlacedSheet { name: sheet.name }
+    for block in sheet.blocks {
+      match block {
+        :note(text) =>
+          layout.notes.push(PlacedNote { text, sheet: index, row: placed.add_block(1) })
+        :cells(cells) => if not cells.is_empty() {
+          top = placed.add_block(cells.size)
+          for offset, cell in cells {
+            if layout.cells.has(cell.name) {
+              fail Refusal { place: :cell(cell.name), reason: :duplicate_name }
+            }
+
+            address = Address { row: top + offset, column: 2 }
+            layout.cells[cell.name] = PlacedCell { cell, sheet: index, address }
+          }
+        }
+        :table(table) => {
+          if layout.tables.has(table.name) {
+            fail Refusal { place: :table(table.name), reason: :duplicate_name }
+          }
+
+          layout.tables[table.name] = place_table(table, index, edit placed)
+        }
+      }
+    }
+
+    layout.sheets.push(placed)
+  }
+
+  layout
+}
+
+fn check_sheet_names(sheets: [Sheet]) {
+  var seen = Set<Text>()
+  for sheet in sheets {
+    if not limits.is_valid_sheet_name(sheet.name) {
+      fail Refusal { place: :sheet(sheet.name), reason: :bad_sheet_name }
+    }
+
+    // A spreadsheet ignores case when it looks for a sheet.
+    key = unicode.fold_simple(sheet.name)
+    if seen.has(key) {
+      fail Refusal { place: :sheet(sheet.name), reason: :duplicate_name }
+    }
+
+    seen.add(key)
+  }
+}
+
+// Sets aside the rows for one more block, and returns the first of them.
+fn PlacedSheet.add_block(edit self, height: Size) -> RowNumber {
+  require height > 0
+
+  // A block never overlaps an earlier one.
+  claim if succeeds { result > old @height and @height == result + height - 1 }
+
+  top = if @height == 0 { 1 } else { @height + 2 }
+  @height = RowNumber.of(top + height - 1)
+    else fail Refusal { place: :sheet(@name), reason: :too_many_rows }
+  top
+}
+
+fn place_table(table: Table, sheet: Size, edit placed: PlacedSheet) -> PlacedTable {
+  if table.columns.is_empty() {
+    fail Refusal { place: :table(table.name), reason: :no_columns }
+  }
+
+  if table.columns.size > max_columns {
+    fail Refusal { place: :table(table.name), reason: :too_many_columns }
+  }
+
+  column_indexes = index_columns(table)
+  check_row_sizes(table)
+  heading_row = placed.add_block(1 + table.rows.size)
+  PlacedTable { table, sheet, heading_row, column_indexes }
+}
+
+fn index_columns(table: Table) -> Map<Text, Size> {
+  var indexes = Map<Text, Size>()
+  for index, column in table.columns {
+    if indexes.has(column.name) {
+      fail Refusal { place: :column(table.name, column.name), reason: :duplicate_name }
+    }
+
+    indexes[column.name] = index
+  }
+
+  indexes
+}
+
+fn check_row_sizes(table: Table) {
+  size = table.columns.size
+  if table.rows.find_where(row => row.size != size) is some(index) {
+    fail Refusal { place: :row(table.name, index), reason: :wrong_row_size(size) }
+  }
+}
+
+pub fn PlacedTable.first_row(self) -> RowNumber { @heading_row + 1 }

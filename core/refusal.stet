@@ -1,0 +1,51 @@
+// Why a workbook can't be built, and which part of its description is at fault.
+
+import ./address { max_columns, max_rows }
+
+pub data Refusal { place: Place, reason: Reason }
+
+pub type Place =
+  | sheet(Text)
+  | cell(Text)
+  | table(Text)
+  | column(Text, Text)  // The table's name, and then the column's.
+  | row(Text, Size)     // The table's name, and an index into the rows that it was given.
+
+pub type Reason =
+  | bad_sheet_name
+  | duplicate_name
+  | no_columns
+  | wrong_row_size(Size)  // How many values the row should have.
+  | too_many_rows
+  | too_many_columns
+
+pub Refusal is Shown {
+  fn text(self) -> Text { "{@place}: {@reason}" }
+}
+
+pub Place is Shown {
+  fn text(self) -> Text {
+    match self {
+      :sheet(name) => "sheet {name}"
+      :cell(name) => "cell {name}"
+      :table(name) => "table {name}"
+      :column(table, name) => "column {table}.{name}"
+      :row(table, index) => "rows[{index}] of table {table}"
+    }
+  }
+}
+
+pub Reason is Shown {
+  fn text(self) -> Text {
+    match self {
+      :bad_sheet_name =>
+        "a sheet's name needs 1 to 31 characters, with no control character, none of "
+          + `\ / ? * [ ] : and no ' at either end, and can't be History`
+      :duplicate_name => "its name is already in use"
+      :no_columns => "it has no columns"
+      :wrong_row_size(size) => "it should have {size.with_noun("value", "values")}"
+      :too_many_rows => "a sheet has only {max_rows.with_commas()} rows"
+      :too_many_columns => "a sheet has only {max_columns.with_commas()} columns"
+    }
+  }
+}

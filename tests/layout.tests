@@ -1,0 +1,85 @@
+import formulas { Address, Column, NamedCell, Refusal, Sheet, Table }
+import ./helpers { build_blocks, lines }
+
+fn stock() -> Table {
+  Table {
+    name: "stock",
+    columns: [Column { name: "item" }, Column { name: "count", heading: "In stock" }],
+    rows: [[:text("Bolt"), :number(40.0)], [:text("=Nut"), :blank]],
+  }
+}
+
+test "blocks go one below another, with an empty row between them" {
+  book = build_blocks([
+    :note("Stock report"),
+    :cells([]),
+    :cells([
+      NamedCell { name: "rate", value: :number(0.2), label: "Tax rate" },
+      NamedCell { name: "audited", value: :bool(true) },
+    ]),
+    :table(stock()),
+  ])
+
+  grid = book.sheets[0]
+  expect lines(grid) == [
+    "Stock report", "", "Tax rate|0.2", "audited|TRUE", "", "item|In stock", "Bolt|40", "'=Nut|",
+  ]
+  expect grid.rows.map(row => row.kind)
+    == [:note, :empty, :named_cell, :named_cell, :empty, :headings, :data(0), :data(1)]
+  expect grid.get(Address { row: 8, column: 1 }) == :text("=Nut")
+  expect grid.get(Address { row: 8, column: 3 }) == :blank
+  expect grid.get(Address { row: 9, column: 1 }) == :blank
+}
+
+fn empty_sheet(name: Str) -> Sheet { Sheet { name, blocks: [] } }
+
+test "a sheet's name has to be one that a spreadsheet accepts" {
+  name = each("", "a/b", `a\b`, "a?", "a*", "[a", "a]", "a:b", "'a", "a'", "a\nb", "HISTORY")
+  expect formulas.build([empty_sheet(name)]) fails Refusal {
+    place: :sheet(name),
+    reason: :bad_sheet_name,
+  }
+}
+
+test "a sheet's name has up to 31 characters, and an emoji counts as two" {
+  expect formulas.build([empty_sheet("é".repeat(31))]).sheets.size == 1
+  expect formulas.build([empty_sheet("é".repeat(30) + "🙂")]) fails Refusal {
+    reason: :bad_sheet_name,
+    ..,
+  }
+}
+
+test "a name can't be used twice" {
+  expect formulas.build([empty_sheet("Été"), empty_sheet("éTÉ")]) fails Refusal {
+    place: :sheet("éTÉ"),
+    reason: :duplicate_name,
+  }
+
+  expect build_blocks([:table(stock()), :table(stock())]) fails Refusal {
+    place: :table("stock"),
+    reason: :duplicate_name,
+  }
+
+  rate = NamedCell { name: "rate", value: :blank }
+  expect build_blocks([:cells([rate]), :cells([rate])]) fails Refusal {
+    place: :cell("rate"),
+    reason: :duplicate_name,
+  }
+
+  item = Column { name: "item" }
+  expect build_blocks([:table(Table { ..stock(), columns: [item, item] })]) fails Refusal {
+    place: :column("stock", "item"),
+    reason: :duplicate_name,
+  }
+}
+
+test "a table needs columns, and rows that fit them" {
+  expect build_blocks([:table(Table { ..stock(), columns: [] })]) fails Refusal {
+    place: :table("stock"),
+    reason: :no_columns,
+  }
+
+  expect build_blocks([
+    :table(Table { ..stock(), rows: [[:blank, :blank], [:blank]] }),
+  ]) fails Refusal { place: :row("stock", 1), reason: :wrong_row_size(2) }
+}
