@@ -1,0 +1,34 @@
+// The spreadsheet functions that a formula may call on single values.
+//
+// They're listed so that a misspelling is refused here and not found by whoever opens the workbook.
+// Some must never be added. INDIRECT and OFFSET reach cells that the check for circular references
+// can't see, and SUBTOTAL or AGGREGATE would hide a row from its column's total.
+
+pub data Arity { least: Int, most: Int }
+
+// The name has to be in upper case.
+pub fn arity(name: Str) -> Arity? {
+  (least, most) = match name {
+    "NA" | "NOW" | "PI" | "TODAY" => (0, 0)
+    "ABS" | "EXP" | "INT" | "LN" | "LOG10" | "SIGN" | "SQRT" => (1, 1)
+    "ACOS" | "ASIN" | "ATAN" | "COS" | "DEGREES" | "RADIANS" | "SIN" | "TAN" => (1, 1)
+    "ISBLANK" | "ISERROR" | "ISNUMBER" | "ISTEXT" | "N" | "NOT" => (1, 1)
+    "LEN" | "LOWER" | "PROPER" | "TRIM" | "UPPER" | "VALUE" => (1, 1)
+    "DAY" | "HOUR" | "MINUTE" | "MONTH" | "SECOND" | "YEAR" => (1, 1)
+    "LEFT" | "LOG" | "RIGHT" | "TRUNC" | "WEEKDAY" | "WEEKNUM" => (1, 2)
+    "AND" | "OR" => (1, 255)
+    "ATAN2" | "CEILING" | "FLOOR" | "MOD" | "MROUND" | "POWER" | "QUOTIENT" => (2, 2)
+    "ROUND" | "ROUNDDOWN" | "ROUNDUP" => (2, 2)
+    "EDATE" | "EOMONTH" | "EXACT" | "IFERROR" | "REPT" | "TEXT" => (2, 2)
+    "FIND" | "IF" | "NETWORKDAYS" | "SEARCH" | "WORKDAY" | "YEARFRAC" => (2, 3)
+    "AVERAGE" | "CHOOSE" | "COUNT" | "COUNTA" | "MAX" | "MIN" | "SUM" => (2, 255)
+    "DATE" | "MID" | "SLN" | "TIME" => (3, 3)
+    "SUBSTITUTE" => (3, 4)
+    "FV" | "NPER" | "PMT" | "PV" => (3, 5)
+    "RATE" => (3, 6)
+    "IPMT" | "PPMT" => (4, 6)
+    else => return none
+  }
+
+  Arity { least, most }
+}

@@ -1,0 +1,159 @@
+// Reads a formula that's written with names.
+//
+//     expression = operand { operator operand }
+//     operand    = { "+" | "-" } primary { "%" }
+//     primary    = number | string | "true" | "false" | name | call | "(" expression ")"
+//     name       = word | "[" any text, with ] doubled "]"
+//
+// The result is flat. Operators and parentheses are kept as they were written, and a name is only
+// ever replaced by a reference or a call, so precedence is left to the spreadsheet.
+
+import scan { Scanner }
+import unicode
+import ./functions
+import ./limits
+import ./quoting { quote_string }
+
+pub type Term = verbatim(Text) | name(Text)
+
+const digits = ascii_set("0123456789")
+
+// The longer ones come first, so that <= isn't read as <.
+const operators: List<Text> = ["<=", ">=", "<>", "<", ">", "=", "+", "-", "*", "/", "^", "&"]
+
+pub fn parse(source: Str) -> List<Term> fails scan.ParseError {
+  var input = scan.new(source), terms = List<Term>()
+  _ = input.eat_token("=")
+  read_expression(edit input, edit terms) catch TooDeep(_) {
+    fail input.error("parentheses can be at most {limits.max_nesting} deep")
+  }
+
+  if input.skip_to_token() is not none { fail input.error("expected an operator") }
+  terms
+}
+
+fn read_expression(edit input: Scanner, edit terms: List<Term>) {
+  max_depth limits.max_nesting + 1
+
+  read_operand(edit input, edit terms)
+  while eat_operator(edit input) is some(operator) {
+    terms.push(:verbatim(operator))
+    read_operand(edit input, edit terms)
+  }
+}
+
+fn eat_operator(edit input: Scanner) -> Text? {
+  for operator in operators {
+    if input.eat_token(operator) { return operator }
+  }
+
+  none
+}
+
+fn read_operand(edit input: Scanner, edit terms: List<Term>) {
+  while keep(edit input, edit terms, "-") or keep(edit input, edit terms, "+") {}
+  read_primary(edit input, edit terms)
+  while keep(edit input, edit terms, "%") {}
+}
+
+// If the symbol comes next, this moves it from the input to the terms and returns true.
+fn keep(edit input: Scanner, edit terms: List<Term>, symbol: Str) -> Bool {
+  if not input.eat_token(symbol) { return false }
+  terms.push(:verbatim(symbol))
+  true
+}
+
+fn read_primary(edit input: Scanner, edit terms: List<Term>) {
+  if keep(edit input, edit terms, "(") {
+    read_expression(edit input, edit terms)
+    input.expect_token(")")
+    terms.push(:verbatim(")"))
+    return
+  }
+
+  match input.skip_to_token() {
+    some('0'..='9' | '.') => terms.push(:verbatim(read_number(edit input)))
+    some('"') => terms.push(:verbatim(read_string(edit input)))
+    some('[') => terms.push(:name(read_enclosed(edit input, ']')))
+    else => read_word(edit input, edit terms)
+  }
+}
+
+fn read_number(edit input: Scanner) -> Text {
+  start = input.offset()
+  input.skip_while(digits)
+  if input.eat(".") { input.skip_while(digits) }
+  if input.eat("e") or input.eat("E") {
+    _ = input.eat("+") or input.eat("-")
+    input.skip_while(digits)
+  }
+
+  written = input.text_since(start)
+  number = written.to_float() else fail input.error_at(start, "expected a number")
+  if not limits.is_valid_number(number) { fail input.error_at(start, "the number is too large") }
+  written.upper_ascii()
+}
+
+fn read_string(edit input: Scanner) -> Text {
+  start = input.offset()
+  text = read_enclosed(edit input, '"')
+  if limits.length(text) > limits.max_string_length {
+    fail input.error_at(start, "a string can have at most {limits.max_string_length} characters")
+  }
+
+  quote_string(text)
+}
+
+// Reads from the opening mark, which comes next, to the first closing mark that isn't doubled.
+fn read_enclosed(edit input: Scanner, closing: Ascii) -> Text {
+  start = input.offset()
+  mark = "{Char(closing)}"
+  _ = input.next()
+
+  var text = ""
+  loop {
+    text.add(input.eat_until(closing))
+    if not input.eat(mark) { fail input.error_at(start, "this has no closing {mark}") }
+    if not input.eat(mark) { return text }
+    text.add(mark)
+  }
+}
+
+// Reads what starts with a word: a call, a truth value or a name.
+fn read_word(edit input: Scanner, edit terms: List<Term>) {
+  start = input.offset()
+  word = input.eat_chars_while(is_word_char)
+  if word.is_empty() { fail input.error("expected a value") }
+
+  upper = word.upper_ascii()
+  if input.eat_token("(") {
+    read_call(edit input, edit terms, upper, start)
+  } else if upper == "TRUE" or upper == "FALSE" {
+    terms.push(:verbatim(upper))
+  } else {
+    terms.push(:name(word))
+  }
+}
+
+fn is_word_char(char: Char) -> Bool { char == '_' or char.is_digit() or unicode.is_letter(char) }
+
+// Reads the rest of a call, whose name began at `start`, from just after its opening parenthesis.
+fn read_call(edit input: Scanner, edit terms: List<Term>, function: Str, start: Size) {
+  arity = functions.arity(function)
+    else fail input.error_at(start, "{function} isn't a function that can be used here")
+  terms.push(:verbatim("{function}("))
+
+  var count = 0
+  while not keep(edit input, edit terms, ")") {
+    if count > 0 and not keep(edit input, edit terms, ",") {
+      fail input.error("expected a comma or a closing parenthesis")
+    }
+
+    read_expression(edit input, edit terms)
+    count += 1
+  }
+
+  if not arity.least <= count <= arity.most {
+    fail input.error_at(start, "{function} can't take {count.with_noun("value", "values")}")
+  }
+}

@@ -1,0 +1,64 @@
+// Returns the terms as one text, with each name in angle brackets.
+fn parsed(source: Str) -> Text {
+  parse(source)
+    .map(term => match term {
+      :verbatim(text) => text
+      :name(name) => "<{name}>"
+    })
+    .join("")
+}
+
+fn complaint(source: Str) -> Text {
+  _ = parse(source) catch error { return "{error.column}: {error.message}" }
+  "accepted"
+}
+
+expect parsed("price * (1 + tax_rate)") == "<price>*(1+<tax_rate>)"
+expect parsed("= - -a ^ 2 >= 5% & b <> .5e-3") == "--<a>^2>=5%&<b><>.5E-3"
+expect parsed(`if(Größe, "say ""hi"" to b", False)`) == `IF(<Größe>,"say ""hi"" to b",FALSE)`
+expect parsed("today() - round (a, 2)") == "TODAY()-ROUND(<a>,2)"
+expect parsed("[Unit price] + [a]]b] + [true]") == "<Unit price>+<a]b>+<true>"
+
+// An address is only a name, so nothing can refer to a cell behind the layout's back.
+expect parsed("A1") == "<A1>"
+expect complaint("$A$1") == "1: expected a value"
+expect complaint("A1:A9") == "3: expected an operator"
+expect complaint("Main!A1") == "5: expected an operator"
+
+test "a function that could break a guarantee is refused" {
+  name = each("INDIRECT", "OFFSET", "SUBTOTAL", "AGGREGATE", "HYPERLINK", "ROUNDD")
+  expect complaint("1 + {name}(a, b)") == "5: {name} isn't a function that can be used here"
+}
+
+test "a mistake is reported where it is" {
+  expect complaint("") == "1: expected a value"
+  expect complaint("a +") == "4: expected a value"
+  expect complaint("a b") == "3: expected an operator"
+  expect complaint("a == b") == "4: expected a value"
+  expect complaint("(a").starts_with("3: expected")
+  expect complaint("abs(a") == "6: expected a comma or a closing parenthesis"
+  expect complaint("if(a, b,)") == "9: expected a value"
+  expect complaint("round(a)") == "1: ROUND can't take 1 value"
+  expect complaint("abs(a, b)") == "1: ABS can't take 2 values"
+  expect complaint(`a & "b""`) == `5: this has no closing "`
+  expect complaint("[a") == "1: this has no closing ]"
+  expect complaint("1e") == "1: expected a number"
+  expect complaint(".") == "1: expected a number"
+  expect complaint("1e308") == "1: the number is too large"
+}
+
+test "strings and nesting stop at a spreadsheet's limits" {
+  expect complaint(quote_string(`"`.repeat(255))) == "accepted"
+  expect complaint(quote_string("a".repeat(256))) == "1: a string can have at most 255 characters"
+  expect complaint("abs(".repeat(63) + "1" + ")".repeat(63)) == "accepted"
+  expect complaint("(".repeat(64) + "1" + ")".repeat(64))
+    == "65: parentheses can be at most 63 deep"
+}
+
+test "a quoted string is read as one string, whatever it holds" (text: Text) {
+  if limits.length(text) <= 255 {
+    expect parse(quote_string(text)) == [:verbatim(quote_string(text))]
+  }
+}
+
+test "any text is either read or refused" (source: Text) { _ = complaint(source) }
