@@ -10,15 +10,13 @@ import ./core/grid
 import ./core/layout { Layout }
 import ./core/quoting
 import ./core/refusal
-
-pub type ColumnNumber = address.ColumnNumber
-
-pub type RowNumber = address.RowNumber
+import ./core/resolve { resolve_all }
 
 // What you describe.
 pub type Sheet = design.Sheet
 pub type Block = design.Block
 pub type NamedCell = design.NamedCell
+pub type Content = design.Content
 pub type Table = design.Table
 pub type Column = design.Column
 pub type Value = cell.Value
@@ -30,6 +28,8 @@ pub type Row = grid.Row
 pub type RowKind = grid.RowKind
 pub type Cell = cell.Cell
 pub type Address = address.Address
+pub type RowNumber = address.RowNumber
+pub type ColumnNumber = address.ColumnNumber
 
 // Why you didn't.
 pub type Refusal = refusal.Refusal
@@ -37,7 +37,13 @@ pub type Place = refusal.Place
 pub type Reason = refusal.Reason
 
 // Places the blocks, and returns the contents of every cell.
-pub fn build(sheets: [Sheet]) -> Workbook fails Refusal { fill(Layout.of(sheets)) }
+pub fn build(sheets: [Sheet]) -> Workbook fails Refusal {
+  layout = Layout.of(sheets)
+  fill(layout, resolve_all(layout))
+}
 
 // Returns text as a string that can go in a formula, whatever it holds.
 pub fn quote_string(text: Str) -> Text { quoting.quote_string(text) }
+
+// Returns a column's or a cell's name as it can go in a formula, whatever it holds.
+pub fn quote_name(name: Str) -> Text { "[{name.replace("]", "]]")}]" }

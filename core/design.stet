@@ -8,9 +8,35 @@ pub data Sheet { name: Text, blocks: List<Block> }
 pub type Block = note(Text) | cells(List<NamedCell>) | table(Table)
 
 // A single cell, with its label to its left. The label is its name unless another is given.
-pub data NamedCell { name: Text, value: Value, label: Text? = none }
+pub data NamedCell { name: Text, content: Content, label: Text? = none }
 
+pub type Content = value(Value) | formula(Text)
+
+pub fn NamedCell.input(name: Str, take value: Value, take label: Text? = none) -> NamedCell {
+  NamedCell { name, content: :value(value), label }
+}
+
+pub fn NamedCell.computed(name: Str, formula: Str, take label: Text? = none) -> NamedCell {
+  NamedCell { name, content: :formula(formula), label }
+}
+
+// Each row has a value for each column that has no formula, in the order of the columns.
 pub data Table { name: Text, columns: List<Column>, rows: List<List<Value>> }
 
 // The heading is the column's name unless another is given.
-pub data Column { name: Text, heading: Text? = none }
+pub data Column { name: Text, formula: Text? = none, heading: Text? = none }
+
+// Returns, for each column, where its value is in a row, or none if it has a formula.
+pub fn value_indexes(columns: [Column]) -> List<Size?> {
+  var indexes = List<Size?>(), next = 0
+  for column in columns {
+    if column.formula is none {
+      indexes.push(next)
+      next += 1
+    } else {
+      indexes.push(none)
+    }
+  }
+
+  indexes
+}

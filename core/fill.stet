@@ -1,10 +1,14 @@
 // Fills in the cells of a layout.
 
-import ./cell { Cell }
+import ./cell { Cell, Value }
+import ./design { Table, value_indexes }
+import ./formula { Formula }
 import ./grid { Grid, Row, Workbook }
 import ./layout { Layout, PlacedCell, PlacedTable }
+import ./refusal { Place }
+import ./resolve { Resolved }
 
-pub fn fill(layout: Layout) -> Workbook {
+pub fn fill(layout: Layout, formulas: Map<Place, Resolved>) -> Workbook {
   empty = Row { kind: :empty, cells: [] }
   var sheets =
     layout.sheets.map(sheet => Grid { name: sheet.name, rows: List.filled(sheet.height, empty) })
@@ -13,26 +17,57 @@ pub fn fill(layout: Layout) -> Workbook {
     sheets[note.sheet].rows[note.row - 1] = Row { kind: :note, cells: [:text(note.text)] }
   }
 
-  for _, placed in layout.cells { fill_cell(edit sheets[placed.sheet], placed) }
-  for _, placed in layout.tables { fill_table(edit sheets[placed.sheet], placed) }
+  for _, placed in layout.cells { fill_cell(edit sheets[placed.sheet], placed, formulas) }
+  for _, placed in layout.tables { fill_table(edit sheets[placed.sheet], placed, formulas) }
   Workbook { sheets }
 }
 
-fn fill_cell(edit grid: Grid, placed: PlacedCell) {
+fn fill_cell(edit grid: Grid, placed: PlacedCell, formulas: Map<Place, Resolved>) {
   label = placed.cell.label else placed.cell.name
-  grid.rows[placed.address.row - 1] = Row {
-    kind: :named_cell,
-    cells: [:text(label), Cell.of(placed.cell.value)],
+  cell = match placed.cell.content {
+    :value(value) => Cell.of(value)
+    :formula(_) => Cell.formula(formula_at(formulas, :cell(placed.cell.name)).text())
+  }
+
+  grid.rows[placed.address.row - 1] = Row { kind: :named_cell, cells: [:text(label), cell] }
+}
+
+// Where a column's cells come from.
+type Source = value(Size) | formula(Formula)
+
+fn fill_table(edit grid: Grid, placed: PlacedTable, formulas: Map<Place, Resolved>) {
+  headings = placed.table.columns.map(column => Cell.text(column.heading else column.name))
+  grid.rows[placed.heading_row - 1] = Row { kind: :headings, cells: headings }
+
+  sources = sources_of(placed.table, formulas)
+  for index, values in placed.table.rows {
+    cells = sources.map(source => source.cell(values, rows_down: index))
+    grid.rows[placed.first_row() + index - 1] = Row { kind: :data(index), cells }
   }
 }
 
-fn fill_table(edit grid: Grid, placed: PlacedTable) {
-  headings = placed.table.columns.map(column => Cell.text(column.heading else column.name))
-  grid.rows[placed.heading_row - 1] = Row { kind: :headings, cells: headings }
-  for index, values in placed.table.rows {
-    grid.rows[placed.first_row() + index - 1] = Row {
-      kind: :data(index),
-      cells: values.map(value => Cell.of(value)),
-    }
+fn sources_of(table: Table, formulas: Map<Place, Resolved>) -> List<Source> {
+  var sources = List<Source>()
+  for index, value_index in value_indexes(table.columns) {
+    sources.push(match value_index {
+      some(at) => :value(at)
+      none => :formula(formula_at(formulas, :column(table.name, table.columns[index].name)))
+    })
   }
+
+  sources
+}
+
+fn Source.cell(self, values: [Value], rows_down: Size) -> Cell {
+  // Nothing in the caller's rows can make a formula.
+  claim (result is :formula(_)) == (self is :formula(_))
+
+  match self {
+    :value(at) => Cell.of(values[at])
+    :formula(formula) => :formula(formula.text(rows_down))
+  }
+}
+
+fn formula_at(formulas: Map<Place, Resolved>, place: Place) -> Formula {
+  formulas.get(place)?.formula else panic("every formula has been resolved")
 }

@@ -124,10 +124,12 @@ fn index_columns(table: Table) -> Map<Text, Size> {
 }
 
 fn check_row_sizes(table: Table) {
-  size = table.columns.size
+  size = table.columns.count(column => column.formula is none)
   if table.rows.find_where(row => row.size != size) is some(index) {
     fail Refusal { place: :row(table.name, index), reason: :wrong_row_size(size) }
   }
 }
 
 pub fn PlacedTable.first_row(self) -> RowNumber { @heading_row + 1 }
+
+pub fn PlacedTable.column_number(self, index: Size) -> ColumnNumber { index + 1 }

@@ -15,7 +15,10 @@ pub type Reason =
   | bad_sheet_name
   | duplicate_name
   | no_columns
-  | wrong_row_size(Size)  // How many values the row should have.
+  | wrong_row_size(Size)     // How many values the row should have.
+  | bad_formula(Size, Text)  // A byte offset into the formula, and what's wrong there.
+  | unknown_name(Text)
+  | ambiguous_name(Text)
   | too_many_rows
   | too_many_columns
 
@@ -44,6 +47,9 @@ pub Reason is Shown {
       :duplicate_name => "its name is already in use"
       :no_columns => "it has no columns"
       :wrong_row_size(size) => "it should have {size.with_noun("value", "values")}"
+      :bad_formula(offset, message) => "at offset {offset} of its formula, {message}"
+      :unknown_name(name) => "nothing that its formula can see is named {name}"
+      :ambiguous_name(name) => "{name} is both a column and a named cell"
       :too_many_rows => "a sheet has only {max_rows.with_commas()} rows"
       :too_many_columns => "a sheet has only {max_columns.with_commas()} columns"
     }

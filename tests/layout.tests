@@ -14,8 +14,8 @@ test "blocks go one below another, with an empty row between them" {
     :note("Stock report"),
     :cells([]),
     :cells([
-      NamedCell { name: "rate", value: :number(0.2), label: "Tax rate" },
-      NamedCell { name: "audited", value: :bool(true) },
+      NamedCell.input("rate", :number(0.2), label: "Tax rate"),
+      NamedCell.input("audited", :bool(true)),
     ]),
     :table(stock()),
   ])
@@ -60,7 +60,7 @@ test "a name can't be used twice" {
     reason: :duplicate_name,
   }
 
-  rate = NamedCell { name: "rate", value: :blank }
+  rate = NamedCell.input("rate", :blank)
   expect build_blocks([:cells([rate]), :cells([rate])]) fails Refusal {
     place: :cell("rate"),
     reason: :duplicate_name,

@@ -1,0 +1,73 @@
+import formulas { Column, NamedCell, Refusal, Sheet, Table }
+import ./helpers { build_blocks, lines }
+
+fn orders(formula: Str) -> Table {
+  Table {
+    name: "orders",
+    columns: [
+      Column { name: "price" },
+      Column { name: "tax", formula },
+      Column { name: "Item no." },
+    ],
+    rows: [[:number(10.0), :text("007")], [:number(4.5), :text("=A1")]],
+  }
+}
+
+test "a column is relative, a named cell is absolute, and another sheet is named" {
+  book = formulas.build([
+    Sheet {
+      name: "Orders",
+      blocks: [
+        :table(orders("price * tax_rate + fee")),
+        :cells([NamedCell.computed("fee", "tax_rate * 2")]),
+      ],
+    },
+    Sheet { name: "Ann's inputs", blocks: [:cells([NamedCell.input("tax_rate", :number(0.2))])] },
+  ])
+
+  expect lines(book.sheets[0]) == [
+    "price|tax|Item no.",
+    "10|=A2*'Ann''s inputs'!$B$1+$B$5|'007",
+    "4.5|=A3*'Ann''s inputs'!$B$1+$B$5|'=A1",
+    "",
+    "fee|='Ann''s inputs'!$B$1*2",
+  ]
+}
+
+test "a string is left alone, even if it looks like a name or a reference" {
+  book = build_blocks([:table(orders(`[Item no.] & " price ""A2"""`))])
+  expect book.sheets[0].rows[2].cells[1] == :formula(`=C3&" price ""A2"""`)
+}
+
+test "a quoted name finds its cell, whatever it holds" (name: Text) {
+  reader = NamedCell.computed("not " + name, formulas.quote_name(name), label: "")
+  book = build_blocks([:cells([NamedCell.input(name, :blank, label: ""), reader])])
+  expect book.sheets[0].rows[1].cells[1] == :formula("=$B$1")
+}
+
+test "a name has to mean exactly one thing" {
+  expect build_blocks([:table(orders("Price"))]) fails Refusal {
+    place: :column("orders", "tax"),
+    reason: :unknown_name("Price"),
+  }
+
+  expect build_blocks([
+    :table(orders("1")),
+    :cells([NamedCell.computed("x", "price")]),
+  ]) fails Refusal { place: :cell("x"), reason: :unknown_name("price") }
+  expect build_blocks([
+    :table(orders("price")),
+    :cells([NamedCell.input("price", :blank)]),
+  ]) fails Refusal { place: :column("orders", "tax"), reason: :ambiguous_name("price") }
+}
+
+test "a mistake in a formula is refused, even in a table with no rows" {
+  message = {
+    _ = build_blocks([:table(Table { ..orders("price *"), rows: [] })])
+    "accepted"
+  } catch refusal {
+    "{refusal}"
+  }
+
+  expect message == "column orders.tax: at offset 7 of its formula, expected a value"
+}
