@@ -4,6 +4,7 @@ pub module
 
 import ./core/address
 import ./core/cell
+import ./core/cycles { refuse_cycles }
 import ./core/design
 import ./core/fill { fill }
 import ./core/grid
@@ -39,7 +40,9 @@ pub type Reason = refusal.Reason
 // Places the blocks, and returns the contents of every cell.
 pub fn build(sheets: [Sheet]) -> Workbook fails Refusal {
   layout = Layout.of(sheets)
-  fill(layout, resolve_all(layout))
+  resolved = resolve_all(layout)
+  refuse_cycles(resolved)
+  fill(layout, resolved)
 }
 
 // Returns text as a string that can go in a formula, whatever it holds.

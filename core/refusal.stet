@@ -19,6 +19,7 @@ pub type Reason =
   | bad_formula(Size, Text)  // A byte offset into the formula, and what's wrong there.
   | unknown_name(Text)
   | ambiguous_name(Text)
+  | circular(List<Place>)  // Each reads the next, and the last reads the first.
   | too_many_rows
   | too_many_columns
 
@@ -50,6 +51,8 @@ pub Reason is Shown {
       :bad_formula(offset, message) => "at offset {offset} of its formula, {message}"
       :unknown_name(name) => "nothing that its formula can see is named {name}"
       :ambiguous_name(name) => "{name} is both a column and a named cell"
+      :circular(cycle) =>
+        "it's circular: " + (cycle + cycle.first_items(1)).map(place => "{place}").join(" -> ")
       :too_many_rows => "a sheet has only {max_rows.with_commas()} rows"
       :too_many_columns => "a sheet has only {max_columns.with_commas()} columns"
     }

@@ -7,7 +7,7 @@ import ./refusal { Place, Reason, Refusal }
 import ./syntax { Term }
 
 // A column's formula is the one for its first row.
-pub data Resolved { formula: Formula = Formula {} }
+pub data Resolved { formula: Formula = Formula {}, reads: List<Place> = [] }
 
 // Returns the formula of every named cell and column that has one.
 pub fn resolve_all(layout: Layout) -> Map<Place, Resolved> fails Refusal {
@@ -64,12 +64,14 @@ fn Scope.add_name(self, edit out: Resolved, name: Str) {
     // Choosing either one could silently give the wrong figures.
     if @layout.cells.has(name) { fail @refusal(:ambiguous_name(name)) }
 
+    out.reads.push(:column(table.table.name, name))
     column = table.column_number(index)
     out.formula.add_reference(Reference { column, row: table.first_row(), anchor: :relative })
     return
   }
 
   placed = @layout.cells.get(name) else fail @refusal(:unknown_name(name))
+  out.reads.push(:cell(name))
   @add_sheet(edit out, placed.sheet)
   out.formula.add_reference(Reference {
     column: placed.address.column,
