@@ -1,12 +1,16 @@
-// The spreadsheet functions that a formula may call on single values.
+// The spreadsheet functions that a formula may call.
 //
 // They're listed so that a misspelling is refused here and not found by whoever opens the workbook.
 // Some must never be added. INDIRECT and OFFSET reach cells that the check for circular references
 // can't see, and SUBTOTAL or AGGREGATE would hide a row from its column's total.
 
+// The functions that can be applied to a column. As in a spreadsheet, `count` counts numbers, and
+// `counta` counts cells that aren't blank.
+pub type Aggregate = sum | average | min | max | count | counta
+
 pub data Arity { least: Int, most: Int }
 
-// The name has to be in upper case.
+// Returns how many single values a function takes. The name has to be in upper case.
 pub fn arity(name: Str) -> Arity? {
   (least, most) = match name {
     "NA" | "NOW" | "PI" | "TODAY" => (0, 0)

@@ -25,6 +25,7 @@ pub data PlacedTable {
   table: read Table,
   sheet: Size,
   heading_row: RowNumber,
+  last_row: RowNumber,
   column_indexes: Map<Text, Size>,
 }
 
@@ -106,8 +107,11 @@ fn place_table(table: Table, sheet: Size, edit placed: PlacedSheet) -> PlacedTab
 
   column_indexes = index_columns(table)
   check_row_sizes(table)
-  heading_row = placed.add_block(1 + table.rows.size)
-  PlacedTable { table, sheet, heading_row, column_indexes }
+
+  // A table with no rows gets an empty one, since a range has to cover something.
+  body_height = max(table.rows.size, 1)
+  heading_row = placed.add_block(1 + body_height)
+  PlacedTable { table, sheet, heading_row, last_row: heading_row + body_height, column_indexes }
 }
 
 fn index_columns(table: Table) -> Map<Text, Size> {

@@ -18,6 +18,8 @@ pub type Reason =
   | wrong_row_size(Size)     // How many values the row should have.
   | bad_formula(Size, Text)  // A byte offset into the formula, and what's wrong there.
   | unknown_name(Text)
+  | unknown_table(Text)
+  | unknown_column(Text)
   | ambiguous_name(Text)
   | circular(List<Place>)  // Each reads the next, and the last reads the first.
   | too_many_rows
@@ -50,6 +52,8 @@ pub Reason is Shown {
       :wrong_row_size(size) => "it should have {size.with_noun("value", "values")}"
       :bad_formula(offset, message) => "at offset {offset} of its formula, {message}"
       :unknown_name(name) => "nothing that its formula can see is named {name}"
+      :unknown_table(name) => "there's no table named {name}"
+      :unknown_column(name) => "there's no column named {name} there"
       :ambiguous_name(name) => "{name} is both a column and a named cell"
       :circular(cycle) =>
         "it's circular: " + (cycle + cycle.first_items(1)).map(place => "{place}").join(" -> ")

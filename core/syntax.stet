@@ -3,6 +3,9 @@
 //     expression = operand { operator operand }
 //     operand    = { "+" | "-" } primary { "%" }
 //     primary    = number | string | "true" | "false" | name | call | "(" expression ")"
+//     call       = word "(" [ expression { "," expression } ] ")"
+//                | aggregate "(" [ name "." ] name ")"
+//                | "running_" aggregate "(" name ")"
 //     name       = word | "[" any text, with ] doubled "]"
 //
 // The result is flat. Operators and parentheses are kept as they were written, and a name is only
@@ -10,11 +13,18 @@
 
 import scan { Scanner }
 import unicode
-import ./functions
+import ./functions { Aggregate }
 import ./limits
 import ./quoting { quote_string }
 
-pub type Term = verbatim(Text) | name(Text)
+pub type Term =
+  | verbatim(Text)
+  | name(Text)
+  | aggregate(Aggregate, ColumnName)
+  | running(Aggregate, Text)
+
+// With no table, it's a column of the table that the formula is in.
+pub data ColumnName { table: Text?, column: Text }
 
 const digits = ascii_set("0123456789")
 
@@ -77,6 +87,10 @@ fn read_primary(edit input: Scanner, edit terms: List<Term>) {
     some('[') => terms.push(:name(read_enclosed(edit input, ']')))
     else => read_word(edit input, edit terms)
   }
+
+  if input.skip_to_token() == '.' and terms.last() is some(:name(_)) {
+    fail input.error("a whole column can only be used as in sum(table.column)")
+  }
 }
 
 fn read_number(edit input: Scanner) -> Text {
@@ -127,7 +141,11 @@ fn read_word(edit input: Scanner, edit terms: List<Term>) {
 
   upper = word.upper_ascii()
   if input.eat_token("(") {
-    read_call(edit input, edit terms, upper, start)
+    if read_column_call(edit input, word.lower_ascii()) is some(term) {
+      terms.push(term)
+    } else {
+      read_call(edit input, edit terms, upper, start)
+    }
   } else if upper == "TRUE" or upper == "FALSE" {
     terms.push(:verbatim(upper))
   } else {
@@ -136,6 +154,44 @@ fn read_word(edit input: Scanner, edit terms: List<Term>) {
 }
 
 fn is_word_char(char: Char) -> Bool { char == '_' or char.is_digit() or unicode.is_letter(char) }
+
+// Returns none, and reads nothing, if no name comes next.
+fn eat_name(edit input: Scanner) -> Text? {
+  match input.skip_to_token() {
+    some('[') => read_enclosed(edit input, ']')
+    some('0'..='9') => none
+    else => {
+      word = input.eat_chars_while(is_word_char)
+      if word.is_empty() { none } else { word }
+    }
+  }
+}
+
+fn read_column_name(edit input: Scanner) -> Text {
+  eat_name(edit input) else fail input.error("expected the name of a column")
+}
+
+// Reads the rest of a call that takes a column, from just after its opening parenthesis. It returns
+// none, and reads nothing, if this is a call on single values, as max(a, b) is.
+fn read_column_call(edit input: Scanner, function: Str) -> Term? {
+  if function.strip_prefix("running_") is some(rest) {
+    aggregate = try Aggregate.from_name(rest)
+    column = read_column_name(edit input)
+    input.expect_token(")")
+    return :running(aggregate, column)
+  }
+
+  aggregate = try Aggregate.from_name(function)
+  var ahead = input
+  var name = ColumnName { table: none, column: try eat_name(edit ahead) }
+  if ahead.eat_token(".") {
+    name = ColumnName { table: name.column, column: read_column_name(edit ahead) }
+  }
+
+  if not ahead.eat_token(")") { return none }
+  input = ahead
+  :aggregate(aggregate, name)
+}
 
 // Reads the rest of a call, whose name began at `start`, from just after its opening parenthesis.
 fn read_call(edit input: Scanner, edit terms: List<Term>, function: Str, start: Size) {
@@ -151,6 +207,10 @@ fn read_call(edit input: Scanner, edit terms: List<Term>, function: Str, start: 
 
     read_expression(edit input, edit terms)
     count += 1
+  }
+
+  if count < arity.least and Aggregate.from_name(function.lower_ascii()) is not none {
+    fail input.error_at(start, "{function} takes the name of a column, or several values")
   }
 
   if not arity.least <= count <= arity.most {

@@ -4,6 +4,8 @@ fn parsed(source: Str) -> Text {
     .map(term => match term {
       :verbatim(text) => text
       :name(name) => "<{name}>"
+      :aggregate(aggregate, name) => "<{aggregate.name} of {name.column} in {name.table else "it"}>"
+      :running(aggregate, column) => "<running {aggregate.name} of {column}>"
     })
     .join("")
 }
@@ -18,6 +20,12 @@ expect parsed("= - -a ^ 2 >= 5% & b <> .5e-3") == "--<a>^2>=5%&<b><>.5E-3"
 expect parsed(`if(Größe, "say ""hi"" to b", False)`) == `IF(<Größe>,"say ""hi"" to b",FALSE)`
 expect parsed("today() - round (a, 2)") == "TODAY()-ROUND(<a>,2)"
 expect parsed("[Unit price] + [a]]b] + [true]") == "<Unit price>+<a]b>+<true>"
+
+expect parsed("a / SUM(a) + max([b c].d)") == "<a>/<sum of a in it>+<max of d in b c>"
+expect parsed("max(a, min(b)) - running_sum(a)") == "MAX(<a>,<min of b in it>)-<running sum of a>"
+expect complaint("sum(a * b)") == "1: SUM takes the name of a column, or several values"
+expect complaint("running_sum(1)") == "13: expected the name of a column"
+expect complaint("t.a + 1") == "2: a whole column can only be used as in sum(table.column)"
 
 // An address is only a name, so nothing can refer to a cell behind the layout's back.
 expect parsed("A1") == "<A1>"

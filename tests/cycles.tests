@@ -20,6 +20,11 @@ expect verdict([table_of(["b", "c", "b"])])
 
 expect verdict([table_of(["b + c", "c * c", "1"])]) == "accepted"
 
+expect verdict([table_of(["running_sum(a)"])]) == "it's circular: column t.a -> column t.a"
+
+expect verdict([table_of(["1 / x"]), :cells([NamedCell.computed("x", "sum(t.a)")])])
+  == "it's circular: cell x -> column t.a -> cell x"
+
 // A spreadsheet may only notice this one when the condition changes.
 expect verdict([table_of(["if(true, 1, a)"])]) == "it's circular: column t.a -> column t.a"
 
