@@ -1,0 +1,125 @@
+// Gathers a table's rows into groups, and puts a subtotal after each group.
+
+// One line of a table's body. A data line has an index into the rows that the table was given.
+pub type Line = data(Size) | subtotal(Subtotal)
+
+// It covers the lines from `first_line` to the one above it. `path` has its group's key, after the
+// keys of the groups around that one.
+pub data Subtotal { path: List<Text>, first_line: Size }
+
+// `paths` has each row's keys, from the outermost group inward, and each has `levels` of them.
+// Groups come in the order that they first appear, and rows keep their order within a group.
+pub fn arrange(paths: [List<Text>], levels: Size) -> List<Line> {
+  require paths.all(path => path.size == levels)
+
+  // Every row is there exactly once, and each subtotal covers its own group's rows and no others.
+  claim every row: Size {
+    times_in(result, row) == if row < paths.size { 1 } else { 0 }
+  }
+
+  claim subtotals_are_right(result, paths)
+
+  var lines = List<Line>()
+  add_group(edit lines, paths, levels, [], List.filled_by(paths.size, row => Size(row)))
+  lines
+}
+
+// Adds the lines of one group, apart from its own subtotal.
+fn add_group(
+  edit lines: List<Line>,
+  paths: [List<Text>],
+  levels: Size,
+  path: [Text],
+  rows: [Size],
+) {
+  decreases levels - path.size
+
+  proved require path.size <= levels and every each in paths { each.size == levels }
+  proved require every row: Size { rows.count_of(row) == membership(paths, path, row) }
+  proved require subtotals_are_right(lines, paths)
+
+  claim terminates
+  claim (old lines).is_prefix_of(lines)
+  claim every row: Size {
+    times_in(lines[(old lines).size..], row) == membership(paths, path, row)
+  }
+
+  claim subtotals_are_right(lines, paths)
+
+  if path.size == levels {
+    for at, row in rows {
+      invariant (old lines).is_prefix_of(lines) and subtotals_are_right(lines, paths)
+      invariant every each: Size {
+        times_in(lines[(old lines).size..], each) == rows[..at].count_of(each)
+      }
+
+      spec before = lines
+      lines.push(:data(row))
+      proof push_keeps_subtotals(before, :data(row), paths)
+    }
+
+    return
+  }
+
+  groups = rows.group_by(row => paths[row][path.size])
+  for key, members in groups {
+    invariant (old lines).is_prefix_of(lines) and subtotals_are_right(lines, paths)
+    invariant every row: Size {
+      times_in(lines[(old lines).size..], row)
+        == if membership(paths, path, row) == 1 and not _rest.has(paths[row][path.size]) {
+          1
+        } else {
+          0
+        }
+    }
+
+    subtotal = Subtotal { path: path + [key], first_line: lines.size }
+    prove every row: Size {
+      membership(paths, subtotal.path, row)
+        == if membership(paths, path, row) == 1 and paths[row][path.size] == key { 1 } else { 0 }
+    }
+
+    spec start = lines
+    add_group(edit lines, paths, levels, subtotal.path, members)
+    spec before = lines
+    spec line = Line.subtotal(subtotal)
+    spec inner = subtotal.path
+    lines.push(:subtotal(subtotal))
+    proof push_keeps_subtotals(before, line, paths)
+    prove lines[(old lines).size..] == start[(old lines).size..] + before[start.size..] + [line]
+    prove every row: Size {
+      times_in(lines[(old lines).size..], row)
+        == times_in(start[(old lines).size..], row) + membership(paths, inner, row)
+    }
+  }
+}
+
+proof fn push_keeps_subtotals(lines: [Line], line: Line, paths: [List<Text>]) {
+  require subtotals_are_right(lines, paths)
+  require if line is :subtotal(subtotal) {
+    subtotal.first_line <= lines.size and every row: Size {
+      times_in(lines[subtotal.first_line..], row) == membership(paths, subtotal.path, row)
+    }
+  }
+
+  claim subtotals_are_right(lines + [line], paths)
+}
+
+spec fn times_in(lines: [Line], row: Size) -> Int {
+  lines.count(line => line is :data(index) and index == row)
+}
+
+// This is 1 for a row that's in the group, and 0 for any other.
+spec fn membership(paths: [List<Text>], group: [Text], row: Size) -> Int {
+  if row < paths.size and group.is_prefix_of(paths[row]) { 1 } else { 0 }
+}
+
+spec fn subtotals_are_right(lines: [Line], paths: [List<Text>]) -> Bool {
+  every at, line in lines {
+    if line is :subtotal(subtotal) {
+      subtotal.first_line <= at and every row: Size {
+        times_in(lines[subtotal.first_line..at], row) == membership(paths, subtotal.path, row)
+      }
+    }
+  }
+}
