@@ -7,6 +7,7 @@ import ./core/cell
 import ./core/cycles { refuse_cycles }
 import ./core/design
 import ./core/fill { fill }
+import ./core/functions
 import ./core/grid
 import ./core/layout { Layout }
 import ./core/quoting
@@ -20,6 +21,7 @@ pub type NamedCell = design.NamedCell
 pub type Content = design.Content
 pub type Table = design.Table
 pub type Column = design.Column
+pub type Aggregate = functions.Aggregate
 pub type Value = cell.Value
 
 // What you get back.

@@ -1,6 +1,7 @@
 // What the developer describes. Nothing here has an address yet.
 
 import ./cell { Value }
+import ./functions { Aggregate }
 
 // A sheet's blocks are placed one below another, with an empty row between them.
 pub data Sheet { name: Text, blocks: List<Block> }
@@ -20,11 +21,22 @@ pub fn NamedCell.computed(name: Str, formula: Str, take label: Text? = none) -> 
   NamedCell { name, content: :formula(formula), label }
 }
 
-// Each row has a value for each column that has no formula, in the order of the columns.
-pub data Table { name: Text, columns: List<Column>, rows: List<List<Value>> }
+pub data Table {
+  name: Text,
+  columns: List<Column>,
 
-// The heading is the column's name unless another is given.
-pub data Column { name: Text, formula: Text? = none, heading: Text? = none }
+  // Each row has a value for each column that has no formula, in the order of the columns.
+  rows: List<List<Value>>,
+
+  total_label: Text = "Total",
+}
+
+pub data Column {
+  name: Text,
+  formula: Text? = none,
+  total: Aggregate? = none,  // What the table's total rows show for this column.
+  heading: Text? = none,     // The default is the column's name.
+}
 
 // Returns, for each column, where its value is in a row, or none if it has a formula.
 pub fn value_indexes(columns: [Column]) -> List<Size?> {

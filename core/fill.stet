@@ -1,10 +1,11 @@
 // Fills in the cells of a layout.
 
+import ./address { RowNumber }
 import ./cell { Cell, Value }
 import ./design { Table, value_indexes }
-import ./formula { Formula }
-import ./grid { Grid, Row, Workbook }
-import ./layout { Layout, PlacedCell, PlacedTable }
+import ./formula { Formula, Reference }
+import ./grid { Grid, Row, RowKind, Workbook }
+import ./layout { Layout, PlacedCell, PlacedTable, has_margin }
 import ./refusal { Place }
 import ./resolve { Resolved }
 
@@ -37,13 +38,49 @@ type Source = value(Size) | formula(Formula)
 
 fn fill_table(edit grid: Grid, placed: PlacedTable, formulas: Map<Place, Resolved>) {
   headings = placed.table.columns.map(column => Cell.text(column.heading else column.name))
-  grid.rows[placed.heading_row - 1] = Row { kind: :headings, cells: headings }
+  grid.rows[placed.heading_row - 1] = table_row(placed, :headings, :blank, headings)
 
   sources = sources_of(placed.table, formulas)
   for index, values in placed.table.rows {
     cells = sources.map(source => source.cell(values, rows_down: index))
-    grid.rows[placed.first_row() + index - 1] = Row { kind: :data(index), cells }
+    grid.rows[placed.first_row() + index - 1] =
+      table_row(placed, :data(index), :number(F64(index + 1)), cells)
   }
+
+  if placed.total_row is some(row) {
+    grid.rows[row - 1] =
+      total_row(placed, :total, placed.table.total_label, placed.first_row(), placed.last_row)
+  }
+}
+
+fn table_row(placed: PlacedTable, kind: RowKind, take margin: Cell, take cells: List<Cell>) -> Row {
+  Row { kind, cells: if has_margin(placed.table) { [margin] + cells } else { cells } }
+}
+
+fn total_row(
+  placed: PlacedTable,
+  kind: RowKind,
+  label: Str,
+  first: RowNumber,
+  last: RowNumber,
+) -> Row {
+  var cells = List.filled(placed.column_number(placed.table.columns.size - 1), Cell.blank)
+  cells[0] = :text(label)
+  for index, column in placed.table.columns {
+    aggregate = column.total else continue
+    number = placed.column_number(index)
+
+    var formula = Formula {}
+    formula.add("{aggregate.name.upper_ascii()}(")
+    formula.add_range(
+      Reference { column: number, row: first, anchor: :relative },
+      Reference { column: number, row: last, anchor: :relative },
+    )
+    formula.add(")")
+    cells[number - 1] = :formula(formula.text())
+  }
+
+  Row { kind, cells }
 }
 
 fn sources_of(table: Table, formulas: Map<Place, Resolved>) -> List<Source> {

@@ -17,6 +17,7 @@ pub type RowKind =
   | named_cell
   | headings
   | data(Size)  // An index into the rows that its table was given.
+  | total
 
 // Returns the contents of any cell on the sheet. One that's outside every block is blank.
 pub fn Grid.get(self, address: Address) -> Cell {

@@ -25,7 +25,8 @@ pub data PlacedTable {
   table: read Table,
   sheet: Size,
   heading_row: RowNumber,
-  last_row: RowNumber,
+  last_row: RowNumber,  // The last one above the total row.
+  total_row: RowNumber?,
   column_indexes: Map<Text, Size>,
 }
 
@@ -101,7 +102,7 @@ fn place_table(table: Table, sheet: Size, edit placed: PlacedSheet) -> PlacedTab
     fail Refusal { place: :table(table.name), reason: :no_columns }
   }
 
-  if table.columns.size > max_columns {
+  if table.columns.size + Int(has_margin(table)) > max_columns {
     fail Refusal { place: :table(table.name), reason: :too_many_columns }
   }
 
@@ -110,9 +111,16 @@ fn place_table(table: Table, sheet: Size, edit placed: PlacedSheet) -> PlacedTab
 
   // A table with no rows gets an empty one, since a range has to cover something.
   body_height = max(table.rows.size, 1)
-  heading_row = placed.add_block(1 + body_height)
-  PlacedTable { table, sheet, heading_row, last_row: heading_row + body_height, column_indexes }
+  has_total_row = table.columns.any(column => column.total is not none)
+  heading_row = placed.add_block(1 + body_height + Int(has_total_row))
+  last_row = heading_row + body_height
+  total_row: RowNumber? = if has_total_row { last_row + 1 } else { none }
+  PlacedTable { table, sheet, heading_row, last_row, total_row, column_indexes }
 }
+
+// The margin is an extra column on the left, which numbers the data rows and labels the totals. A
+// table only has one if its first column has no room for the label.
+pub fn has_margin(table: Table) -> Bool { table.columns[0].total is not none }
 
 fn index_columns(table: Table) -> Map<Text, Size> {
   var indexes = Map<Text, Size>()
@@ -136,4 +144,6 @@ fn check_row_sizes(table: Table) {
 
 pub fn PlacedTable.first_row(self) -> RowNumber { @heading_row + 1 }
 
-pub fn PlacedTable.column_number(self, index: Size) -> ColumnNumber { index + 1 }
+pub fn PlacedTable.column_number(self, index: Size) -> ColumnNumber {
+  index + 1 + Int(has_margin(@table))
+}
