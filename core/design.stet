@@ -28,6 +28,10 @@ pub data Table {
   // Each row has a value for each column that has no formula, in the order of the columns.
   rows: List<List<Value>>,
 
+  // Rows with the same values in these columns are gathered, and each group gets a subtotal row.
+  // The outermost comes first.
+  group_by: List<Text> = [],
+
   total_label: Text = "Total",
 }
 

@@ -4,8 +4,10 @@ import ./address { RowNumber }
 import ./cell { Cell, Value }
 import ./design { Table, value_indexes }
 import ./formula { Formula, Reference }
+import ./functions { Aggregate }
 import ./grid { Grid, Row, RowKind, Workbook }
-import ./layout { Layout, PlacedCell, PlacedTable, has_margin }
+import ./grouping { Subtotal }
+import ./layout { Layout, PlacedCell, PlacedTable, has_margin, is_grouped }
 import ./refusal { Place }
 import ./resolve { Resolved }
 
@@ -41,10 +43,21 @@ fn fill_table(edit grid: Grid, placed: PlacedTable, formulas: Map<Place, Resolve
   grid.rows[placed.heading_row - 1] = table_row(placed, :headings, :blank, headings)
 
   sources = sources_of(placed.table, formulas)
-  for index, values in placed.table.rows {
-    cells = sources.map(source => source.cell(values, rows_down: index))
-    grid.rows[placed.first_row() + index - 1] =
-      table_row(placed, :data(index), :number(F64(index + 1)), cells)
+  var row_count = 0
+  for rows_down, line in placed.lines {
+    row = placed.first_row() + rows_down
+    grid.rows[row - 1] = match line {
+      :data(index) => {
+        row_count += 1
+        cells = sources.map(source => source.cell(placed.table.rows[index], rows_down))
+        table_row(placed, :data(index), :number(F64(row_count)), cells)
+      }
+      :subtotal(subtotal) => {
+        label = "{group_name(subtotal)} {placed.table.total_label}"
+        first = placed.first_row() + subtotal.first_line
+        total_row(placed, :subtotal(subtotal.path.size - 1), label, first, row - 1)
+      }
+    }
   }
 
   if placed.total_row is some(row) {
@@ -71,7 +84,7 @@ fn total_row(
     number = placed.column_number(index)
 
     var formula = Formula {}
-    formula.add("{aggregate.name.upper_ascii()}(")
+    formula.add(total_call(placed.table, aggregate))
     formula.add_range(
       Reference { column: number, row: first, anchor: :relative },
       Reference { column: number, row: last, anchor: :relative },
@@ -81,6 +94,17 @@ fn total_row(
   }
 
   Row { kind, cells }
+}
+
+// SUBTOTAL skips each cell that calls SUBTOTAL itself, so a total can span the groups inside it.
+// That's exactly their subtotals, since no other formula is given that function.
+fn total_call(table: Table, aggregate: Aggregate) -> Text {
+  if is_grouped(table) { "SUBTOTAL({aggregate.subtotal_code}," } else { "{aggregate.function}(" }
+}
+
+fn group_name(subtotal: Subtotal) -> Str {
+  key = subtotal.path[subtotal.path.size - 1]
+  if key.is_empty() { "(blank)" } else { key.trim_prefix("'") }
 }
 
 fn sources_of(table: Table, formulas: Map<Place, Resolved>) -> List<Source> {

@@ -5,8 +5,29 @@
 // can't see, and SUBTOTAL or AGGREGATE would hide a row from its column's total.
 
 // The functions that can be applied to a column. As in a spreadsheet, `count` counts numbers, and
-// `counta` counts cells that aren't blank.
-pub type Aggregate = sum | average | min | max | count | counta
+// `counta` counts cells that aren't blank. The code tells SUBTOTAL which one to apply.
+pub table Aggregate | function: Str | subtotal_code: Int {
+  sum               | "SUM"         | 9
+  average           | "AVERAGE"     | 1
+  min               | "MIN"         | 5
+  max               | "MAX"         | 4
+  count             | "COUNT"       | 2
+  counta            | "COUNTA"      | 3
+}
+
+// Returns the text that goes before, between and after two ranges, to apply an aggregate to just
+// those cells of the first that have a row number beside them in the second.
+//
+// SUBTOTAL would be shorter, but a spreadsheet takes any cell that calls it for a subtotal, and
+// would leave that cell out of its own column's totals.
+pub table on_numbered_rows(aggregate: Aggregate) -> (Str, Str, Str) {
+  :sum     => ("SUMIFS(", ",", `,">0")`)
+  :average => ("AVERAGEIFS(", ",", `,">0")`)
+  :min     => ("MINIFS(", ",", `,">0")`)
+  :max     => ("MAXIFS(", ",", `,">0")`)
+  :count   => ("SUMPRODUCT(ISNUMBER(", ")*ISNUMBER(", "))")
+  :counta  => ("COUNTIFS(", `,"<>",`, `,">0")`)
+}
 
 pub data Arity { least: Int, most: Int }
 

@@ -16,7 +16,8 @@ pub type RowKind =
   | note
   | named_cell
   | headings
-  | data(Size)  // An index into the rows that its table was given.
+  | data(Size)      // An index into the rows that its table was given.
+  | subtotal(Size)  // An index into its table's group_by.
   | total
 
 // Returns the contents of any cell on the sheet. One that's outside every block is blank.

@@ -80,6 +80,8 @@ fn add_group(
     }
 
     spec start = lines
+
+    // allow(deep-input): It goes one level deeper for each column in group_by, and not for the data.
     add_group(edit lines, paths, levels, subtotal.path, members)
     spec before = lines
     spec line = Line.subtotal(subtotal)

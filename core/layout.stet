@@ -2,9 +2,13 @@
 
 import unicode
 import ./address { Address, ColumnNumber, RowNumber, max_columns }
-import ./design { NamedCell, Sheet, Table }
+import ./cell { Cell }
+import ./design { NamedCell, Sheet, Table, value_indexes }
+import ./grouping { Line, arrange }
 import ./limits
 import ./refusal { Refusal }
+
+pub const margin_column = 1
 
 // Tables and named cells are each found by a name that's unique in the workbook.
 pub data Layout {
@@ -25,6 +29,7 @@ pub data PlacedTable {
   table: read Table,
   sheet: Size,
   heading_row: RowNumber,
+  lines: List<Line>,    // These start just below the headings.
   last_row: RowNumber,  // The last one above the total row.
   total_row: RowNumber?,
   column_indexes: Map<Text, Size>,
@@ -108,19 +113,35 @@ fn place_table(table: Table, sheet: Size, edit placed: PlacedSheet) -> PlacedTab
 
   column_indexes = index_columns(table)
   check_row_sizes(table)
+  lines = arrange(group_keys(table, column_indexes), table.group_by.size)
 
   // A table with no rows gets an empty one, since a range has to cover something.
-  body_height = max(table.rows.size, 1)
-  has_total_row = table.columns.any(column => column.total is not none)
+  body_height = max(lines.size, 1)
+  has_total_row = is_grouped(table) or table.columns.any(column => column.total is not none)
   heading_row = placed.add_block(1 + body_height + Int(has_total_row))
   last_row = heading_row + body_height
   total_row: RowNumber? = if has_total_row { last_row + 1 } else { none }
-  PlacedTable { table, sheet, heading_row, last_row, total_row, column_indexes }
+  PlacedTable { table, sheet, heading_row, lines, last_row, total_row, column_indexes }
 }
 
 // The margin is an extra column on the left, which numbers the data rows and labels the totals. A
-// table only has one if its first column has no room for the label.
-pub fn has_margin(table: Table) -> Bool { table.columns[0].total is not none }
+// table has one if its first column has no room for a label, or if it's grouped, since formulas
+// then use those numbers to tell data rows from subtotals.
+pub fn has_margin(table: Table) -> Bool { is_grouped(table) or table.columns[0].total is not none }
+
+pub fn is_grouped(table: Table) -> Bool { not table.group_by.is_empty() }
+
+// Returns each row's keys. A key is its value's entry, which no other value shares.
+fn group_keys(table: Table, column_indexes: Map<Text, Size>) -> List<List<Text>> {
+  indexes = value_indexes(table.columns)
+  key_indexes = table.group_by.map(name => {
+    refusal = Refusal { place: :table(table.name), reason: :bad_group(name) }
+    column = column_indexes.get(name) else fail refusal
+    indexes[column] else fail refusal
+  })
+
+  table.rows.map(row => key_indexes.map(at => Cell.of(row[at]).entry()))
+}
 
 fn index_columns(table: Table) -> Map<Text, Size> {
   var indexes = Map<Text, Size>()
@@ -146,4 +167,10 @@ pub fn PlacedTable.first_row(self) -> RowNumber { @heading_row + 1 }
 
 pub fn PlacedTable.column_number(self, index: Size) -> ColumnNumber {
   index + 1 + Int(has_margin(@table))
+}
+
+// Whether a range down this column could take in a subtotal. In other columns, those rows are
+// blank.
+pub fn PlacedTable.has_subtotals_in(self, index: Size) -> Bool {
+  is_grouped(@table) and @table.columns[index].total is not none
 }

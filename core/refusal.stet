@@ -15,7 +15,8 @@ pub type Reason =
   | bad_sheet_name
   | duplicate_name
   | no_columns
-  | wrong_row_size(Size)     // How many values the row should have.
+  | wrong_row_size(Size)  // How many values the row should have.
+  | bad_group(Text)
   | bad_formula(Size, Text)  // A byte offset into the formula, and what's wrong there.
   | unknown_name(Text)
   | unknown_table(Text)
@@ -50,6 +51,7 @@ pub Reason is Shown {
       :duplicate_name => "its name is already in use"
       :no_columns => "it has no columns"
       :wrong_row_size(size) => "it should have {size.with_noun("value", "values")}"
+      :bad_group(name) => "it can't be grouped by {name}, which isn't a column of its values"
       :bad_formula(offset, message) => "at offset {offset} of its formula, {message}"
       :unknown_name(name) => "nothing that its formula can see is named {name}"
       :unknown_table(name) => "there's no table named {name}"

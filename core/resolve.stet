@@ -1,9 +1,9 @@
 // Turns the names in each formula into references.
 
-import ./address { ColumnNumber, RowNumber }
-import ./formula { Anchor, Formula, Reference }
-import ./functions { Aggregate }
-import ./layout { Layout, PlacedCell, PlacedTable }
+import ./address { ColumnNumber }
+import ./formula { Formula, Reference }
+import ./functions { Aggregate, on_numbered_rows }
+import ./layout { Layout, PlacedTable, margin_column }
 import ./quoting { quote_sheet_name }
 import ./refusal { Place, Reason, Refusal }
 import ./syntax { ColumnName, Term }
@@ -57,8 +57,9 @@ fn Scope.add_terms(self, edit out: Resolved, terms: [Term]) {
     match term {
       :verbatim(text) => out.formula.add(text)
       :name(name) => @add_name(edit out, name)
-      :aggregate(aggregate, name) => @add_whole_column(edit out, aggregate, name)
-      :running(aggregate, column) => @add_running(edit out, aggregate, column)
+      :aggregate(aggregate, name) => @add_aggregate(edit out, aggregate, name, :all_rows)
+      :running(aggregate, column) =>
+        @add_aggregate(edit out, aggregate, ColumnName { table: none, column }, :rows_so_far)
     }
   }
 }
@@ -68,7 +69,7 @@ fn Scope.add_name(self, edit out: Resolved, name: Str) {
     // Choosing either one could silently give the wrong figures.
     if @layout.cells.has(name) { fail @refusal(:ambiguous_name(name)) }
 
-    column = @use_column(edit out, table, name)
+    column = table.column_number(@use_column(edit out, table, name))
     out.formula.add_reference(Reference { column, row: table.first_row(), anchor: :relative })
     return
   }
@@ -83,19 +84,44 @@ fn Scope.add_name(self, edit out: Resolved, name: Str) {
   })
 }
 
-fn Scope.add_whole_column(self, edit out: Resolved, aggregate: Aggregate, name: ColumnName) {
+// Which of a table's rows an aggregate takes in.
+type Span = all_rows | rows_so_far
+
+fn Scope.add_aggregate(
+  self,
+  edit out: Resolved,
+  aggregate: Aggregate,
+  name: ColumnName,
+  span: Span,
+) {
   table = @find_table(name)
-  column = @use_column(edit out, table, name.column)
-  rows = Rows { last: table.last_row, first_anchor: :absolute, last_anchor: :absolute }
-  @add_aggregate(edit out, aggregate, table, column, rows)
+  index = @use_column(edit out, table, name.column)
+  if table.has_subtotals_in(index) {
+    (before, between, after) = on_numbered_rows(aggregate)
+    out.formula.add(before)
+    @add_range(edit out, table, table.column_number(index), span)
+    out.formula.add(between)
+    @add_range(edit out, table, margin_column, span)
+    out.formula.add(after)
+  } else {
+    out.formula.add("{aggregate.function}(")
+    @add_range(edit out, table, table.column_number(index), span)
+    out.formula.add(")")
+  }
 }
 
-// The range's top is anchored and its bottom isn't, so it grows as the formula is copied down.
-fn Scope.add_running(self, edit out: Resolved, aggregate: Aggregate, name: Str) {
-  table = @table else fail @refusal(:unknown_column(name))
-  column = @use_column(edit out, table, name)
-  rows = Rows { last: table.first_row(), first_anchor: :row, last_anchor: :relative }
-  @add_aggregate(edit out, aggregate, table, column, rows)
+fn Scope.add_range(self, edit out: Resolved, table: PlacedTable, column: ColumnNumber, span: Span) {
+  @add_sheet(edit out, table.sheet)
+  top = Reference { column, row: table.first_row(), anchor: :absolute }
+  match span {
+    :all_rows => out.formula.add_range(top, Reference { ..top, row: table.last_row })
+
+    // Only the top is anchored, so the range grows as the formula is copied down.
+    :rows_so_far => out.formula.add_range(
+      Reference { ..top, anchor: :row },
+      Reference { ..top, anchor: :relative },
+    )
+  }
 }
 
 fn Scope.find_table(self, name: ColumnName) -> read PlacedTable {
@@ -103,31 +129,11 @@ fn Scope.find_table(self, name: ColumnName) -> read PlacedTable {
   @layout.tables.get(table_name) else fail @refusal(:unknown_table(table_name))
 }
 
-// Finds a column, and records that the formula reads it.
-fn Scope.use_column(self, edit out: Resolved, table: PlacedTable, name: Str) -> ColumnNumber {
+// Returns a column's index, and records that the formula reads it.
+fn Scope.use_column(self, edit out: Resolved, table: PlacedTable, name: Str) -> Size {
   index = table.column_indexes.get(name) else fail @refusal(:unknown_column(name))
   out.reads.push(:column(table.table.name, name))
-  table.column_number(index)
-}
-
-// Some rows of a table, starting with its first.
-data Rows { last: RowNumber, first_anchor: Anchor, last_anchor: Anchor }
-
-fn Scope.add_aggregate(
-  self,
-  edit out: Resolved,
-  aggregate: Aggregate,
-  table: PlacedTable,
-  column: ColumnNumber,
-  rows: Rows,
-) {
-  out.formula.add("{aggregate.name.upper_ascii()}(")
-  @add_sheet(edit out, table.sheet)
-  out.formula.add_range(
-    Reference { column, row: table.first_row(), anchor: rows.first_anchor },
-    Reference { column, row: rows.last, anchor: rows.last_anchor },
-  )
-  out.formula.add(")")
+  index
 }
 
 // Names the sheet that the next reference is to, unless the formula is on that sheet too.

@@ -1,4 +1,4 @@
-import formulas { Column, NamedCell, Table }
+import formulas { Column, NamedCell, Refusal, Table, Value }
 import ./helpers { build_blocks, lines }
 
 test "a total row follows the data, and no range takes it in" {
@@ -34,4 +34,74 @@ test "if the first column has a total, a margin makes room for the label" {
     == ["|a|b", "1|7|=B2", "'=Summe|=SUM(B2:B2)|"]
   expect lines(build_blocks([:table(Table { ..table, rows: [] })]).sheets[0])
     == ["|a|b", "", "'=Summe|=SUM(B2:B2)|"]
+}
+
+fn by_region(formula: Str) -> Table {
+  Table {
+    name: "sales",
+    columns: [
+      Column { name: "region" },
+      Column { name: "amount", total: :sum },
+      Column { name: "result", formula, total: :max },
+    ],
+    rows: [
+      [:text("East"), :number(1.0)],
+      [:text("West"), :number(2.0)],
+      [:text("East"), :number(4.0)],
+    ],
+    group_by: ["region"],
+  }
+}
+
+test "each group gets a subtotal, which a running sum and the grand total both skip" {
+  grid = build_blocks([:table(by_region("running_sum(amount)"))]).sheets[0]
+  expect lines(grid) == [
+    "|region|amount|result",
+    `1|East|1|=SUMIFS(C$2:C2,A$2:A2,">0")`,
+    `2|East|4|=SUMIFS(C$2:C3,A$2:A3,">0")`,
+    "East Total||=SUBTOTAL(9,C2:C3)|=SUBTOTAL(4,D2:D3)",
+    `3|West|2|=SUMIFS(C$2:C5,A$2:A5,">0")`,
+    "West Total||=SUBTOTAL(9,C5:C5)|=SUBTOTAL(4,D5:D5)",
+    "Total||=SUBTOTAL(9,C2:C6)|=SUBTOTAL(4,D2:D6)",
+  ]
+
+  expect grid.rows.map(row => row.kind)
+    == [:headings, :data(0), :data(2), :subtotal(0), :data(1), :subtotal(0), :total]
+}
+
+test "every aggregate skips subtotals, in the columns that have them" {
+  (source, formula) = each(
+    ("average(amount)", `=AVERAGEIFS($C$2:$C$6,$A$2:$A$6,">0")`),
+    ("min(amount)", `=MINIFS($C$2:$C$6,$A$2:$A$6,">0")`),
+    ("max(amount)", `=MAXIFS($C$2:$C$6,$A$2:$A$6,">0")`),
+    ("count(amount)", "=SUMPRODUCT(ISNUMBER($C$2:$C$6)*ISNUMBER($A$2:$A$6))"),
+    ("counta(amount)", `=COUNTIFS($C$2:$C$6,"<>",$A$2:$A$6,">0")`),
+    ("counta(region)", "=COUNTA($B$2:$B$6)"),
+  )
+
+  expect build_blocks([:table(by_region(source))]).sheets[0].rows[1].cells[3] == :formula(formula)
+}
+
+test "only equal values share a group, and its label is always text" {
+  keys: List<Value> = [
+    :number(1.0),
+    :text("1"),
+    :blank,
+    :text("=A1"),
+    :text("a"),
+    :text("A"),
+    :number(1.0),
+  ]
+  rows: List<List<Value>> = keys.map(key => [key, :blank])
+  grid = build_blocks([:table(Table { ..by_region("1"), rows })]).sheets[0]
+  expect grid.rows.filter(row => row.kind is :subtotal(_)).map(row => row.cells[0])
+    == ["1", "1", "(blank)", "=A1", "a", "A"].map(name => formulas.Cell.text("{name} Total"))
+}
+
+test "rows can only be grouped by a column of values" {
+  name = each("result", "city")
+  expect build_blocks([:table(Table { ..by_region("1"), group_by: [name] })]) fails Refusal {
+    place: :table("sales"),
+    reason: :bad_group(name),
+  }
 }
