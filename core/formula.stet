@@ -23,6 +23,12 @@ pub fn Formula.add_reference(edit self, reference: Reference) {
   @pieces.push(:reference(reference))
 }
 
+pub fn Formula.add_between(edit self, before: Str, reference: Reference, after: Str) {
+  @add(before)
+  @add_reference(reference)
+  @add(after)
+}
+
 pub fn Formula.add_range(edit self, first: Reference, last: Reference) {
   @add_reference(first)
   @add(":")

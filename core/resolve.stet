@@ -3,13 +3,17 @@
 import ./address { ColumnNumber }
 import ./formula { Formula, Reference }
 import ./functions { Aggregate, on_numbered_rows }
-import ./layout { Layout, PlacedTable, margin_column }
+import ./layout { Layout, PlacedTable, is_grouped, margin_column }
 import ./quoting { quote_sheet_name }
 import ./refusal { Place, Reason, Refusal }
 import ./syntax { ColumnName, Term }
 
 // A column's formula is the one for its first row.
-pub data Resolved { formula: Formula = Formula {}, reads: List<Place> = [] }
+pub data Resolved { formula: Formula = Formula {}, reads: List<(Place, Reach)> = [] }
+
+// Which cells of a column one cell of a formula may read. Between a named cell and anything else,
+// there are no rows to compare, so that's always `any_row`.
+pub type Reach = rows_above | this_row_and_above | any_row
 
 // Returns the formula of every named cell and column that has one.
 pub fn resolve_all(layout: Layout) -> Map<Place, Resolved> fails Refusal {
@@ -58,6 +62,7 @@ fn Scope.add_terms(self, edit out: Resolved, terms: [Term]) {
       :verbatim(text) => out.formula.add(text)
       :name(name) => @add_name(edit out, name)
       :aggregate(aggregate, name) => @add_aggregate(edit out, aggregate, name, :all_rows)
+      :previous(column, start) => @add_previous(edit out, column, start)
       :running(aggregate, column) =>
         @add_aggregate(edit out, aggregate, ColumnName { table: none, column }, :rows_so_far)
     }
@@ -69,13 +74,13 @@ fn Scope.add_name(self, edit out: Resolved, name: Str) {
     // Choosing either one could silently give the wrong figures.
     if @layout.cells.has(name) { fail @refusal(:ambiguous_name(name)) }
 
-    column = table.column_number(@use_column(edit out, table, name))
+    column = table.column_number(@use_column(edit out, table, name, :this_row_and_above))
     out.formula.add_reference(Reference { column, row: table.first_row(), anchor: :relative })
     return
   }
 
   placed = @layout.cells.get(name) else fail @refusal(:unknown_name(name))
-  out.reads.push(:cell(name))
+  out.reads.push((:cell(name), :any_row))
   @add_sheet(edit out, placed.sheet)
   out.formula.add_reference(Reference {
     column: placed.address.column,
@@ -84,8 +89,39 @@ fn Scope.add_name(self, edit out: Resolved, name: Str) {
   })
 }
 
+// The first row, and a row below a subtotal, can't just read the cell above. They can't have
+// formulas of their own either, or copying down would go wrong, so every row allows for both.
+fn Scope.add_previous(self, edit out: Resolved, name: Str, start: [Term]) {
+  table = @table else fail @refusal(:unknown_column(name))
+  column = table.column_number(@use_column(edit out, table, name, :rows_above))
+  heading = Reference { column, row: table.heading_row, anchor: :row }
+  above = Reference { ..heading, anchor: :relative }
+
+  if is_grouped(table.table) {
+    // As in IF($A2=1,start,LOOKUP($A2-1,$A$1:$A1,C$1:C1)), where column A numbers the data rows.
+    number = Reference { column: margin_column, row: table.first_row(), anchor: :column }
+    number_above = Reference { ..number, row: table.heading_row }
+    out.formula.add_between("IF(", number, "=1,")
+    @add_terms(edit out, start)
+    out.formula.add_between(",LOOKUP(", number, "-1,")
+    out.formula.add_range(Reference { ..number_above, anchor: :absolute }, number_above)
+    out.formula.add(",")
+    out.formula.add_range(heading, above)
+    out.formula.add("))")
+  } else {
+    // As in IF(ROW(C1)=ROW(C$1),start,C1).
+    out.formula.add_between("IF(ROW(", above, ")")
+    out.formula.add_between("=ROW(", heading, "),")
+    @add_terms(edit out, start)
+    out.formula.add_between(",", above, ")")
+  }
+}
+
 // Which of a table's rows an aggregate takes in.
-type Span = all_rows | rows_so_far
+table Span    | reach: Reach {
+  all_rows    | :any_row
+  rows_so_far | :this_row_and_above
+}
 
 fn Scope.add_aggregate(
   self,
@@ -95,7 +131,7 @@ fn Scope.add_aggregate(
   span: Span,
 ) {
   table = @find_table(name)
-  index = @use_column(edit out, table, name.column)
+  index = @use_column(edit out, table, name.column, span.reach)
   if table.has_subtotals_in(index) {
     (before, between, after) = on_numbered_rows(aggregate)
     out.formula.add(before)
@@ -130,9 +166,9 @@ fn Scope.find_table(self, name: ColumnName) -> read PlacedTable {
 }
 
 // Returns a column's index, and records that the formula reads it.
-fn Scope.use_column(self, edit out: Resolved, table: PlacedTable, name: Str) -> Size {
+fn Scope.use_column(self, edit out: Resolved, table: PlacedTable, name: Str, reach: Reach) -> Size {
   index = table.column_indexes.get(name) else fail @refusal(:unknown_column(name))
-  out.reads.push(:column(table.table.name, name))
+  out.reads.push((:column(table.table.name, name), reach))
   index
 }
 

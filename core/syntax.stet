@@ -6,6 +6,7 @@
 //     call       = word "(" [ expression { "," expression } ] ")"
 //                | aggregate "(" [ name "." ] name ")"
 //                | "running_" aggregate "(" name ")"
+//                | "previous" "(" name [ "," expression ] ")"
 //     name       = word | "[" any text, with ] doubled "]"
 //
 // The result is flat. Operators and parentheses are kept as they were written, and a name is only
@@ -22,6 +23,7 @@ pub type Term =
   | name(Text)
   | aggregate(Aggregate, ColumnName)
   | running(Aggregate, Text)
+  | previous(Text, List<Term>)  // A column, and what to use in the first row.
 
 // With no table, it's a column of the table that the formula is in.
 pub data ColumnName { table: Text?, column: Text }
@@ -141,7 +143,9 @@ fn read_word(edit input: Scanner, edit terms: List<Term>) {
 
   upper = word.upper_ascii()
   if input.eat_token("(") {
-    if read_column_call(edit input, word.lower_ascii()) is some(term) {
+    if upper == "PREVIOUS" {
+      terms.push(read_previous(edit input))
+    } else if read_column_call(edit input, word.lower_ascii()) is some(term) {
       terms.push(term)
     } else {
       read_call(edit input, edit terms, upper, start)
@@ -169,6 +173,20 @@ fn eat_name(edit input: Scanner) -> Text? {
 
 fn read_column_name(edit input: Scanner) -> Text {
   eat_name(edit input) else fail input.error("expected the name of a column")
+}
+
+fn read_previous(edit input: Scanner) -> Term {
+  column = read_column_name(edit input)
+
+  var start = List<Term>()
+  if input.eat_token(",") {
+    read_expression(edit input, edit start)
+  } else {
+    start.push(:verbatim("0"))
+  }
+
+  input.expect_token(")")
+  :previous(column, start)
 }
 
 // Reads the rest of a call that takes a column, from just after its opening parenthesis. It returns

@@ -6,6 +6,7 @@ fn parsed(source: Str) -> Text {
       :name(name) => "<{name}>"
       :aggregate(aggregate, name) => "<{aggregate.name} of {name.column} in {name.table else "it"}>"
       :running(aggregate, column) => "<running {aggregate.name} of {column}>"
+      :previous(column, start) => "<previous {column} or {start.size} terms>"
     })
     .join("")
 }
@@ -23,6 +24,7 @@ expect parsed("[Unit price] + [a]]b] + [true]") == "<Unit price>+<a]b>+<true>"
 
 expect parsed("a / SUM(a) + max([b c].d)") == "<a>/<sum of a in it>+<max of d in b c>"
 expect parsed("max(a, min(b)) - running_sum(a)") == "MAX(<a>,<min of b in it>)-<running sum of a>"
+expect parsed("previous(a, b + 1) * 2") == "<previous a or 3 terms>*2"
 expect complaint("sum(a * b)") == "1: SUM takes the name of a column, or several values"
 expect complaint("running_sum(1)") == "13: expected the name of a column"
 expect complaint("t.a + 1") == "2: a whole column can only be used as in sum(table.column)"

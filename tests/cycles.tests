@@ -25,6 +25,14 @@ expect verdict([table_of(["running_sum(a)"])]) == "it's circular: column t.a -> 
 expect verdict([table_of(["1 / x"]), :cells([NamedCell.computed("x", "sum(t.a)")])])
   == "it's circular: cell x -> column t.a -> cell x"
 
+// Reading the row above isn't circular, unless something leads back down again.
+expect verdict([table_of(["previous(b) + 1", "running_sum(a)", "sum(b)"])]) == "accepted"
+expect verdict([table_of(["previous(a, a)"])]) == "it's circular: column t.a -> column t.a"
+expect verdict([table_of(["sum(a)"])]) == "it's circular: column t.a -> column t.a"
+
+expect verdict([table_of(["previous(b)", "previous(c)", "sum(a)"])])
+  == "it's circular: column t.c -> column t.a -> column t.b -> column t.c"
+
 // A spreadsheet may only notice this one when the condition changes.
 expect verdict([table_of(["if(true, 1, a)"])]) == "it's circular: column t.a -> column t.a"
 
