@@ -8,21 +8,37 @@ import ./functions { Aggregate }
 import ./grid { Grid, Row, RowKind, Workbook }
 import ./grouping { Subtotal }
 import ./layout { Layout, PlacedCell, PlacedTable, has_margin, is_grouped }
-import ./refusal { Place }
+import ./limits
+import ./refusal { Place, Refusal }
 import ./resolve { Resolved }
 
-pub fn fill(layout: Layout, formulas: Map<Place, Resolved>) -> Workbook {
+pub fn fill(layout: Layout, formulas: Map<Place, Resolved>) -> Workbook fails Refusal {
   empty = Row { kind: :empty, cells: [] }
   var sheets =
     layout.sheets.map(sheet => Grid { name: sheet.name, rows: List.filled(sheet.height, empty) })
 
   for note in layout.notes {
-    sheets[note.sheet].rows[note.row - 1] = Row { kind: :note, cells: [:text(note.text)] }
+    edit grid = sheets[note.sheet]
+    put_row(edit grid, note.row, Row { kind: :note, cells: [:text(note.text)] }, :sheet(grid.name))
   }
 
   for _, placed in layout.cells { fill_cell(edit sheets[placed.sheet], placed, formulas) }
   for _, placed in layout.tables { fill_table(edit sheets[placed.sheet], placed, formulas) }
   Workbook { sheets }
+}
+
+// Every row of the workbook comes through here.
+fn put_row(edit grid: Grid, number: RowNumber, take row: Row, place: Place) {
+  for cell in row.cells {
+    reason = limits.defect(cell) else continue
+    if place is :table(name) and row.kind is :data(index) {
+      fail Refusal { place: :row(name, index), reason }
+    }
+
+    fail Refusal { place, reason }
+  }
+
+  grid.rows[number - 1] = row
 }
 
 fn fill_cell(edit grid: Grid, placed: PlacedCell, formulas: Map<Place, Resolved>) {
@@ -32,21 +48,23 @@ fn fill_cell(edit grid: Grid, placed: PlacedCell, formulas: Map<Place, Resolved>
     :formula(_) => Cell.formula(formula_at(formulas, :cell(placed.cell.name)).text())
   }
 
-  grid.rows[placed.address.row - 1] = Row { kind: :named_cell, cells: [:text(label), cell] }
+  row = Row { kind: :named_cell, cells: [:text(label), cell] }
+  put_row(edit grid, placed.address.row, row, :cell(placed.cell.name))
 }
 
 // Where a column's cells come from.
 type Source = value(Size) | formula(Formula)
 
 fn fill_table(edit grid: Grid, placed: PlacedTable, formulas: Map<Place, Resolved>) {
+  place = Place.table(placed.table.name)
   headings = placed.table.columns.map(column => Cell.text(column.heading else column.name))
-  grid.rows[placed.heading_row - 1] = table_row(placed, :headings, :blank, headings)
+  put_row(edit grid, placed.heading_row, table_row(placed, :headings, :blank, headings), place)
 
   sources = sources_of(placed.table, formulas)
   var row_count = 0
   for rows_down, line in placed.lines {
-    row = placed.first_row() + rows_down
-    grid.rows[row - 1] = match line {
+    number = placed.first_row() + rows_down
+    row = match line {
       :data(index) => {
         row_count += 1
         cells = sources.map(source => source.cell(placed.table.rows[index], rows_down))
@@ -55,14 +73,16 @@ fn fill_table(edit grid: Grid, placed: PlacedTable, formulas: Map<Place, Resolve
       :subtotal(subtotal) => {
         label = "{group_name(subtotal)} {placed.table.total_label}"
         first = placed.first_row() + subtotal.first_line
-        total_row(placed, :subtotal(subtotal.path.size - 1), label, first, row - 1)
+        total_row(placed, :subtotal(subtotal.path.size - 1), label, first, number - 1)
       }
     }
+
+    put_row(edit grid, number, row, place)
   }
 
-  if placed.total_row is some(row) {
-    grid.rows[row - 1] =
-      total_row(placed, :total, placed.table.total_label, placed.first_row(), placed.last_row)
+  if placed.total_row is some(number) {
+    row = total_row(placed, :total, placed.table.total_label, placed.first_row(), placed.last_row)
+    put_row(edit grid, number, row, place)
   }
 }
 

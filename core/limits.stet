@@ -1,8 +1,12 @@
 // What a spreadsheet can hold. These are Excel's limits.
 
 import unicode
+import ./cell { Cell }
+import ./refusal { Reason }
 
 const max_sheet_name_length = 31
+pub const max_text_length = 32_767
+pub const max_formula_length = 8_192
 
 // This is for a string that's written in a formula.
 pub const max_string_length = 255
@@ -10,11 +14,23 @@ pub const max_string_length = 255
 // Excel nests calls 64 deep, and we may put one more around a reference.
 pub const max_nesting = 63
 
+// Says why a spreadsheet couldn't hold a cell, if it couldn't.
+pub fn defect(cell: Cell) -> Reason? {
+  match cell {
+    :number(number) if not is_valid_number(number) => :bad_number
+    :date(date) if not 1900 <= date.year <= 9999 => :bad_date
+    :text(text) if is_longer(text, max_text_length) => :text_too_long
+    :formula(formula) if is_longer(formula, max_formula_length) => :formula_too_long
+    else => none
+  }
+}
+
 // This is false for NaN too.
 pub fn is_valid_number(number: F64) -> Bool { number.abs() < 1e308 }
 
 pub fn is_valid_sheet_name(name: Str) -> Bool {
-  1 <= length(name) <= max_sheet_name_length
+  not name.is_empty()
+    and not is_longer(name, max_sheet_name_length)
     and not name.bytes.any(byte => byte < ' ' or `\/?*[]:`.has(byte))
     and not name.starts_with("'")
     and not name.ends_with("'")
@@ -22,11 +38,13 @@ pub fn is_valid_sheet_name(name: Str) -> Bool {
 }
 
 // Excel measures text in UTF-16 units, so most emoji count twice.
-pub fn length(text: Str) -> Int {
+pub fn is_longer(text: Str, limit: Size) -> Bool {
+  if text.size <= limit { return false }
+
   var units = 0
   for char in text.chars {
     units += if Int(char) > 0xffff { 2 } else { 1 }
   }
 
-  units
+  units > limit
 }

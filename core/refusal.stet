@@ -1,6 +1,7 @@
 // Why a workbook can't be built, and which part of its description is at fault.
 
 import ./address { max_columns, max_rows }
+import ./limits { max_formula_length, max_text_length }
 
 pub data Refusal { place: Place, reason: Reason }
 
@@ -23,6 +24,10 @@ pub type Reason =
   | unknown_column(Text)
   | ambiguous_name(Text)
   | circular(List<Place>)  // Each reads the next, and the last reads the first.
+  | bad_number
+  | bad_date
+  | text_too_long
+  | formula_too_long
   | too_many_rows
   | too_many_columns
 
@@ -59,6 +64,10 @@ pub Reason is Shown {
       :ambiguous_name(name) => "{name} is both a column and a named cell"
       :circular(cycle) =>
         "it's circular: " + (cycle + cycle.first_items(1)).map(place => "{place}").join(" -> ")
+      :bad_number => "a number has to be finite, and between -1e308 and 1e308"
+      :bad_date => "a date has to be in the years 1900 to 9999"
+      :text_too_long => "a cell holds at most {max_text_length.with_commas()} characters"
+      :formula_too_long => "a formula has at most {max_formula_length.with_commas()} characters"
       :too_many_rows => "a sheet has only {max_rows.with_commas()} rows"
       :too_many_columns => "a sheet has only {max_columns.with_commas()} columns"
     }

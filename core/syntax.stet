@@ -113,7 +113,7 @@ fn read_number(edit input: Scanner) -> Text {
 fn read_string(edit input: Scanner) -> Text {
   start = input.offset()
   text = read_enclosed(edit input, '"')
-  if limits.length(text) > limits.max_string_length {
+  if limits.is_longer(text, limits.max_string_length) {
     fail input.error_at(start, "a string can have at most {limits.max_string_length} characters")
   }
 

@@ -66,7 +66,7 @@ test "strings and nesting stop at a spreadsheet's limits" {
 }
 
 test "a quoted string is read as one string, whatever it holds" (text: Text) {
-  if limits.length(text) <= 255 {
+  if not limits.is_longer(text, 255) {
     expect parse(quote_string(text)) == [:verbatim(quote_string(text))]
   }
 }

@@ -1,0 +1,67 @@
+import formulas { Block, Column, NamedCell, Refusal, Table, Value }
+import time
+import ./helpers { build_blocks }
+
+fn holding(value: Value) -> Block {
+  :table(Table { name: "t", columns: [Column { name: "a" }], rows: [[:blank], [value]] })
+}
+
+test "a number that a spreadsheet can't hold is refused" {
+  number = each(F64.nan(), F64.infinity(), -F64.infinity(), 1e308)
+  expect build_blocks([holding(:number(number))]) fails Refusal {
+    place: :row("t", 1),
+    reason: :bad_number,
+  }
+
+  expect build_blocks([:cells([NamedCell.input("x", :number(number))])]) fails Refusal {
+    place: :cell("x"),
+    reason: :bad_number,
+  }
+}
+
+test "dates start in 1900" {
+  _ = build_blocks([holding(:date(time.Date { year: 1900, month: 1, day: 1 }))])
+  _ = build_blocks([holding(:date(time.Date { year: 9999, month: 12, day: 31 }))])
+  expect build_blocks([
+    holding(:date(time.Date { year: 1899, month: 12, day: 31 })),
+  ]) fails Refusal { reason: :bad_date, .. }
+}
+
+test "text is refused rather than cut short, wherever it is" {
+  longest = "é".repeat(32_767)
+  _ = build_blocks([:note(longest), holding(:text(longest))])
+
+  plain = Table { name: "t", columns: [Column { name: "a" }], rows: [[:text(longest)]] }
+  block: Block = each(
+    :note(longest + "e"),
+    :cells([NamedCell.input("x", :blank, label: longest + "e")]),
+    holding(:text(longest + "e")),
+    :table(Table { ..plain, columns: [Column { name: longest + "e" }] }),
+    :table(Table { ..plain, group_by: ["a"] }),  // The subtotal's label adds a word.
+  )
+
+  expect build_blocks([block]) fails Refusal { reason: :text_too_long, .. }
+}
+
+test "a formula's length is measured once its names are addresses" {
+  // With its =, this is 8,192 characters long until its references reach row 10.
+  columns = [Column { name: "amount" }, Column { name: "b", formula: "1" + "+amount".repeat(2730) }]
+  table = Table { name: "t", columns, rows: List.filled(8, [Value.blank]) }
+  _ = build_blocks([:table(table)])
+  expect build_blocks([
+    :table(Table { ..table, rows: List.filled(9, [Value.blank]) }),
+  ]) fails Refusal { place: :row("t", 8), reason: :formula_too_long }
+}
+
+test "a table can reach column XFD, and its margin counts" {
+  columns = List.filled_by(16_384, at => Column { name: "c{at}", formula: "c16383" })
+  var table = Table { name: "t", columns, rows: [[:blank]] }
+  table.columns[16_383].formula = none
+  expect build_blocks([:table(table)]).sheets[0].rows[1].cells[0] == :formula("=XFD2")
+
+  table.columns[0].total = :sum
+  expect build_blocks([:table(table)]) fails Refusal {
+    place: :table("t"),
+    reason: :too_many_columns,
+  }
+}
