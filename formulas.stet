@@ -22,6 +22,7 @@ pub type Content = design.Content
 pub type Table = design.Table
 pub type Column = design.Column
 pub type Aggregate = functions.Aggregate
+pub type Dialect = functions.Dialect
 pub type Value = cell.Value
 
 // What you get back.
@@ -39,10 +40,11 @@ pub type Refusal = refusal.Refusal
 pub type Place = refusal.Place
 pub type Reason = refusal.Reason
 
-// Places the blocks, and returns the contents of every cell.
-pub fn build(sheets: [Sheet]) -> Workbook fails Refusal {
+// Places the blocks, and returns the contents of every cell. Pass :xlsx if the formulas will go
+// straight into an .xlsx file.
+pub fn build(sheets: [Sheet], dialect: Dialect = :typed) -> Workbook fails Refusal {
   layout = Layout.of(sheets)
-  resolved = resolve_all(layout)
+  resolved = resolve_all(layout, dialect)
   refuse_cycles(resolved)
   fill(layout, resolved)
 }

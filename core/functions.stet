@@ -29,6 +29,15 @@ pub table on_numbered_rows(aggregate: Aggregate) -> (Str, Str, Str) {
   :counta  => ("COUNTIFS(", `,"<>",`, `,">0")`)
 }
 
+// An .xlsx file spells the functions that Excel added after 2007 with a prefix, which nobody types.
+pub type Dialect = typed | xlsx
+
+// Returns what goes before the text from `on_numbered_rows`.
+pub table prefix(dialect: Dialect, aggregate: Aggregate) -> Str {
+  :xlsx | :min or :max => "_xlfn."
+  _     | _            => ""
+}
+
 pub data Arity { least: Int, most: Int }
 
 // Returns how many single values a function takes. The name has to be in upper case.

@@ -2,7 +2,7 @@
 
 import ./address { ColumnNumber }
 import ./formula { Formula, Reference }
-import ./functions { Aggregate, on_numbered_rows }
+import ./functions { Aggregate, Dialect, on_numbered_rows, prefix }
 import ./layout { Layout, PlacedTable, is_grouped, margin_column }
 import ./quoting { quote_sheet_name }
 import ./refusal { Place, Reason, Refusal }
@@ -16,11 +16,11 @@ pub data Resolved { formula: Formula = Formula {}, reads: List<(Place, Reach)> =
 pub type Reach = rows_above | this_row_and_above | any_row
 
 // Returns the formula of every named cell and column that has one.
-pub fn resolve_all(layout: Layout) -> Map<Place, Resolved> fails Refusal {
+pub fn resolve_all(layout: Layout, dialect: Dialect) -> Map<Place, Resolved> fails Refusal {
   var all = Map<Place, Resolved>()
   for name, placed in layout.cells {
     :formula(source) = placed.cell.content else continue
-    scope = Scope { layout, place: :cell(name), sheet: placed.sheet, table: none }
+    scope = Scope { layout, dialect, place: :cell(name), sheet: placed.sheet, table: none }
     all[scope.place] = scope.resolve(source)
   }
 
@@ -29,6 +29,7 @@ pub fn resolve_all(layout: Layout) -> Map<Place, Resolved> fails Refusal {
       source = column.formula else continue
       scope = Scope {
         layout,
+        dialect,
         place: :column(name, column.name),
         sheet: placed.sheet,
         table: placed,
@@ -42,7 +43,13 @@ pub fn resolve_all(layout: Layout) -> Map<Place, Resolved> fails Refusal {
 }
 
 // Where a formula stands, which decides what its names mean.
-type Scope { layout: read Layout, place: Place, sheet: Size, table: read PlacedTable? }
+type Scope {
+  layout: read Layout,
+  dialect: Dialect,
+  place: Place,
+  sheet: Size,
+  table: read PlacedTable?,
+}
 
 fn Scope.refusal(self, take reason: Reason) -> Refusal { Refusal { place: @place, reason } }
 
@@ -134,7 +141,7 @@ fn Scope.add_aggregate(
   index = @use_column(edit out, table, name.column, span.reach)
   if table.has_subtotals_in(index) {
     (before, between, after) = on_numbered_rows(aggregate)
-    out.formula.add(before)
+    out.formula.add(prefix(@dialect, aggregate) + before)
     @add_range(edit out, table, table.column_number(index), span)
     out.formula.add(between)
     @add_range(edit out, table, margin_column, span)

@@ -1,4 +1,4 @@
-import formulas { Column, NamedCell, Refusal, Table, Value }
+import formulas { Column, NamedCell, Refusal, Sheet, Table, Value }
 import ./helpers { build_blocks, lines }
 
 test "a total row follows the data, and no range takes it in" {
@@ -80,6 +80,15 @@ test "every aggregate skips subtotals, in the columns that have them" {
   )
 
   expect build_blocks([:table(by_region(source))]).sheets[0].rows[1].cells[3] == :formula(formula)
+}
+
+test "in an .xlsx file, MINIFS and MAXIFS have a prefix" {
+  table = by_region(`running_min(amount) & running_max(amount) & running_sum(amount) & "MAXIFS("`)
+  book = formulas.build([Sheet { name: "Main", blocks: [:table(table)] }], :xlsx)
+  ranges = `(C$2:C2,A$2:A2,">0")`
+  expect book.sheets[0].rows[1].cells[3] == :formula(
+    `=_xlfn.MINIFS` + ranges + "&_xlfn.MAXIFS" + ranges + "&SUMIFS" + ranges + `&"MAXIFS("`
+  )
 }
 
 test "only equal values share a group, and its label is always text" {
