@@ -31,6 +31,7 @@ pub type Grid = grid.Grid
 pub type Row = grid.Row
 pub type RowKind = grid.RowKind
 pub type Cell = cell.Cell
+pub type Area = grid.Area
 pub type Address = address.Address
 pub type RowNumber = address.RowNumber
 pub type ColumnNumber = address.ColumnNumber

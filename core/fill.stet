@@ -1,11 +1,11 @@
 // Fills in the cells of a layout.
 
-import ./address { RowNumber }
+import ./address { Address, RowNumber }
 import ./cell { Cell, Value }
 import ./design { Table, value_indexes }
 import ./formula { Formula, Reference }
 import ./functions { Aggregate }
-import ./grid { Grid, Row, RowKind, Workbook }
+import ./grid { Area, Grid, Row, RowKind, Workbook }
 import ./grouping { Subtotal }
 import ./layout { Layout, PlacedCell, PlacedTable, has_margin, is_grouped }
 import ./limits
@@ -24,7 +24,24 @@ pub fn fill(layout: Layout, formulas: Map<Place, Resolved>) -> Workbook fails Re
 
   for _, placed in layout.cells { fill_cell(edit sheets[placed.sheet], placed, formulas) }
   for _, placed in layout.tables { fill_table(edit sheets[placed.sheet], placed, formulas) }
-  Workbook { sheets }
+  Workbook { sheets, areas: areas(layout) }
+}
+
+fn areas(layout: Layout) -> Map<Place, Area> {
+  var all = Map<Place, Area>()
+  for name, placed in layout.cells {
+    all[:cell(name)] = Area { sheet: placed.sheet, first: placed.address, last: placed.address }
+  }
+
+  for name, placed in layout.tables {
+    for index, column in placed.table.columns {
+      first = Address { row: placed.first_row(), column: placed.column_number(index) }
+      last = Address { ..first, row: placed.last_row }
+      all[:column(name, column.name)] = Area { sheet: placed.sheet, first, last }
+    }
+  }
+
+  all
 }
 
 // Every row of the workbook comes through here.

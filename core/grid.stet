@@ -2,8 +2,18 @@
 
 import ./address { Address }
 import ./cell { Cell }
+import ./refusal { Place }
 
-pub data Workbook { sheets: List<Grid> }
+pub data Workbook {
+  sheets: List<Grid>,
+
+  // Where each named cell and each column ended up, for formats and charts. A column's area leaves
+  // out its heading and its table's last total, but not the subtotals.
+  areas: Map<Place, Area>,
+}
+
+// `sheet` is an index into the workbook's sheets.
+pub data Area { sheet: Size, first: Address, last: Address }
 
 // `rows[0].cells[0]` is A1. A row is only as wide as the block that it's in.
 pub data Grid { name: Text, rows: List<Row> }

@@ -31,6 +31,16 @@ test "blocks go one below another, with an empty row between them" {
   expect grid.get(Address { row: 9, column: 1 }) == :blank
 }
 
+test "the workbook says where each name ended up" {
+  book = formulas.build([
+    Sheet { name: "Inputs", blocks: [:note("Rates"), :cells([NamedCell.input("rate", :blank)])] },
+    Sheet { name: "Stock", blocks: [:table(Table { ..stock(), group_by: ["item"] })] },
+  ])
+
+  expect book.areas.map((place, area) => "{place} {area.sheet} {area.first}:{area.last}")
+    == ["cell rate 0 B3:B3", "column stock.item 1 B2:B5", "column stock.count 1 C2:C5"]
+}
+
 fn empty_sheet(name: Str) -> Sheet { Sheet { name, blocks: [] } }
 
 test "a sheet's name has to be one that a spreadsheet accepts" {
