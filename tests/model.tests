@@ -1,0 +1,299 @@
+// Generates workbooks, and compares what a spreadsheet makes of their text with what their
+// formulas mean, worked out here by name and with no layout.
+
+import formulas {
+  Address, Aggregate, Block, Column, NamedCell, Place, Refusal, Sheet, Table, Value, Workbook,
+}
+import ./spreadsheet { Circular, Reading, Spreadsheet, aggregate, arithmetic, copy_down }
+
+// There are two tables, t0 and t1, and two named cells, x0 and x1. Each table has two columns of
+// keys, then c0 with values, and then c1 to c3 with formulas.
+type Which = Int where 0 <= it <= 1
+type ColumnIndex = Int where 0 <= it <= 3
+type UpToTwo = Int where 0 <= it <= 2
+
+type Operand =
+  | constant(u8)
+  | cell(Which)
+  | whole(Aggregate, Which, ColumnIndex)
+  | column(ColumnIndex)
+  | running(Aggregate, ColumnIndex)
+  | previous(ColumnIndex, ColumnIndex)
+
+data Difference { left: Operand, right: Operand }
+
+type Amount = blank | word | small(i8) | positive(u8)
+
+data Record { outer: UpToTwo, inner: Which, amount: Amount }
+
+data TableDesign {
+  sheet: Which,
+  levels: UpToTwo,
+  differences: [Difference; 3],
+  totals: [Aggregate?; 4],
+  counts_keys: Bool,
+  records: List<Record>,
+}
+
+data Design { tables: [TableDesign; 2], cells: [Difference; 2], cell_sheets: [Which; 2] }
+
+// Writing a design for the package.
+
+// A named cell has no row, so there the operands that need one stand for 1.
+fn source(operand: Operand, is_in_table: Bool) -> Text {
+  match operand {
+    :constant(number) => "{number}"
+    :cell(which) => "x{which}"
+    :whole(function, which, column) => "{function.name}(t{which}.c{column})"
+    :column(_) | :running(_, _) | :previous(_, _) if not is_in_table => "1"
+    :column(column) => "c{column}"
+    :running(function, column) => "running_{function.name}(c{column})"
+    :previous(column, start) => "previous(c{column}, c{start})"
+  }
+}
+
+fn Difference.source(self, is_in_table: Bool) -> Text {
+  "{source(@left, is_in_table)} - {source(@right, is_in_table)}"
+}
+
+fn Record.values(self) -> List<Value> {
+  amount: Value = match @amount {
+    :blank => :blank
+    :word => :text("=A1")
+    :small(number) => :number(F64(number))
+    :positive(number) => :number(F64(number))
+  }
+
+  [:text("Shop {@outer}"), :number(F64(@inner)), amount]
+}
+
+fn TableDesign.block(self, name: Str) -> Block {
+  var columns: List<Column> = [
+    Column { name: "outer", total: if @counts_keys { :counta } else { none } },
+    Column { name: "inner" },
+    Column { name: "c0", total: @totals[0] },
+  ]
+
+  for at, difference in @differences {
+    columns.push(Column {
+      name: "c{at + 1}",
+      formula: difference.source(true),
+      total: @totals[at + 1],
+    })
+  }
+
+  keys: List<Text> = ["outer", "inner"]
+  :table(Table {
+    name,
+    columns,
+    rows: @records.map(record => record.values()),
+    group_by: keys[..@levels],
+  })
+}
+
+fn Design.build(self) -> Workbook {
+  var sheets: List<Sheet> = [
+    Sheet { name: "A1", blocks: [] },
+    Sheet { name: `B2's "C3"!`, blocks: [] },
+  ]
+  for which in 0..2 {
+    sheets[@tables[which].sheet].blocks.push(@tables[which].block("t{which}"))
+    cell = NamedCell.computed("x{which}", @cells[which].source(false))
+    sheets[@cell_sheets[which]].blocks.push(:cells([cell]))
+  }
+
+  formulas.build(sheets)
+}
+
+// What a design means.
+
+// A position counts a table's data rows, in the order that they're shown.
+type Spot = cell(Int) | row(Int, Int, Int)  // A table, a column and a position.
+
+data Model { design: Design, known: Map<Spot, Reading?> = Map() }
+
+fn TableDesign.same_group(self, a: Int, b: Int, levels: Int) -> Bool {
+  (levels < 1 or @records[a].outer == @records[b].outer)
+    and (levels < 2 or @records[a].inner == @records[b].inner)
+}
+
+// Returns the index of the record at each position.
+fn TableDesign.order(self) -> List<Int> {
+  all = List.filled_by(@records.size, at => Int(at))
+  all.sorted_by(
+    a => (
+      all.find_where(b => @same_group(a, b, min(@levels, 1))) else 0,
+      all.find_where(b => @same_group(a, b, @levels)) else 0,
+    )
+  )
+}
+
+fn Model.value(edit self, spot: Spot) -> Reading {
+  if @known.get(spot) is some(known) { return known else fail Circular {} }
+  @known[spot] = none
+
+  value: Reading = match spot {
+    :cell(which) => @difference(@design.cells[which], spot)
+    :row(which, 0, position) => {
+      table = @design.tables[which]
+      match table.records[table.order()[position]].amount {
+        :blank => :blank
+        :word => :text
+        :small(number) => :number(F64(number))
+        :positive(number) => :number(F64(number))
+      }
+    }
+    :row(which, column, _) => @difference(@design.tables[which].differences[column - 1], spot)
+  }
+
+  @known[spot] = value
+  value
+}
+
+fn Model.difference(edit self, difference: Difference, spot: Spot) -> Reading {
+  left = @operand(difference.left, spot)
+  arithmetic(left, '-', @operand(difference.right, spot))
+}
+
+fn Model.operand(edit self, operand: Operand, spot: Spot) -> Reading {
+  match (operand, spot) {
+    (:constant(number), _) => :number(F64(number))
+    (:cell(which), _) => @value(:cell(which))
+    (:whole(function, which, column), _) =>
+      @over(function, which, column, positions(@design.tables[which].records.size))
+    (_, :cell(_)) => :number(1.0)
+    (:column(column), :row(which, _, at)) => @value(:row(which, column, at))
+    (:running(function, column), :row(which, _, at)) =>
+      @over(function, which, column, positions(at + 1))
+    (:previous(_, start), :row(which, _, 0)) => @value(:row(which, start, 0))
+    (:previous(column, start), :row(which, _, at)) => {
+      _ = @value(:row(which, start, at))  // Every row's formula names it, so it can close a cycle.
+      @value(:row(which, column, at - 1))
+    }
+  }
+}
+
+fn positions(count: Size) -> List<Int> { List.filled_by(count, at => Int(at)) }
+
+fn Model.over(edit self, function: Aggregate, which: Int, column: Int, rows: [Int]) -> Reading {
+  aggregate(function.name.upper_ascii(), rows.map(at => @value(:row(which, column, at))))
+}
+
+// Whether some cell would depend on itself if the tables had five rows, which is enough for any
+// cycle among three formulas.
+fn is_circular(take design: Design) -> Bool {
+  for edit table in design.tables {
+    table.records = List.filled(5, Record { outer: 0, inner: 0, amount: :blank })
+  }
+
+  var model = Model { design }
+  for which in 0..2 {
+    _ = model.value(:cell(which)) catch _ { return true }
+    for column in 1..4 {
+      _ = model.over(:sum, which, column, positions(5)) catch _ { return true }
+    }
+  }
+
+  false
+}
+
+// Comparing the two.
+
+// Most generated designs are circular. This checks each verdict, and takes out one operand of the
+// formula that's blamed, until what's left is accepted.
+fn build_without_cycles(edit design: Design) -> Workbook {
+  loop {
+    book = design.build() catch Refusal { place, reason: :circular(_) } {
+      expect is_circular(design)
+      edit blamed = design.formula_at(place)
+      expect blamed.left is not :constant(_) or blamed.right is not :constant(_)
+      blamed = Difference { left: blamed.right, right: :constant(1) }
+      continue
+    }
+
+    expect not is_circular(design)
+    return book
+  }
+}
+
+fn Design.formula_at(self, place: Place) -> edit Difference {
+  match place {
+    :cell(name) => @cells[number_in(name)]
+    :column(table, name) => @tables[number_in(table)].differences[number_in(name) - 1]
+    else => panic("only a formula can be circular")
+  }
+}
+
+fn number_in(name: Str) -> Int { name[1..].to_int() else panic("it's a letter and a digit") }
+
+fn area_of(book: Workbook, place: Place) -> formulas.Area {
+  book.areas.get(place) else panic("every name has an area")
+}
+
+fn check_column(edit sheet: Spreadsheet, edit model: Model, which: Int, column: Int) {
+  table = model.design.tables[which]
+  order = table.order()
+  area = area_of(sheet.book, :column("t{which}", "c{column}"))
+  grid = sheet.book.sheets[area.sheet]
+
+  var position = 0, subtotals = 0, totals = 0
+  for row in area.first.row..=min(area.last.row + 1, grid.rows.size) {
+    address = Address { ..area.first, row }
+    rows = match grid.rows[row - 1].kind {
+      :data(index) => {
+        expect index == order[position]
+        expect sheet.value(area.sheet, address) == model.value(:row(which, column, position))
+        position += 1
+        continue
+      }
+      :subtotal(level) => {
+        subtotals += 1
+        positions(order.size)
+          .filter(at => table.same_group(order[at], order[position - 1], level + 1))
+      }
+      :total => {
+        totals += 1
+        positions(order.size)
+      }
+      else => continue
+    }
+
+    expect sheet.value(area.sheet, address) == match table.totals[column] {
+      some(function) => model.over(function, which, column, rows)
+      none => :blank
+    }
+  }
+
+  outer_groups = Set.of(table.records.map(record => record.outer)).size
+  inner_groups = Set.of(table.records.map(record => (record.outer, record.inner))).size
+  expect subtotals == [0, outer_groups, outer_groups + inner_groups][table.levels]
+  expect position == order.size and (totals == 1 or table.totals[column] is none)
+}
+
+test "a design is refused only if it's circular, and otherwise every cell has the right value" (
+  generated: Design,
+) {
+  var design = copy generated
+  var sheet = Spreadsheet { book: build_without_cycles(edit design) }
+  var model = Model { design }
+  for which in 0..2 {
+    area = area_of(sheet.book, :cell("x{which}"))
+    expect sheet.value(area.sheet, area.first) == model.value(:cell(which))
+    for column in 0..4 { check_column(edit sheet, edit model, which, column) }
+  }
+}
+
+test "copying a column's formula down gives the formula of every later row" (generated: Design) {
+  var design = copy generated
+  book = build_without_cycles(edit design)
+  for place, area in book.areas {
+    grid = book.sheets[area.sheet]
+    :formula(first) = grid.get(area.first) else continue
+    for row in area.first.row..=area.last.row {
+      if place is :column(_, _) and grid.rows[row - 1].kind is :data(_) {
+        expect grid.get(Address { ..area.first, row })
+          == :formula(copy_down(first, row - area.first.row))
+      }
+    }
+  }
+}
