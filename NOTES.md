@@ -1,7 +1,9 @@
 # Notes
 
 ## Open questions
-- **Which spreadsheet?** SPEC.md names none. Formulas are written in Excel's English syntax, with A1 references and commas, and Excel's limits apply.
+- **Which spreadsheet?** SPEC.md names none. Formulas are written in Excel's English syntax, with A1 references and commas, and Excel's limits apply. `min` or `max` of a column that has subtotals uses MINIFS or MAXIFS, which need Excel 2019.
+- **What does copying down mean at a subtotal row?** We take it that a column's formula can be copied to any other data row of that column, across subtotals. That costs a grouped table an extra column of row numbers.
+- **Should unsorted rows be gathered?** They are, so that no group gets two partial subtotals. A running sum follows the rows as they're shown, and not as they were given.
 
 ## What must always hold
 1. Every name in a formula leads to the cell that holds it, on whichever sheet that is.
@@ -10,3 +12,16 @@
 4. No cell depends on itself. A circular reference is refused.
 5. Plain text never becomes a formula, and a sheet name or a string never escapes from its quotes.
 6. A workbook that a spreadsheet couldn't hold is refused, and nothing is cut to fit.
+
+## Other rules
+- Names of tables, columns and cells are case-sensitive. Names of functions and sheets aren't.
+- Tables' names are unique in the workbook, and so are named cells'. A formula is refused if it uses a name that's both a column of its table and a named cell.
+- A design is circular if it would be with enough rows, or in a branch that isn't taken, so new data never makes it so.
+- A formula may begin with `=`. Its parentheses nest at most 63 deep, and a string in it has at most 255 characters.
+- A reference to another sheet always quotes that sheet's name.
+- Grouping compares values exactly, so "a" and "A" are different groups, as are 1 and "1".
+- A subtotal is labeled with its group's value, or "(blank)", and then the table's `total_label`, which is "Total" by default and also labels the last row.
+- A grouped table always has subtotal rows and a total row. Any other has a total row if some column has a total, and gets the extra column on its left if the first one does.
+- Filtering rows in the spreadsheet changes a grouped table's total rows, which use SUBTOTAL, and no other formula.
+- A table with no rows keeps one empty row, so its sums are 0 and its averages are the spreadsheet's #DIV/0!.
+- Numbers are floats, as in a spreadsheet, and have to be finite and below 1e308 in size. Dates run from 1900 to 9999.
