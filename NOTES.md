@@ -19,7 +19,7 @@
 - A design is circular if it would be with enough rows, or in a branch that isn't taken, so new data never makes it so.
 - A formula may begin with `=`. Its parentheses nest at most 63 deep, and a string in it has at most 255 characters.
 - A reference to another sheet always quotes that sheet's name.
-- Grouping compares values exactly, so "a" and "A" are different groups, as are 1 and "1".
+- Grouping compares values exactly, so "a" and "A" are different groups, as are 1 and "1". `group_by` can't name a column twice.
 - A subtotal is labeled with its group's value, or "(blank)", and then the table's `total_label`, which is "Total" by default and also labels the last row.
 - A grouped table always has subtotal rows and a total row. Any other has a total row if some column has a total, and gets the extra column on its left if the first one does.
 - Filtering rows in the spreadsheet changes a grouped table's total rows, which use SUBTOTAL, and no other formula.

@@ -133,6 +133,15 @@ pub fn is_grouped(table: Table) -> Bool { not table.group_by.is_empty() }
 
 // Returns each row's keys. A key is its value's entry, which no other value shares.
 fn group_keys(table: Table, column_indexes: Map<Text, Size>) -> List<List<Text>> {
+  var seen = Set<Text>()
+  for name in table.group_by {
+    if seen.has(name) {
+      fail Refusal { place: :table(table.name), reason: :repeated_group(name) }
+    }
+
+    seen.add(name)
+  }
+
   indexes = value_indexes(table.columns)
   key_indexes = table.group_by.map(name => {
     refusal = Refusal { place: :table(table.name), reason: :bad_group(name) }

@@ -18,6 +18,7 @@ pub type Reason =
   | no_columns
   | wrong_row_size(Size)  // How many values the row should have.
   | bad_group(Text)
+  | repeated_group(Text)
   | bad_formula(Size, Text)  // A byte offset into the formula, and what's wrong there.
   | unknown_name(Text)
   | unknown_table(Text)
@@ -57,6 +58,7 @@ pub Reason is Shown {
       :no_columns => "it has no columns"
       :wrong_row_size(size) => "it should have {size.with_noun("value", "values")}"
       :bad_group(name) => "it can't be grouped by {name}, which isn't a column of its values"
+      :repeated_group(name) => "it's grouped by {name} twice"
       :bad_formula(offset, message) => "at offset {offset} of its formula, {message}"
       :unknown_name(name) => "nothing that its formula can see is named {name}"
       :unknown_table(name) => "there's no table named {name}"

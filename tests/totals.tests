@@ -114,3 +114,9 @@ test "rows can only be grouped by a column of values" {
     reason: :bad_group(name),
   }
 }
+
+test "rows can't be grouped by the same column twice" {
+  expect build_blocks([
+    :table(Table { ..by_region("1"), group_by: ["region", "amount", "region"] }),
+  ]) fails Refusal { place: :table("sales"), reason: :repeated_group("region") }
+}
