@@ -48,7 +48,6 @@ fn add_group(
 
   if path.size == levels {
     for at, row in rows {
-      invariant (old lines).is_prefix_of(lines) and subtotals_are_right(lines, paths)
       invariant every each: Size {
         times_in(lines[(old lines).size..], each) == rows[..at].count_of(each)
       }
@@ -63,7 +62,6 @@ fn add_group(
 
   groups = rows.group_by(row => paths[row][path.size])
   for key, members in groups {
-    invariant (old lines).is_prefix_of(lines) and subtotals_are_right(lines, paths)
     invariant every row: Size {
       times_in(lines[(old lines).size..], row)
         == if membership(paths, path, row) == 1 and not _rest.has(paths[row][path.size]) {

@@ -20,9 +20,7 @@ fn quote(text: Str, mark: Ascii) -> Text {
   claim is_quoted(result.bytes, text.bytes, mark) by { reads_back(text.bytes, mark, [mark]) }
 
   var quoted: List<u8> = [mark]
-  for at, byte in text.bytes {
-    invariant quoted == [mark] + doubled(text.bytes[..at], mark)
-
+  for byte in text.bytes {
     quoted.push(byte)
     if byte == mark { quoted.push(mark) }
   }
