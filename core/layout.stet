@@ -36,6 +36,7 @@ pub data PlacedTable {
 }
 
 pub fn Layout.of(sheets: [Sheet]) -> Layout fails Refusal {
+  if sheets.is_empty() { fail Refusal { place: :workbook, reason: :no_sheets } }
   check_sheet_names(sheets)
 
   var layout = Layout {}

@@ -6,6 +6,7 @@ import ./limits { max_formula_length, max_text_length }
 pub data Refusal { place: Place, reason: Reason }
 
 pub type Place =
+  | workbook
   | sheet(Text)
   | cell(Text)
   | table(Text)
@@ -13,6 +14,7 @@ pub type Place =
   | row(Text, Size)     // The table's name, and an index into the rows that it was given.
 
 pub type Reason =
+  | no_sheets
   | bad_sheet_name
   | duplicate_name
   | no_columns
@@ -39,6 +41,7 @@ pub Refusal is Shown {
 pub Place is Shown {
   fn text(self) -> Text {
     match self {
+      :workbook => "the workbook"
       :sheet(name) => "sheet {name}"
       :cell(name) => "cell {name}"
       :table(name) => "table {name}"
@@ -51,6 +54,7 @@ pub Place is Shown {
 pub Reason is Shown {
   fn text(self) -> Text {
     match self {
+      :no_sheets => "it has no sheets"
       :bad_sheet_name =>
         "a sheet's name needs 1 to 31 characters, with no control character, none of "
           + `\ / ? * [ ] : and no ' at either end, and can't be History`

@@ -43,6 +43,12 @@ test "the workbook says where each name ended up" {
 
 fn empty_sheet(name: Str) -> Sheet { Sheet { name, blocks: [] } }
 
+test "a workbook needs a sheet, though that may be empty" {
+  expect formulas.build([]) fails Refusal { place: :workbook, reason: :no_sheets }
+  expect "{Refusal { place: :workbook, reason: :no_sheets }}" == "the workbook: it has no sheets"
+  expect formulas.build([empty_sheet("Main")]).sheets.map(grid => grid.rows.size) == [0]
+}
+
 test "a sheet's name has to be one that a spreadsheet accepts" {
   name = each("", "a/b", `a\b`, "a?", "a*", "[a", "a]", "a:b", "'a", "a'", "a\nb", "HISTORY")
   expect formulas.build([empty_sheet(name)]) fails Refusal {
