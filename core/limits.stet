@@ -11,7 +11,8 @@ pub const max_formula_length = 8_192
 // This is for a string that's written in a formula.
 pub const max_string_length = 255
 
-// Excel nests calls 64 deep, and we may put one more around a reference.
+// This counts every pair of parentheses in a formula as it's written. Excel nests calls 64 deep,
+// and the innermost may become two, as previous(a) and count(a) can.
 pub const max_nesting = 63
 
 // Says why a spreadsheet couldn't hold a cell, if it couldn't.

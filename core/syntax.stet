@@ -45,8 +45,6 @@ pub fn parse(source: Str) -> List<Term> fails scan.ParseError {
 }
 
 fn read_expression(edit input: Scanner, edit terms: List<Term>) {
-  max_depth limits.max_nesting + 1
-
   read_operand(edit input, edit terms)
   while eat_operator(edit input) is some(operator) {
     terms.push(:verbatim(operator))
@@ -76,10 +74,8 @@ fn keep(edit input: Scanner, edit terms: List<Term>, symbol: Str) -> Bool {
 }
 
 fn read_primary(edit input: Scanner, edit terms: List<Term>) {
-  if keep(edit input, edit terms, "(") {
-    read_expression(edit input, edit terms)
-    input.expect_token(")")
-    terms.push(:verbatim(")"))
+  if input.eat_token("(") {
+    read_parentheses(edit input, edit terms, "", input.offset())
     return
   }
 
@@ -143,17 +139,30 @@ fn read_word(edit input: Scanner, edit terms: List<Term>) {
 
   upper = word.upper_ascii()
   if input.eat_token("(") {
-    if upper == "PREVIOUS" {
-      terms.push(read_previous(edit input))
-    } else if read_column_call(edit input, word.lower_ascii()) is some(term) {
-      terms.push(term)
-    } else {
-      read_call(edit input, edit terms, upper, start)
-    }
+    read_parentheses(edit input, edit terms, upper, start)
   } else if upper == "TRUE" or upper == "FALSE" {
     terms.push(:verbatim(upper))
   } else {
     terms.push(:name(word))
+  }
+}
+
+// Reads on from just after an opening parenthesis. `function` is the word before it, if any, which
+// began at `start`. Every pair comes through here, so that each counts toward the limit.
+fn read_parentheses(edit input: Scanner, edit terms: List<Term>, function: Str, start: Size) {
+  max_depth limits.max_nesting
+
+  if function.is_empty() {
+    terms.push(:verbatim("("))
+    read_expression(edit input, edit terms)
+    input.expect_token(")")
+    terms.push(:verbatim(")"))
+  } else if function == "PREVIOUS" {
+    terms.push(read_previous(edit input))
+  } else if read_column_call(edit input, function.lower_ascii()) is some(term) {
+    terms.push(term)
+  } else {
+    read_call(edit input, edit terms, function, start)
   }
 }
 

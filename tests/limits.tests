@@ -1,4 +1,4 @@
-import formulas { Block, Column, NamedCell, Refusal, Table, Value }
+import formulas { Aggregate, Block, Column, NamedCell, Refusal, Table, Value }
 import time
 import ./helpers { build_blocks }
 
@@ -63,5 +63,47 @@ test "a table can reach column XFD, and its margin counts" {
   expect build_blocks([:table(table)]) fails Refusal {
     place: :table("t"),
     reason: :too_many_columns,
+  }
+}
+
+// Returns how deep a formula's parentheses go. It mustn't have any in quotes.
+fn depth_of(formula: Str) -> Int {
+  var depth = 0, deepest = 0
+  for byte in formula.bytes {
+    depth += Int(byte == '(') - Int(byte == ')')
+    deepest = max(deepest, depth)
+  }
+
+  deepest
+}
+
+test "parentheses go 63 deep, so that calls go at most 64 deep once names are resolved" {
+  function = each(Aggregate.all).name
+  operand = each(
+    "a",
+    "pi()",
+    "previous(a)",
+    "previous(a, previous(a))",
+    "previous(a, {function}(a))",
+    "{function}(t.a)",
+    "running_{function}(a)",
+  )
+
+  group_by: List<Text> = each([], ["a"])
+  levels = 63 - depth_of(operand)
+  deepest = "abs(".repeat(levels) + operand + ")".repeat(levels)
+  var table = Table {
+    name: "t",
+    columns: [Column { name: "a", total: :sum }, Column { name: "b", formula: deepest }],
+    rows: [[:blank]],
+    group_by,
+  }
+
+  expect 63 <= depth_of(build_blocks([:table(table)]).sheets[0].rows[1].cells[2].entry()) <= 64
+
+  table.columns[1].formula = "abs({deepest})"
+  expect build_blocks([:table(table)]) fails Refusal {
+    reason: :bad_formula(_, "parentheses can be at most 63 deep"),
+    ..,
   }
 }
