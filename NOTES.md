@@ -15,7 +15,7 @@
 
 ## Other rules
 - Names of tables, columns and cells are case-sensitive. Names of functions and sheets aren't.
-- Tables' names are unique in the workbook, and so are named cells'. A formula is refused if it uses a name that's both a column of its table and a named cell.
+- Tables' names are unique in the workbook, and so are named cells'. If a name is both a column of a formula's table and a named cell, it's refused where it could mean either, as in `price * 2`. Where only a column can go, as in `sum(price)`, `running_sum(price)` or `previous(price)`, it means the column.
 - A design is circular if it would be with enough rows, or in a branch that isn't taken, so new data never makes it so.
 - A formula may begin with `=`. Its parentheses nest at most 63 deep, and a string in it has at most 255 characters.
 - A reference to another sheet always quotes that sheet's name.

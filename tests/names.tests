@@ -61,6 +61,22 @@ test "a name has to mean exactly one thing" {
   ]) fails Refusal { place: :column("orders", "tax"), reason: :ambiguous_name("price") }
 }
 
+test "a name that a column and a cell share means the column, where only a column can go" {
+  cell = formulas.Block.cells([NamedCell.input("price", :blank)])
+  (source, formula) = each(
+    ("sum(price)", "=SUM($A$2:$A$3)"),
+    ("running_sum(price)", "=SUM(A$2:A2)"),
+    ("previous(price)", "=IF(ROW(A1)=ROW(A$1),0,A1)"),
+  )
+
+  expect build_blocks([:table(orders(source)), cell]).sheets[0].rows[1].cells[1]
+    == :formula(formula)
+  expect build_blocks([
+    :table(orders(each("sum(price, 1)", "previous(tax, price)"))),
+    cell,
+  ]) fails Refusal { reason: :ambiguous_name("price"), .. }
+}
+
 test "a mistake in a formula is refused, even in a table with no rows" {
   message = {
     _ = build_blocks([:table(Table { ..orders("price *"), rows: [] })])
