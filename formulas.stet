@@ -51,7 +51,15 @@ pub fn build(sheets: [Sheet], dialect: Dialect = :typed) -> Workbook fails Refus
 }
 
 // Returns text as a string that can go in a formula, whatever it holds.
-pub fn quote_string(text: Str) -> Text { quoting.quote_string(text) }
+pub fn quote_string(text: Str) -> Text {
+  claim quoting.is_quoted(result.bytes, text.bytes, '"', '"')
+
+  quoting.quote_string(text)
+}
 
 // Returns a column's or a cell's name as it can go in a formula, whatever it holds.
-pub fn quote_name(name: Str) -> Text { "[{name.replace("]", "]]")}]" }
+pub fn quote_name(name: Str) -> Text {
+  claim quoting.is_quoted(result.bytes, name.bytes, '[', ']')
+
+  quoting.quote_name(name)
+}

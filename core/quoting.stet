@@ -2,24 +2,34 @@
 
 // Returns a string as it's written in a formula.
 pub fn quote_string(text: Str) -> Text {
-  claim is_quoted(result.bytes, text.bytes, '"')
+  claim is_quoted(result.bytes, text.bytes, '"', '"')
 
-  quote(text, '"')
+  quote(text, '"', '"')
 }
 
 // Returns a sheet's name as it's written in a reference. Quotes are always allowed, so this doesn't
 // try to tell which names need them, as "Q1" and "R2C2" do.
 pub fn quote_sheet_name(name: Str) -> Text {
-  claim is_quoted(result.bytes, name.bytes, '\'')
+  claim is_quoted(result.bytes, name.bytes, '\'', '\'')
 
-  quote(name, '\'')
+  quote(name, '\'', '\'')
 }
 
-fn quote(text: Str, mark: Ascii) -> Text {
-  claim result.bytes == [mark] + doubled(text.bytes, mark) + [mark]
-  claim is_quoted(result.bytes, text.bytes, mark) by { reads_back(text.bytes, mark, [mark]) }
+// Returns a column's or a cell's name as it's written in a formula that has yet to be resolved.
+pub fn quote_name(name: Str) -> Text {
+  claim is_quoted(result.bytes, name.bytes, '[', ']')
 
-  var quoted: List<u8> = [mark]
+  quote(name, '[', ']')
+}
+
+// `mark` is the closing one, which is doubled wherever the text has it.
+fn quote(text: Str, opening: Ascii, mark: Ascii) -> Text {
+  claim result.bytes == [opening] + doubled(text.bytes, mark) + [mark]
+  claim is_quoted(result.bytes, text.bytes, opening, mark) by {
+    reads_back(text.bytes, mark, [mark])
+  }
+
+  var quoted: List<u8> = [opening]
   for byte in text.bytes {
     quoted.push(byte)
     if byte == mark { quoted.push(mark) }
@@ -35,9 +45,9 @@ spec fn doubled(text: [u8], mark: u8) -> [u8] {
 }
 
 // Whether a spreadsheet reads all of `written` as one quoted piece, and finds `text` in it.
-spec fn is_quoted(written: [u8], text: [u8], mark: u8) -> Bool {
+pub spec fn is_quoted(written: [u8], text: [u8], opening: u8, mark: u8) -> Bool {
   written.size >= 2
-    and written[0] == mark
+    and written[0] == opening
     and contents(written[1..], mark) == text
     and unread(written[1..], mark) == [mark]
 }

@@ -38,3 +38,20 @@ test "text that looks like a formula stays text" {
 }
 
 test "any text stays text" (text: Text) { check_stays_text(each("", "=") + text) }
+
+fn formula_for(source: Str) -> Cell {
+  cells: List<NamedCell> = [NamedCell.input("secret", :blank), NamedCell.computed("x", source)]
+  build_blocks([:cells(cells)]).sheets[0].rows[1].cells[1]
+}
+
+expect formulas.quote_name("[a]]b") == "[[a]]]]b]"
+
+test "a quoted string can't end early and read a cell" {
+  expect formula_for(formulas.quote_string(`"&secret&"`)) == :formula(`="""&secret&"""`)
+}
+
+test "any text that's short enough can go in a formula as a string" (text: Text) {
+  short = text.first_bytes(250) + each("", `"`)
+  expect formula_for(formulas.quote_string(short) + "&secret")
+    == :formula(`="` + short.replace(`"`, `""`) + `"&$B$1`)
+}
