@@ -6,7 +6,6 @@ import ./design { Table, value_indexes }
 import ./formula { Formula, Reference }
 import ./functions { Aggregate }
 import ./grid { Area, Grid, Row, RowKind, Workbook }
-import ./grouping { Subtotal }
 import ./layout { Layout, PlacedCell, PlacedTable, has_margin, is_grouped }
 import ./limits
 import ./refusal { Place, Refusal }
@@ -88,9 +87,10 @@ fn fill_table(edit grid: Grid, placed: PlacedTable, formulas: Map<Place, Resolve
         table_row(placed, :data(index), :number(F64(row_count)), cells)
       }
       :subtotal(subtotal) => {
-        label = "{group_name(subtotal)} {placed.table.total_label}"
+        level = subtotal.path.size - 1
+        label = "{subtotal.path[level].label()} {placed.table.total_label}"
         first = placed.first_row() + subtotal.first_line
-        total_row(placed, :subtotal(subtotal.path.size - 1), label, first, number - 1)
+        total_row(placed, :subtotal(level), label, first, number - 1)
       }
     }
 
@@ -137,11 +137,6 @@ fn total_row(
 // That's exactly their subtotals, since no other formula is given that function.
 fn total_call(table: Table, aggregate: Aggregate) -> Text {
   if is_grouped(table) { "SUBTOTAL({aggregate.subtotal_code}," } else { "{aggregate.function}(" }
-}
-
-fn group_name(subtotal: Subtotal) -> Str {
-  key = subtotal.path[subtotal.path.size - 1]
-  if key.is_empty() { "(blank)" } else { key.trim_prefix("'") }
 }
 
 fn sources_of(table: Table, formulas: Map<Place, Resolved>) -> List<Source> {

@@ -1,15 +1,17 @@
 // Gathers a table's rows into groups, and puts a subtotal after each group.
 
+import ./key { Key }
+
 // One line of a table's body. A data line has an index into the rows that the table was given.
 pub type Line = data(Size) | subtotal(Subtotal)
 
 // It covers the lines from `first_line` to the one above it. `path` has its group's key, after the
 // keys of the groups around that one.
-pub data Subtotal { path: List<Text>, first_line: Size }
+pub data Subtotal { path: List<Key>, first_line: Size }
 
 // `paths` has each row's keys, from the outermost group inward, and each has `levels` of them.
 // Groups come in the order that they first appear, and rows keep their order within a group.
-pub fn arrange(paths: [List<Text>], levels: Size) -> List<Line> {
+pub fn arrange(paths: [List<Key>], levels: Size) -> List<Line> {
   require paths.all(path => path.size == levels)
 
   // Every row is there exactly once, and each subtotal covers its own group's rows and no others.
@@ -25,13 +27,7 @@ pub fn arrange(paths: [List<Text>], levels: Size) -> List<Line> {
 }
 
 // Adds the lines of one group, apart from its own subtotal.
-fn add_group(
-  edit lines: List<Line>,
-  paths: [List<Text>],
-  levels: Size,
-  path: [Text],
-  rows: [Size],
-) {
+fn add_group(edit lines: List<Line>, paths: [List<Key>], levels: Size, path: [Key], rows: [Size]) {
   decreases levels - path.size
 
   proved require path.size <= levels and every each in paths { each.size == levels }
@@ -94,7 +90,7 @@ fn add_group(
   }
 }
 
-proof fn push_keeps_subtotals(lines: [Line], line: Line, paths: [List<Text>]) {
+proof fn push_keeps_subtotals(lines: [Line], line: Line, paths: [List<Key>]) {
   require subtotals_are_right(lines, paths)
   require if line is :subtotal(subtotal) {
     subtotal.first_line <= lines.size and every row: Size {
@@ -110,11 +106,11 @@ spec fn times_in(lines: [Line], row: Size) -> Int {
 }
 
 // This is 1 for a row that's in the group, and 0 for any other.
-spec fn membership(paths: [List<Text>], group: [Text], row: Size) -> Int {
+spec fn membership(paths: [List<Key>], group: [Key], row: Size) -> Int {
   if row < paths.size and group.is_prefix_of(paths[row]) { 1 } else { 0 }
 }
 
-spec fn subtotals_are_right(lines: [Line], paths: [List<Text>]) -> Bool {
+spec fn subtotals_are_right(lines: [Line], paths: [List<Key>]) -> Bool {
   every at, line in lines {
     if line is :subtotal(subtotal) {
       subtotal.first_line <= at and every row: Size {

@@ -1,10 +1,11 @@
 // Each path is written as a word, with a letter for each key.
 fn arranged(words: [Str], levels: Size) -> Text {
-  paths = words.map(word => word.char_list().map(char => "{char}"))
+  paths = words.map(word => word.char_list().map(char => Key.text("{char}")))
   arrange(paths, levels)
     .map(line => match line {
       :data(row) => "{row}"
-      :subtotal(subtotal) => "{subtotal.path.join("")}@{subtotal.first_line}"
+      :subtotal(subtotal) =>
+        "{subtotal.path.map(key => key.label()).join("")}@{subtotal.first_line}"
     })
     .join(" ")
 }

@@ -2,9 +2,9 @@
 
 import unicode
 import ./address { Address, ColumnNumber, RowNumber, max_columns }
-import ./cell { Cell }
 import ./design { NamedCell, Sheet, Table, value_indexes }
 import ./grouping { Line, arrange }
+import ./key { Key }
 import ./limits
 import ./refusal { Refusal }
 
@@ -132,8 +132,8 @@ pub fn has_margin(table: Table) -> Bool { is_grouped(table) or table.columns[0].
 
 pub fn is_grouped(table: Table) -> Bool { not table.group_by.is_empty() }
 
-// Returns each row's keys. A key is its value's entry, which no other value shares.
-fn group_keys(table: Table, column_indexes: Map<Text, Size>) -> List<List<Text>> {
+// Returns each row's keys, from the outermost group inward.
+fn group_keys(table: Table, column_indexes: Map<Text, Size>) -> List<List<Key>> {
   var seen = Set<Text>()
   for name in table.group_by {
     if seen.has(name) {
@@ -150,7 +150,7 @@ fn group_keys(table: Table, column_indexes: Map<Text, Size>) -> List<List<Text>>
     indexes[column] else fail refusal
   })
 
-  table.rows.map(row => key_indexes.map(at => Cell.of(row[at]).entry()))
+  table.rows.map(row => key_indexes.map(at => Key.of(row[at])))
 }
 
 fn index_columns(table: Table) -> Map<Text, Size> {

@@ -1,4 +1,5 @@
 import formulas { Column, NamedCell, Refusal, Sheet, Table, Value }
+import time
 import ./helpers { build_blocks, lines }
 
 test "a total row follows the data, and no range takes it in" {
@@ -105,6 +106,37 @@ test "only equal values share a group, and its label is always text" {
   grid = build_blocks([:table(Table { ..by_region("1"), rows })]).sheets[0]
   expect grid.rows.filter(row => row.kind is :subtotal(_)).map(row => row.cells[0])
     == ["1", "1", "(blank)", "=A1", "a", "A"].map(name => formulas.Cell.text("{name} Total"))
+}
+
+test "dates, truth values and numbers are grouped apart, and apart from text that looks like them" {
+  keys: List<Value> = [
+    :date(time.Date { year: 2027, month: 1, day: 7 }),
+    :date(time.Date { year: 2027, month: 1, day: 8 }),
+    :text("2027-01-07"),
+    :bool(true),
+    :bool(false),
+    :text("TRUE"),
+    :number(0.0),
+    :number(0.1 + 0.2),
+    :number(0.3),
+    :blank,
+    :text(""),
+    :text("(blank)"),
+  ]
+
+  names = [
+    "2027-01-07", "2027-01-08", "2027-01-07", "TRUE", "FALSE", "TRUE", "0", "0.30000000000000004",
+    "0.3", "(blank)", "", "(blank)",
+  ]
+
+  var rows: List<List<Value>> = (keys + keys).map(key => [key, :blank])
+  rows[keys.size + 6][0] = :number(-0.0)
+  grid = build_blocks([:table(Table { ..by_region("1"), rows })]).sheets[0]
+  for at, name in names {
+    group = grid.rows[1 + 3 * at..4 + 3 * at]
+    expect group.map(row => row.kind) == [:data(at), :data(keys.size + at), :subtotal(0)]
+    expect group[2].cells[0] == :text("{name} Total")
+  }
 }
 
 test "rows can only be grouped by a column of values" {
