@@ -21,6 +21,11 @@ pub fn arrange(paths: [List<Key>], levels: Size) -> List<Line> {
 
   claim subtotals_are_right(result, paths)
 
+  // Each group has exactly one subtotal, and there are no others.
+  claim every group: List<Key> {
+    subtotals_of(result, group) == if is_group_inside(paths, [], group) { 1 } else { 0 }
+  }
+
   var lines = List<Line>()
   add_group(edit lines, paths, levels, [], List.filled_by(paths.size, row => Size(row)))
   lines
@@ -41,11 +46,19 @@ fn add_group(edit lines: List<Line>, paths: [List<Key>], levels: Size, path: [Ke
   }
 
   claim subtotals_are_right(lines, paths)
+  claim every group: List<Key> {
+    subtotals_of(lines, group)
+      == subtotals_of(old lines, group) + if is_group_inside(paths, path, group) { 1 } else { 0 }
+  }
 
   if path.size == levels {
     for at, row in rows {
       invariant every each: Size {
         times_in(lines[(old lines).size..], each) == rows[..at].count_of(each)
+      }
+
+      invariant every group: List<Key> {
+        subtotals_of(lines, group) == subtotals_of(old lines, group)
       }
 
       spec before = lines
@@ -57,6 +70,15 @@ fn add_group(edit lines: List<Line>, paths: [List<Key>], levels: Size, path: [Ke
   }
 
   groups = rows.group_by(row => paths[row][path.size])
+  prove every group: List<Key> {
+    if is_group_inside(paths, path, group) { groups.has(group[path.size]) }
+  } by {
+    if paths.find_where(each => group.is_prefix_of(each)) is some(row) {
+      prove rows.count_of(Size(row)) == 1
+      prove rows.has(Size(row))
+    }
+  }
+
   for key, members in groups {
     invariant every row: Size {
       times_in(lines[(old lines).size..], row)
@@ -67,10 +89,27 @@ fn add_group(edit lines: List<Line>, paths: [List<Key>], levels: Size, path: [Ke
         }
     }
 
+    invariant every group: List<Key> {
+      subtotals_of(lines, group)
+        == subtotals_of(old lines, group)
+          + if is_group_inside(paths, path, group) and not _rest.has(group[path.size]) {
+            1
+          } else {
+            0
+          }
+    }
+
     subtotal = Subtotal { path: path + [key], first_line: lines.size }
     prove every row: Size {
       membership(paths, subtotal.path, row)
         == if membership(paths, path, row) == 1 and paths[row][path.size] == key { 1 } else { 0 }
+    }
+
+    prove membership(paths, subtotal.path, members[0]) == 1
+    prove is_group_inside(paths, path, subtotal.path)
+    prove every group: List<Key> {
+      (is_group_inside(paths, path, group) and group[path.size] == key)
+        == (group == subtotal.path or is_group_inside(paths, subtotal.path, group))
     }
 
     spec start = lines
@@ -118,4 +157,15 @@ spec fn subtotals_are_right(lines: [Line], paths: [List<Key>]) -> Bool {
       }
     }
   }
+}
+
+spec fn subtotals_of(lines: [Line], group: [Key]) -> Int {
+  lines.count(line => line is :subtotal(subtotal) and subtotal.path == group)
+}
+
+// Whether some row is in this group, which is at any depth inside the outer one.
+spec fn is_group_inside(paths: [List<Key>], outer: [Key], group: [Key]) -> Bool {
+  outer.size < group.size
+    and outer.is_prefix_of(group)
+    and any path in paths { group.is_prefix_of(path) }
 }
