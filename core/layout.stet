@@ -1,8 +1,10 @@
 // Decides where every block goes, so that names can then be turned into addresses.
 
+part layout_rules
+
 import unicode
-import ./address { Address, ColumnNumber, RowNumber, max_columns }
-import ./design { NamedCell, Sheet, Table, value_indexes }
+import ./address { Address, ColumnNumber, RowNumber, max_columns, max_rows }
+import ./design { Block, Column, NamedCell, Sheet, Table, value_indexes }
 import ./grouping { Line, arrange }
 import ./key { Key }
 import ./limits
@@ -25,52 +27,106 @@ pub data PlacedNote { text: Str, sheet: Size, row: RowNumber }
 
 pub data PlacedCell { cell: read NamedCell, sheet: Size, address: Address }
 
-pub data PlacedTable {
-  table: read Table,
-  sheet: Size,
-  heading_row: RowNumber,
-  lines: List<Line>,    // These start just below the headings.
-  last_row: RowNumber,  // The last one above the total row.
-  total_row: RowNumber?,
-  column_indexes: Map<Text, Size>,
+pub type PlacedTable {
+  pub readonly table: read Table,
+  pub readonly sheet: Size,
+  pub readonly heading_row: RowNumber,
+  pub readonly lines: List<Line>,    // These start just below the headings.
+  pub readonly last_row: RowNumber,  // The last one above the total row.
+  pub readonly total_row: RowNumber?,
+  pub readonly column_indexes: Map<Text, Size>,
 }
+  claim 0 < @table.columns.size and @table.columns.size + Int(has_margin(@table)) <= max_columns
+  claim @last_row == @heading_row + max(@lines.size, 1)
+  claim match @total_row {
+    some(row) => row == @last_row + 1
+    none => not is_grouped(@table) and every column in @table.columns { column.total is none }
+  }
+  claim indexes_columns(@column_indexes, @table.columns)
 
 pub fn Layout.of(sheets: [Sheet]) -> Layout fails Refusal {
+  claim if succeeds { result.is_sound() and result.is_of(sheets) }
+
   if sheets.is_empty() { fail Refusal { place: :workbook, reason: :no_sheets } }
   check_sheet_names(sheets)
 
-  var layout = Layout {}
+  var layout = Layout { sheets: sheets.map(sheet => PlacedSheet { name: sheet.name }) }
   for index, sheet in sheets {
-    var placed = PlacedSheet { name: sheet.name }
-    for block in sheet.blocks {
-      match block {
-        :note(text) =>
-          layout.notes.push(PlacedNote { text, sheet: index, row: placed.add_block(1) })
-        :cells(cells) => if not cells.is_empty() {
-          top = placed.add_block(cells.size)
-          for offset, cell in cells {
-            if layout.cells.has(cell.name) {
-              fail Refusal { place: :cell(cell.name), reason: :duplicate_name }
-            }
-
-            address = Address { row: top + offset, column: 2 }
-            layout.cells[cell.name] = PlacedCell { cell, sheet: index, address }
-          }
-        }
-        :table(table) => {
-          if layout.tables.has(table.name) {
-            fail Refusal { place: :table(table.name), reason: :duplicate_name }
-          }
-
-          layout.tables[table.name] = place_table(table, index, edit placed)
-        }
-      }
+    invariant layout.is_sound() and layout.has_only(sheets)
+    invariant every done in 0..index {
+      every block in sheets[done].blocks { layout.has(done, block) }
     }
 
-    layout.sheets.push(placed)
+    spec start = layout
+    for at, block in sheet.blocks {
+      invariant layout.is_sound() and layout.has_only(sheets) and layout.extends(start)
+      invariant every done in 0..at { layout.has(index, sheet.blocks[done]) }
+
+      spec before = layout
+      layout.add(index, block)
+      proof adds_only_its_own(before, layout, sheets, index, at)
+    }
   }
 
   layout
+}
+
+fn Layout.add(edit self, sheet: Size, block: Block) {
+  from block
+  proved require @is_sound()
+
+  claim if succeeds { @is_sound() and @extends(old self) }
+  claim if succeeds { @has(sheet, block) and @adds_only(old self, sheet, block) }
+
+  spec before = self
+  match block {
+    :note(text) => {
+      row = @sheets[sheet].add_block(1)
+      @notes.push(PlacedNote { text, sheet, row })
+      proof stays_sound(before, self, :note(before.notes.size))
+      prove @notes[before.notes.size].text == text
+    }
+    :cells(cells) => if not cells.is_empty() { @add_cells(sheet, cells) }
+    :table(table) => {
+      if @tables.has(table.name) {
+        fail Refusal { place: :table(table.name), reason: :duplicate_name }
+      }
+
+      @tables[table.name] = place_table(table, sheet, edit @sheets[sheet])
+      proof stays_sound(before, self, :table(table.name))
+    }
+  }
+}
+
+fn Layout.add_cells(edit self, sheet: Size, cells: [NamedCell]) {
+  from cells
+  proved require @is_sound()
+
+  claim if succeeds {
+    @is_sound() and @extends(old self) and identical(@tables, old @tables)
+  }
+
+  claim if succeeds {
+    @has_cells(sheet, cells) and @adds_only_cells(old self, sheet, cells)
+  }
+
+  top = @sheets[sheet].add_block(cells.size)
+  for offset, cell in cells {
+    invariant @is_sound() and @extends(old self)
+    invariant @has_cells(sheet, cells[..offset]) and @adds_only_cells(old self, sheet, cells)
+    invariant every owner: Owner {
+      if @extent(owner) is some(extent) and extent.sheet == sheet { extent.bottom < top + offset }
+    }
+
+    if @cells.has(cell.name) {
+      fail Refusal { place: :cell(cell.name), reason: :duplicate_name }
+    }
+
+    spec before = self
+    address = Address { row: top + offset, column: 2 }
+    @cells[cell.name] = PlacedCell { cell, sheet, address }
+    proof stays_sound(before, self, :cell(cell.name))
+  }
 }
 
 fn check_sheet_names(sheets: [Sheet]) {
@@ -154,8 +210,12 @@ fn group_keys(table: Table, column_indexes: Map<Text, Size>) -> List<List<Key>> 
 }
 
 fn index_columns(table: Table) -> Map<Text, Size> {
+  claim if succeeds { indexes_columns(result, table.columns) }
+
   var indexes = Map<Text, Size>()
   for index, column in table.columns {
+    invariant indexes_columns(indexes, table.columns[..index])
+
     if indexes.has(column.name) {
       fail Refusal { place: :column(table.name, column.name), reason: :duplicate_name }
     }
