@@ -3,7 +3,7 @@
 import ./address { Address, RowNumber }
 import ./cell { Cell, Value }
 import ./design { Table, value_indexes }
-import ./formula { Formula, Reference }
+import ./formula { Formula, Piece, Range, Reference, close, comma }
 import ./functions { Aggregate }
 import ./grid { Area, Grid, Row, RowKind, Workbook }
 import ./layout { Layout, PlacedCell, PlacedTable, has_margin, is_grouped }
@@ -119,14 +119,10 @@ fn total_row(
   for index, column in placed.table.columns {
     aggregate = column.total else continue
     number = placed.column_number(index)
-
-    var formula = Formula {}
-    formula.add(total_call(placed.table, aggregate))
-    formula.add_range(
-      Reference { column: number, row: first, anchor: :relative },
-      Reference { column: number, row: last, anchor: :relative },
-    )
-    formula.add(")")
+    top = Reference { column: number, row: first, anchor: :relative }
+    range = Range { first: top, last: Reference { ..top, row: last } }
+    var formula = Formula()
+    formula.add(total_call(placed.table, aggregate, :range(range)))
     cells[number - 1] = :formula(formula.text())
   }
 
@@ -135,8 +131,12 @@ fn total_row(
 
 // SUBTOTAL skips each cell that calls SUBTOTAL itself, so a total can span the groups inside it.
 // That's exactly their subtotals, since no other formula is given that function.
-fn total_call(table: Table, aggregate: Aggregate) -> Text {
-  if is_grouped(table) { "SUBTOTAL({aggregate.subtotal_code}," } else { "{aggregate.function}(" }
+fn total_call(table: Table, aggregate: Aggregate, range: Piece) -> List<Piece> {
+  if is_grouped(table) {
+    [:call("SUBTOTAL"), :number(aggregate.subtotal_code), comma, range, close]
+  } else {
+    [:call(aggregate.function), range, close]
+  }
 }
 
 fn sources_of(table: Table, formulas: Map<Place, Resolved>) -> List<Source> {

@@ -1,6 +1,7 @@
 // A formula whose names have been resolved to cells.
 
 import ./address { ColumnNumber, RowNumber, column_letters, max_rows }
+import ./quoting { quote_sheet_name, quote_string }
 
 // Says which parts of a reference are written with a $, and so stay put when it's copied.
 pub table Anchor | holds_column: Bool | holds_row: Bool {
@@ -12,41 +13,96 @@ pub table Anchor | holds_column: Bool | holds_row: Bool {
 
 pub data Reference { column: ColumnNumber, row: RowNumber, anchor: Anchor }
 
-// Verbatim text is everything that copying leaves alone, including a sheet's name and a string.
-pub type Piece = verbatim(Text) | reference(Reference)
+// One cell, or all those from `first` to `last`. With no sheet, they're on the formula's own.
+pub data Range { sheet: Text? = none, first: Reference, last: Reference? = none }
 
-pub data Formula { pieces: List<Piece> = [] }
+// Only a range names any cells, so copying leaves the other pieces alone.
+pub type Piece =
+  | symbol(Symbol)
+  | number(Numeral)
+  | string(Text)  // It's put in quotes when it's written.
+  | truth(Bool)
+  | call(FunctionName)  // This includes the opening parenthesis.
+  | range(Range)
 
-pub fn Formula.add(edit self, text: Str) { @pieces.push(:verbatim(text)) }
+// An operator such as <= is two of these.
+pub type Symbol = Ascii
+  where it is '+' | '-' | '*' | '/' | '^' | '%' | '&' | '=' | '<' | '>' | '(' | ')' | ','
 
-pub fn Formula.add_reference(edit self, reference: Reference) {
-  @pieces.push(:reference(reference))
+pub type Numeral = Text where is_numeral(it)
+
+pub type FunctionName = Text where is_function_name(it)
+
+fn is_numeral(text: Str) -> Bool {
+  text.size > 0
+    and text[0] is '0'..='9' | '.'
+    and text[text.size - 1] != 'E'
+    and every at in 1..text.size {
+      text[at] is '0'..='9' | '.' | 'E' or (text[at] is '+' | '-' and text[at - 1] == 'E')
+    }
 }
 
-pub fn Formula.add_between(edit self, before: Str, reference: Reference, after: Str) {
-  @add(before)
-  @add_reference(reference)
-  @add(after)
+fn is_function_name(text: Str) -> Bool {
+  text.size > 0
+    and text[0] is 'A'..='Z' | '_'
+    and text.bytes.all(byte => byte is 'A'..='Z' | 'a'..='z' | '0'..='9' | '_' | '.')
 }
 
-pub fn Formula.add_range(edit self, first: Reference, last: Reference) {
-  @add_reference(first)
-  @add(":")
-  @add_reference(last)
+pub const comma: Piece = :symbol(',')
+pub const close: Piece = :symbol(')')
+
+pub type Formula { pub readonly pieces: List<Piece> = [] }
+
+pub fn Formula.new() -> Formula { Formula {} }
+
+pub fn Formula.add(edit self, pieces: [Piece]) {
+  for piece in pieces {
+    if @pieces.last() is some(last) and would_merge(last, piece) {
+      panic("an operator, a comma or a closing parenthesis follows each operand")
+    }
+
+    @pieces.push(piece)
+  }
+}
+
+// Whether two pieces might be read as one, as 1 and E5 would, or LOG10 and a parenthesis.
+fn would_merge(first: Piece, second: Piece) -> Bool {
+  first is not :symbol(_) | :call(_) and not (second is :symbol(symbol) and symbol != '(')
 }
 
 // Returns the text of this formula after it has been copied down by some rows. A column's formula
 // is only ever resolved for its first row, and every other row gets a copy from here.
 pub fn Formula.text(self, rows_down: Size = 0) -> Text {
   var text = "="
-  for piece in @pieces {
-    match piece {
-      :verbatim(verbatim) => text.add(verbatim)
-      :reference(reference) => text.add(reference.copied_down(rows_down).text())
+  for piece in @pieces { piece.write(edit text, rows_down) }
+  text
+}
+
+fn Piece.write(self, edit text: Text, rows_down: Size) {
+  match self {
+    :symbol(symbol) => text.push(symbol)
+    :number(numeral) => text.add(numeral)
+    :string(string) => text.add(quote_string(string))
+    :truth(is_true) => text.add(if is_true { "TRUE" } else { "FALSE" })
+    :call(function) => {
+      text.add(function)
+      text.push('(')
     }
+    :range(range) => range.write(edit text, rows_down)
+  }
+}
+
+fn Range.write(self, edit text: Text, rows_down: Size) {
+  if @sheet is some(name) {
+    text.add(quote_sheet_name(name))
+    text.push('!')
   }
 
-  text
+  @first.copied_down(rows_down).write(edit text)
+  if @last is some(last) {
+    text.push(':')
+    last.copied_down(rows_down).write(edit text)
+  }
 }
 
 fn Reference.copied_down(self, rows: Size) -> Reference {
@@ -55,8 +111,9 @@ fn Reference.copied_down(self, rows: Size) -> Reference {
   if @anchor.holds_row { self } else { Reference { ..self, row: @row + rows } }
 }
 
-pub fn Reference.text(self) -> Text {
-  column_mark = if @anchor.holds_column { "$" } else { "" }
-  row_mark = if @anchor.holds_row { "$" } else { "" }
-  "{column_mark}{column_letters(@column)}{row_mark}{@row}"
+fn Reference.write(self, edit text: Text) {
+  if @anchor.holds_column { text.push('$') }
+  text.add(column_letters(@column))
+  if @anchor.holds_row { text.push('$') }
+  text.add_int(@row)
 }

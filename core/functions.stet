@@ -4,39 +4,45 @@
 // Some must never be added. INDIRECT and OFFSET reach cells that the check for circular references
 // can't see, and SUBTOTAL or AGGREGATE would hide a row from its column's total.
 
+import ./formula { Piece, close, comma }
+
 // The functions that can be applied to a column. As in a spreadsheet, `count` counts numbers, and
 // `counta` counts cells that aren't blank. The code tells SUBTOTAL which one to apply.
-pub table Aggregate | function: Str | subtotal_code: Int {
-  sum               | "SUM"         | 9
-  average           | "AVERAGE"     | 1
-  min               | "MIN"         | 5
-  max               | "MAX"         | 4
-  count             | "COUNT"       | 2
-  counta            | "COUNTA"      | 3
+pub table Aggregate | function: Str | subtotal_code: Str {
+  sum               | "SUM"         | "9"
+  average           | "AVERAGE"     | "1"
+  min               | "MIN"         | "5"
+  max               | "MAX"         | "4"
+  count             | "COUNT"       | "2"
+  counta            | "COUNTA"      | "3"
 }
 
-// Returns the text that goes before, between and after two ranges, to apply an aggregate to just
-// those cells of the first that have a row number beside them in the second.
+// Returns a call that applies an aggregate to just those cells of one range that have a row number
+// beside them in another.
 //
 // SUBTOTAL would be shorter, but a spreadsheet takes any cell that calls it for a subtotal, and
 // would leave that cell out of its own column's totals.
-pub table on_numbered_rows(aggregate: Aggregate) -> (Str, Str, Str) {
-  :sum     => ("SUMIFS(", ",", `,">0")`)
-  :average => ("AVERAGEIFS(", ",", `,">0")`)
-  :min     => ("MINIFS(", ",", `,">0")`)
-  :max     => ("MAXIFS(", ",", `,">0")`)
-  :count   => ("SUMPRODUCT(ISNUMBER(", ")*ISNUMBER(", "))")
-  :counta  => ("COUNTIFS(", `,"<>",`, `,">0")`)
+pub fn on_numbered_rows(
+  aggregate: Aggregate,
+  dialect: Dialect,
+  values: Piece,
+  numbers: Piece,
+) -> List<Piece> {
+  if_numbered: List<Piece> = [comma, numbers, comma, :string(">0"), close]
+  prefix = if dialect is :xlsx { "_xlfn." } else { "" }
+  match aggregate {
+    :sum => [Piece.call("SUMIFS"), values] + if_numbered
+    :average => [Piece.call("AVERAGEIFS"), values] + if_numbered
+    :min => [Piece.call(prefix + "MINIFS"), values] + if_numbered
+    :max => [Piece.call(prefix + "MAXIFS"), values] + if_numbered
+    :counta => [Piece.call("COUNTIFS"), values, comma, :string("<>")] + if_numbered
+    :count => [Piece.call("SUMPRODUCT"), :call("ISNUMBER"), values, close]
+      + [Piece.symbol('*'), :call("ISNUMBER"), numbers, close, close]
+  }
 }
 
 // An .xlsx file spells the functions that Excel added after 2007 with a prefix, which nobody types.
 pub type Dialect = typed | xlsx
-
-// Returns what goes before the text from `on_numbered_rows`.
-pub table prefix(dialect: Dialect, aggregate: Aggregate) -> Str {
-  :xlsx | :min or :max => "_xlfn."
-  _     | _            => ""
-}
 
 pub data Arity { least: Int, most: Int }
 

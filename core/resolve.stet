@@ -1,15 +1,14 @@
 // Turns the names in each formula into references.
 
 import ./address { ColumnNumber }
-import ./formula { Formula, Reference }
-import ./functions { Aggregate, Dialect, on_numbered_rows, prefix }
+import ./formula { Formula, Piece, Range, Reference, close, comma }
+import ./functions { Aggregate, Dialect, on_numbered_rows }
 import ./layout { Layout, PlacedTable, is_grouped, margin_column }
-import ./quoting { quote_sheet_name }
 import ./refusal { Place, Reason, Refusal }
 import ./syntax { ColumnName, Term }
 
 // A column's formula is the one for its first row.
-pub data Resolved { formula: Formula = Formula {}, reads: List<(Place, Reach)> = [] }
+pub data Resolved { formula: Formula = Formula(), reads: List<(Place, Reach)> = [] }
 
 // Which cells of a column one cell of a formula may read. Between a named cell and anything else,
 // there are no rows to compare, so that's always `any_row`.
@@ -66,7 +65,7 @@ fn Scope.resolve(self, source: Str) -> Resolved {
 fn Scope.add_terms(self, edit out: Resolved, terms: [Term]) {
   for term in terms {
     match term {
-      :verbatim(text) => out.formula.add(text)
+      :verbatim(piece) => out.formula.add([piece])
       :name(name) => @add_name(edit out, name)
       :aggregate(aggregate, name) => @add_aggregate(edit out, aggregate, name, :all_rows)
       :previous(column, start) => @add_previous(edit out, column, start)
@@ -82,18 +81,15 @@ fn Scope.add_name(self, edit out: Resolved, name: Str) {
     if @layout.cells.has(name) { fail @refusal(:ambiguous_name(name)) }
 
     column = table.column_number(@use_column(edit out, table, name, :this_row_and_above))
-    out.formula.add_reference(Reference { column, row: table.first_row(), anchor: :relative })
+    first = Reference { column, row: table.first_row(), anchor: :relative }
+    out.formula.add([:range(Range { first })])
     return
   }
 
   placed = @layout.cells.get(name) else fail @refusal(:unknown_name(name))
   out.reads.push((:cell(name), :any_row))
-  @add_sheet(edit out, placed.sheet)
-  out.formula.add_reference(Reference {
-    column: placed.address.column,
-    row: placed.address.row,
-    anchor: :absolute,
-  })
+  first = Reference { column: placed.address.column, row: placed.address.row, anchor: :absolute }
+  out.formula.add([:range(Range { sheet: @sheet_name(placed.sheet), first })])
 }
 
 // The first row, and a row below a subtotal, can't just read the cell above. They can't have
@@ -101,26 +97,26 @@ fn Scope.add_name(self, edit out: Resolved, name: Str) {
 fn Scope.add_previous(self, edit out: Resolved, name: Str, start: [Term]) {
   table = @table else fail @refusal(:unknown_column(name))
   column = table.column_number(@use_column(edit out, table, name, :rows_above))
-  heading = Reference { column, row: table.heading_row, anchor: :row }
-  above = Reference { ..heading, anchor: :relative }
+  top = Reference { column, row: table.heading_row, anchor: :row }
+  up_one = Reference { ..top, anchor: :relative }
 
   if is_grouped(table.table) {
     // As in IF($A2=1,start,LOOKUP($A2-1,$A$1:$A1,C$1:C1)), where column A numbers the data rows.
-    number = Reference { column: margin_column, row: table.first_row(), anchor: :column }
-    number_above = Reference { ..number, row: table.heading_row }
-    out.formula.add_between("IF(", number, "=1,")
+    margin = Reference { column: margin_column, row: table.heading_row, anchor: :column }
+    number = Piece.range(Range { first: Reference { ..margin, row: table.first_row() } })
+    numbers = Piece.range(Range { first: Reference { ..margin, anchor: :absolute }, last: margin })
+    values = Piece.range(Range { first: top, last: up_one })
+    out.formula.add([:call("IF"), number, :symbol('='), :number("1"), comma])
     @add_terms(edit out, start)
-    out.formula.add_between(",LOOKUP(", number, "-1,")
-    out.formula.add_range(Reference { ..number_above, anchor: :absolute }, number_above)
-    out.formula.add(",")
-    out.formula.add_range(heading, above)
-    out.formula.add("))")
+    out.formula.add([comma, :call("LOOKUP"), number, :symbol('-'), :number("1")])
+    out.formula.add([comma, numbers, comma, values, close, close])
   } else {
     // As in IF(ROW(C1)=ROW(C$1),start,C1).
-    out.formula.add_between("IF(ROW(", above, ")")
-    out.formula.add_between("=ROW(", heading, "),")
+    above = Piece.range(Range { first: up_one })
+    out.formula.add([:call("IF"), :call("ROW"), above, close, :symbol('=')])
+    out.formula.add([:call("ROW"), :range(Range { first: top }), close, comma])
     @add_terms(edit out, start)
-    out.formula.add_between(",", above, ")")
+    out.formula.add([comma, above, close])
   }
 }
 
@@ -139,31 +135,27 @@ fn Scope.add_aggregate(
 ) {
   table = @find_table(name)
   index = @use_column(edit out, table, name.column, span.reach)
+  values = Piece.range(@range(table, table.column_number(index), span))
   if table.has_subtotals_in(index) {
-    (before, between, after) = on_numbered_rows(aggregate)
-    out.formula.add(prefix(@dialect, aggregate) + before)
-    @add_range(edit out, table, table.column_number(index), span)
-    out.formula.add(between)
-    @add_range(edit out, table, margin_column, span)
-    out.formula.add(after)
+    numbers = Piece.range(@range(table, margin_column, span))
+    out.formula.add(on_numbered_rows(aggregate, @dialect, values, numbers))
   } else {
-    out.formula.add("{aggregate.function}(")
-    @add_range(edit out, table, table.column_number(index), span)
-    out.formula.add(")")
+    out.formula.add([:call(aggregate.function), values, close])
   }
 }
 
-fn Scope.add_range(self, edit out: Resolved, table: PlacedTable, column: ColumnNumber, span: Span) {
-  @add_sheet(edit out, table.sheet)
+fn Scope.range(self, table: PlacedTable, column: ColumnNumber, span: Span) -> Range {
+  sheet = @sheet_name(table.sheet)
   top = Reference { column, row: table.first_row(), anchor: :absolute }
   match span {
-    :all_rows => out.formula.add_range(top, Reference { ..top, row: table.last_row })
+    :all_rows => Range { sheet, first: top, last: Reference { ..top, row: table.last_row } }
 
     // Only the top is anchored, so the range grows as the formula is copied down.
-    :rows_so_far => out.formula.add_range(
-      Reference { ..top, anchor: :row },
-      Reference { ..top, anchor: :relative },
-    )
+    :rows_so_far => Range {
+      sheet,
+      first: Reference { ..top, anchor: :row },
+      last: Reference { ..top, anchor: :relative },
+    }
   }
 }
 
@@ -179,9 +171,7 @@ fn Scope.use_column(self, edit out: Resolved, table: PlacedTable, name: Str, rea
   index
 }
 
-// Names the sheet that the next reference is to, unless the formula is on that sheet too.
-fn Scope.add_sheet(self, edit out: Resolved, sheet: Size) {
-  if sheet != @sheet {
-    out.formula.add("{quote_sheet_name(@layout.sheets[sheet].name)}!")
-  }
+// A range only names its sheet if the formula is on another.
+fn Scope.sheet_name(self, sheet: Size) -> Text? {
+  if sheet == @sheet { none } else { @layout.sheets[sheet].name }
 }

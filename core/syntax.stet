@@ -14,16 +14,24 @@
 
 import scan { Scanner }
 import unicode
+import ./formula { Numeral, Piece, Symbol, close }
 import ./functions { Aggregate }
 import ./limits
-import ./quoting { quote_string }
 
 pub type Term =
-  | verbatim(Text)
+  | verbatim(Verbatim)
   | name(Text)
   | aggregate(Aggregate, ColumnName)
   | running(Aggregate, Text)
   | previous(Text, List<Term>)  // A column, and what to use in the first row.
+
+// A formula's author can't write a range, or call a function that isn't listed.
+pub type Verbatim = Piece
+  where match it {
+    :range(_) => false
+    :call(function) => functions.arity(function) is not none
+    else => true
+  }
 
 // With no table, it's a column of the table that the formula is in.
 pub data ColumnName { table: Text?, column: Text }
@@ -47,7 +55,7 @@ pub fn parse(source: Str) -> List<Term> fails scan.ParseError {
 fn read_expression(edit input: Scanner, edit terms: List<Term>) {
   read_operand(edit input, edit terms)
   while eat_operator(edit input) is some(operator) {
-    terms.push(:verbatim(operator))
+    for symbol in operator.bytes { terms.push(:verbatim(:symbol(symbol))) }
     read_operand(edit input, edit terms)
   }
 }
@@ -61,15 +69,16 @@ fn eat_operator(edit input: Scanner) -> Text? {
 }
 
 fn read_operand(edit input: Scanner, edit terms: List<Term>) {
-  while keep(edit input, edit terms, "-") or keep(edit input, edit terms, "+") {}
+  while keep(edit input, edit terms, '-') or keep(edit input, edit terms, '+') {}
   read_primary(edit input, edit terms)
-  while keep(edit input, edit terms, "%") {}
+  while keep(edit input, edit terms, '%') {}
 }
 
 // If the symbol comes next, this moves it from the input to the terms and returns true.
-fn keep(edit input: Scanner, edit terms: List<Term>, symbol: Str) -> Bool {
-  if not input.eat_token(symbol) { return false }
-  terms.push(:verbatim(symbol))
+fn keep(edit input: Scanner, edit terms: List<Term>, symbol: Symbol) -> Bool {
+  if input.skip_to_token() != symbol { return false }
+  _ = input.next()
+  terms.push(:verbatim(:symbol(symbol)))
   true
 }
 
@@ -80,8 +89,8 @@ fn read_primary(edit input: Scanner, edit terms: List<Term>) {
   }
 
   match input.skip_to_token() {
-    some('0'..='9' | '.') => terms.push(:verbatim(read_number(edit input)))
-    some('"') => terms.push(:verbatim(read_string(edit input)))
+    some('0'..='9' | '.') => terms.push(:verbatim(:number(read_number(edit input))))
+    some('"') => terms.push(:verbatim(:string(read_string(edit input))))
     some('[') => terms.push(:name(read_enclosed(edit input, ']')))
     else => read_word(edit input, edit terms)
   }
@@ -91,7 +100,7 @@ fn read_primary(edit input: Scanner, edit terms: List<Term>) {
   }
 }
 
-fn read_number(edit input: Scanner) -> Text {
+fn read_number(edit input: Scanner) -> Numeral {
   start = input.offset()
   input.skip_while(digits)
   if input.eat(".") { input.skip_while(digits) }
@@ -100,10 +109,12 @@ fn read_number(edit input: Scanner) -> Text {
     input.skip_while(digits)
   }
 
-  written = input.text_since(start)
-  number = written.to_float() else fail input.error_at(start, "expected a number")
+  text = input.text_since(start)
+  (some(written), some(number)) = (Numeral.of(text.upper_ascii()), text.to_float())
+    else fail input.error_at(start, "expected a number")
+
   if not limits.is_valid_number(number) { fail input.error_at(start, "the number is too large") }
-  written.upper_ascii()
+  written
 }
 
 fn read_string(edit input: Scanner) -> Text {
@@ -113,7 +124,7 @@ fn read_string(edit input: Scanner) -> Text {
     fail input.error_at(start, "a string can have at most {limits.max_string_length} characters")
   }
 
-  quote_string(text)
+  text
 }
 
 // Reads from the opening mark, which comes next, to the first closing mark that isn't doubled.
@@ -141,7 +152,7 @@ fn read_word(edit input: Scanner, edit terms: List<Term>) {
   if input.eat_token("(") {
     read_parentheses(edit input, edit terms, upper, start)
   } else if upper == "TRUE" or upper == "FALSE" {
-    terms.push(:verbatim(upper))
+    terms.push(:verbatim(:truth(upper == "TRUE")))
   } else {
     terms.push(:name(word))
   }
@@ -153,10 +164,10 @@ fn read_parentheses(edit input: Scanner, edit terms: List<Term>, function: Str, 
   max_depth limits.max_nesting
 
   if function.is_empty() {
-    terms.push(:verbatim("("))
+    terms.push(:verbatim(:symbol('(')))
     read_expression(edit input, edit terms)
     input.expect_token(")")
-    terms.push(:verbatim(")"))
+    terms.push(:verbatim(close))
   } else if function == "PREVIOUS" {
     terms.push(read_previous(edit input))
   } else if read_column_call(edit input, function.lower_ascii()) is some(term) {
@@ -191,7 +202,7 @@ fn read_previous(edit input: Scanner) -> Term {
   if input.eat_token(",") {
     read_expression(edit input, edit start)
   } else {
-    start.push(:verbatim("0"))
+    start.push(:verbatim(:number("0")))
   }
 
   input.expect_token(")")
@@ -224,11 +235,11 @@ fn read_column_call(edit input: Scanner, function: Str) -> Term? {
 fn read_call(edit input: Scanner, edit terms: List<Term>, function: Str, start: Size) {
   arity = functions.arity(function)
     else fail input.error_at(start, "{function} isn't a function that can be used here")
-  terms.push(:verbatim("{function}("))
+  terms.push(:verbatim(:call(function)))
 
   var count = 0
-  while not keep(edit input, edit terms, ")") {
-    if count > 0 and not keep(edit input, edit terms, ",") {
+  while not keep(edit input, edit terms, ')') {
+    if count > 0 and not keep(edit input, edit terms, ',') {
       fail input.error("expected a comma or a closing parenthesis")
     }
 

@@ -1,8 +1,17 @@
+import ./formula { Formula }
+import ./quoting { quote_string }
+
+fn written(piece: Piece) -> Text {
+  var formula = Formula()
+  formula.add([piece])
+  formula.text()[1..]
+}
+
 // Returns the terms as one text, with each name in angle brackets.
 fn parsed(source: Str) -> Text {
   parse(source)
     .map(term => match term {
-      :verbatim(text) => text
+      :verbatim(piece) => written(piece)
       :name(name) => "<{name}>"
       :aggregate(aggregate, name) => "<{aggregate.name} of {name.column} in {name.table else "it"}>"
       :running(aggregate, column) => "<running {aggregate.name} of {column}>"
@@ -67,7 +76,7 @@ test "strings and nesting stop at a spreadsheet's limits" {
 
 test "a quoted string is read as one string, whatever it holds" (text: Text) {
   if not limits.is_longer(text, 255) {
-    expect parse(quote_string(text)) == [:verbatim(quote_string(text))]
+    expect parse(quote_string(text)) == [:verbatim(:string(text))]
   }
 }
 

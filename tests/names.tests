@@ -87,3 +87,46 @@ test "a mistake in a formula is refused, even in a table with no rows" {
 
   expect message == "column orders.tax: at offset 7 of its formula, expected a value"
 }
+
+const words: List<Text> = [
+  "price",
+  "[Item no.]",
+  "orders.price",
+  "1",
+  "1e5",
+  "2E-1",
+  ".",
+  "e",
+  "true",
+  `"a"`,
+  "log10(",
+  "pi(",
+  "if(",
+  "sum(",
+  "running_count(",
+  "previous(",
+  "(",
+  ")",
+  ",",
+  "-",
+  "%",
+  "<",
+  "=",
+  "&",
+  " ",
+]
+
+// Random text hardly ever gets past its first word.
+test "any three words are a formula or are refused, and nothing in one runs together" {
+  for first in words {
+    for second in words {
+      for third in words {
+        for end in ["", ")"] {
+          _ = build_blocks([:table(orders(first + second + third + end))]) catch refusal {
+            expect refusal.place == :column("orders", "tax")
+          }
+        }
+      }
+    }
+  }
+}
