@@ -31,7 +31,7 @@ fn letter(index: Int) -> Ascii {
 }
 
 // The column that a spreadsheet takes these letters to mean.
-spec fn column_named(letters: [u8]) -> Int {
+pub spec fn column_named(letters: [u8]) -> Int {
   last = letters.last() else return 0
   column_named(letters[..letters.size - 1]) * 26 + Int(last) - Int('A') + 1
 }

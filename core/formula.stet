@@ -1,7 +1,10 @@
 // A formula whose names have been resolved to cells.
 
+part formula_proofs
+
 import ./address { ColumnNumber, RowNumber, column_letters, max_rows }
 import ./quoting { quote_sheet_name, quote_string }
+import ./reading { Cells, Corner, Part, parts_of }
 
 // Says which parts of a reference are written with a $, and so stay put when it's copied.
 pub table Anchor | holds_column: Bool | holds_row: Bool {
@@ -52,10 +55,13 @@ pub const comma: Piece = :symbol(',')
 pub const close: Piece = :symbol(')')
 
 pub type Formula { pub readonly pieces: List<Piece> = [] }
+  claim are_apart(@pieces)
 
 pub fn Formula.new() -> Formula { Formula {} }
 
 pub fn Formula.add(edit self, pieces: [Piece]) {
+  claim @pieces == old @pieces + pieces
+
   for piece in pieces {
     if @pieces.last() is some(last) and would_merge(last, piece) {
       panic("an operator, a comma or a closing parenthesis follows each operand")
@@ -73,12 +79,21 @@ fn would_merge(first: Piece, second: Piece) -> Bool {
 // Returns the text of this formula after it has been copied down by some rows. A column's formula
 // is only ever resolved for its first row, and every other row gets a copy from here.
 pub fn Formula.text(self, rows_down: Size = 0) -> Text {
+  claim parts_of(result.bytes) == @parts(rows_down) by { pieces_read_back(@pieces, rows_down) }
+
   var text = "="
-  for piece in @pieces { piece.write(edit text, rows_down) }
+  for at, piece in @pieces {
+    invariant text.bytes == ['='] + spelled(@pieces[..at], rows_down)
+
+    piece.write(edit text, rows_down)
+  }
+
   text
 }
 
 fn Piece.write(self, edit text: Text, rows_down: Size) {
+  claim text.bytes == (old text).bytes + @spelling(rows_down)
+
   match self {
     :symbol(symbol) => text.push(symbol)
     :number(numeral) => text.add(numeral)
@@ -93,27 +108,64 @@ fn Piece.write(self, edit text: Text, rows_down: Size) {
 }
 
 fn Range.write(self, edit text: Text, rows_down: Size) {
+  claim text.bytes == (old text).bytes + @spelling(rows_down)
+
   if @sheet is some(name) {
     text.add(quote_sheet_name(name))
     text.push('!')
   }
 
-  @first.copied_down(rows_down).write(edit text)
+  @first.write(edit text, rows_down)
   if @last is some(last) {
     text.push(':')
-    last.copied_down(rows_down).write(edit text)
+    last.write(edit text, rows_down)
   }
 }
 
-fn Reference.copied_down(self, rows: Size) -> Reference {
-  require @anchor.holds_row or @row + rows <= max_rows
+fn Reference.write(self, edit text: Text, rows_down: Size) {
+  require @anchor.holds_row or @row + rows_down <= max_rows
 
-  if @anchor.holds_row { self } else { Reference { ..self, row: @row + rows } }
-}
+  claim text.bytes == (old text).bytes + @spelling(rows_down)
 
-fn Reference.write(self, edit text: Text) {
   if @anchor.holds_column { text.push('$') }
   text.add(column_letters(@column))
   if @anchor.holds_row { text.push('$') }
-  text.add_int(@row)
+  text.add_int(if @anchor.holds_row { @row } else { @row + rows_down })
+}
+
+spec fn are_apart(pieces: [Piece]) -> Bool {
+  every at in 1..pieces.size { not would_merge(pieces[at - 1], pieces[at]) }
+}
+
+// What a spreadsheet should find in this formula, once it has been copied down by some rows.
+pub spec fn Formula.parts(self, rows_down: Int) -> [Part] {
+  @pieces.map(piece => piece.part(rows_down))
+}
+
+pub spec fn Piece.part(self, rows_down: Int) -> Part {
+  match self {
+    :symbol(symbol) => :symbol(symbol)
+    :number(numeral) => :literal(numeral.bytes)
+    :string(string) => :string(string.bytes)
+    :truth(is_true) => :literal(if is_true { "TRUE" } else { "FALSE" })
+    :call(function) => :call(function.bytes)
+    :range(range) => :cells(range.cells(rows_down))
+  }
+}
+
+pub spec fn Range.cells(self, rows_down: Int) -> Cells {
+  Cells {
+    sheet: if @sheet is some(name) { some(name.bytes) } else { none },
+    first: @first.corner(rows_down),
+    last: if @last is some(last) { some(last.corner(rows_down)) } else { none },
+  }
+}
+
+pub spec fn Reference.corner(self, rows_down: Int) -> Corner {
+  Corner {
+    column: @column,
+    row: if @anchor.holds_row { @row } else { @row + rows_down },
+    holds_column: @anchor.holds_column,
+    holds_row: @anchor.holds_row,
+  }
 }

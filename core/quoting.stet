@@ -24,22 +24,26 @@ pub fn quote_name(name: Str) -> Text {
 
 // `mark` is the closing one, which is doubled wherever the text has it.
 fn quote(text: Str, opening: Ascii, mark: Ascii) -> Text {
-  claim result.bytes == [opening] + doubled(text.bytes, mark) + [mark]
+  claim result.bytes == quoted(text.bytes, opening, mark)
   claim is_quoted(result.bytes, text.bytes, opening, mark) by {
     reads_back(text.bytes, mark, [mark])
   }
 
-  var quoted: List<u8> = [opening]
+  var written: List<u8> = [opening]
   for byte in text.bytes {
-    quoted.push(byte)
-    if byte == mark { quoted.push(mark) }
+    written.push(byte)
+    if byte == mark { written.push(mark) }
   }
 
-  quoted.push(mark)
-  quoted.into_text() else panic("repeating an ASCII character leaves text valid")
+  written.push(mark)
+  written.into_text() else panic("repeating an ASCII character leaves text valid")
 }
 
-spec fn doubled(text: [u8], mark: u8) -> [u8] {
+pub spec fn quoted(text: [u8], opening: u8, mark: u8) -> [u8] {
+  [opening] + doubled(text, mark) + [mark]
+}
+
+pub spec fn doubled(text: [u8], mark: u8) -> [u8] {
   last = text.last() else return []
   doubled(text[..text.size - 1], mark) + if last == mark { [mark, mark] } else { [last] }
 }
@@ -54,20 +58,22 @@ pub spec fn is_quoted(written: [u8], text: [u8], opening: u8, mark: u8) -> Bool 
 
 // A spreadsheet reads on from an opening quote until it meets one that isn't doubled. This is what
 // it has read by then.
-spec fn contents(written: [u8], mark: u8) -> [u8] {
+pub spec fn contents(written: [u8], mark: u8) -> [u8] {
   first = written.first() else return []
   if first != mark { return [first] + contents(written[1..], mark) }
   if written.size > 1 and written[1] == mark { [mark] + contents(written[2..], mark) } else { [] }
 }
 
 // This is what's left at that point, starting with the closing quote.
-spec fn unread(written: [u8], mark: u8) -> [u8] {
+pub spec fn unread(written: [u8], mark: u8) -> [u8] {
+  claim result.size <= written.size
+
   first = written.first() else return []
   if first != mark { return unread(written[1..], mark) }
   if written.size > 1 and written[1] == mark { unread(written[2..], mark) } else { written }
 }
 
-proof fn reads_back(text: [u8], mark: u8, rest: [u8]) {
+pub proof fn reads_back(text: [u8], mark: u8, rest: [u8]) {
   claim contents(doubled(text, mark) + rest, mark) == text + contents(rest, mark)
   claim unread(doubled(text, mark) + rest, mark) == unread(rest, mark)
 
