@@ -10,7 +10,7 @@ pub type Cell = blank | number(F64) | text(Text) | bool(Bool) | date(time.Date) 
 
 pub fn Cell.of(value: Value) -> Cell {
   claim result is not :formula(_)
-  claim if value is :text(text) { result == :text(text) }
+  claim result.holds(value)
 
   match value {
     :blank => :blank
@@ -18,6 +18,17 @@ pub fn Cell.of(value: Value) -> Cell {
     :text(text) => :text(text)
     :bool(is_true) => :bool(is_true)
     :date(date) => :date(date)
+  }
+}
+
+// Whether this is exactly that value, and so isn't a formula.
+pub spec fn Cell.holds(self, value: Value) -> Bool {
+  match value {
+    :blank => self is :blank
+    :number(number) => identical(self, Cell.number(number))
+    :text(text) => self == :text(text)
+    :bool(is_true) => self == :bool(is_true)
+    :date(date) => self == :date(date)
   }
 }
 

@@ -44,8 +44,17 @@ pub data Column {
 
 // Returns, for each column, where its value is in a row, or none if it has a formula.
 pub fn value_indexes(columns: [Column]) -> List<Size?> {
+  claim result.size == columns.size and every index, column in columns {
+    match result[index] {
+      some(at) => column.formula is none and at == value_index(columns, index)
+      none => column.formula is not none
+    }
+  }
+
   var indexes = List<Size?>(), next = 0
-  for column in columns {
+  for done, column in columns {
+    invariant next == value_index(columns, done)
+
     if column.formula is none {
       indexes.push(next)
       next += 1
@@ -55,4 +64,14 @@ pub fn value_indexes(columns: [Column]) -> List<Size?> {
   }
 
   indexes
+}
+
+pub spec fn value_index(columns: [Column], index: Int) -> Int {
+  columns[..max(0, min(index, columns.size))].count(column => column.formula is none)
+}
+
+// The value that a row was given for a column that has no formula.
+pub spec fn Table.value_at(self, row: Int, column: Int) -> Value? {
+  values = try @rows.get(row)
+  values.get(value_index(@columns, column))
 }

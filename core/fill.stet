@@ -1,6 +1,8 @@
 // Fills in the cells of a layout.
 
-import ./address { Address, RowNumber }
+part fill_rules
+
+import ./address { Address, RowNumber, max_columns }
 import ./cell { Cell, Value }
 import ./design { Table, value_indexes }
 import ./formula { Formula, Piece, Range, Reference, close, comma }
@@ -11,22 +13,58 @@ import ./limits
 import ./refusal { Place, Refusal }
 import ./resolve { Resolved }
 
-pub fn fill(layout: Layout, formulas: Map<Place, Resolved>) -> Workbook fails Refusal {
-  empty = Row { kind: :empty, cells: [] }
-  var sheets =
-    layout.sheets.map(sheet => Grid { name: sheet.name, rows: List.filled(sheet.height, empty) })
+const empty_row = Row { kind: :empty, cells: [] }
 
-  for note in layout.notes {
+pub fn fill(layout: Layout, formulas: Map<Place, Resolved>) -> Workbook fails Refusal {
+  proved require layout.is_sound()
+
+  claim if succeeds { is_filled(result, layout, formulas) }
+
+  var sheets = layout.sheets.map(sheet => Grid {
+    name: sheet.name,
+    rows: List.filled(sheet.height, empty_row),
+  })
+
+  for index, note in layout.notes {
+    invariant fits(sheets, layout)
+    invariant every done: Size {
+      if done < index { is_written(sheets, layout, formulas, :note(done)) }
+    }
+
+    spec before = sheets
     edit grid = sheets[note.sheet]
     put_row(edit grid, note.row, Row { kind: :note, cells: [:text(note.text)] }, :sheet(grid.name))
+    proof keeps_the_others(before, sheets, layout, formulas, :note(index))
   }
 
-  for _, placed in layout.cells { fill_cell(edit sheets[placed.sheet], placed, formulas) }
-  for _, placed in layout.tables { fill_table(edit sheets[placed.sheet], placed, formulas) }
+  for name, placed in layout.cells {
+    invariant fits(sheets, layout) and every owner: Owner {
+      owner is :table(_)
+        or (owner is :cell(key) and _rest.has(key))
+        or is_written(sheets, layout, formulas, owner)
+    }
+
+    spec before = sheets
+    fill_cell(edit sheets[placed.sheet], placed, formulas)
+    proof keeps_the_others(before, sheets, layout, formulas, :cell(name))
+  }
+
+  for name, placed in layout.tables {
+    invariant fits(sheets, layout) and every owner: Owner {
+      (owner is :table(key) and _rest.has(key)) or is_written(sheets, layout, formulas, owner)
+    }
+
+    spec before = sheets
+    fill_table(edit sheets[placed.sheet], placed, formulas)
+    proof keeps_the_others(before, sheets, layout, formulas, :table(name))
+  }
+
   Workbook { sheets, areas: areas(layout) }
 }
 
 fn areas(layout: Layout) -> Map<Place, Area> {
+  claim has_areas(result, layout)
+
   var all = Map<Place, Area>()
   for name, placed in layout.cells {
     all[:cell(name)] = Area { sheet: placed.sheet, first: placed.address, last: placed.address }
@@ -45,6 +83,11 @@ fn areas(layout: Layout) -> Map<Place, Area> {
 
 // Every row of the workbook comes through here.
 fn put_row(edit grid: Grid, number: RowNumber, take row: Row, place: Place) {
+  proved require row.cells.size <= max_columns
+
+  claim if succeeds { only_writes(old grid, grid, number, number) }
+  claim if succeeds { identical(grid.rows.get(number - 1), some(row)) }
+
   for cell in row.cells {
     reason = limits.defect(cell) else continue
     if place is :table(name) and row.kind is :data(index) {
@@ -58,6 +101,12 @@ fn put_row(edit grid: Grid, number: RowNumber, take row: Row, place: Place) {
 }
 
 fn fill_cell(edit grid: Grid, placed: PlacedCell, formulas: Map<Place, Resolved>) {
+  spec number = placed.address.row
+  claim if succeeds { only_writes(old grid, grid, number, number) }
+  claim if succeeds {
+    grid.rows.get(number - 1) is some(row) and is_cell_row(row, placed, formulas)
+  }
+
   label = placed.cell.label else placed.cell.name
   cell = match placed.cell.content {
     :value(value) => Cell.of(value)
@@ -72,13 +121,21 @@ fn fill_cell(edit grid: Grid, placed: PlacedCell, formulas: Map<Place, Resolved>
 type Source = value(Size) | formula(Formula)
 
 fn fill_table(edit grid: Grid, placed: PlacedTable, formulas: Map<Place, Resolved>) {
+  claim if succeeds {
+    only_writes(old grid, grid, placed.heading_row, placed.bottom())
+  }
+
+  claim if succeeds { has_rows_of(grid, placed, formulas, placed.bottom()) }
+
   place = Place.table(placed.table.name)
-  headings = placed.table.columns.map(column => Cell.text(column.heading else column.name))
-  put_row(edit grid, placed.heading_row, table_row(placed, :headings, :blank, headings), place)
+  put_row(edit grid, placed.heading_row, heading_row(placed), place)
 
   sources = sources_of(placed.table, formulas)
   var row_count = 0
   for rows_down, line in placed.lines {
+    invariant only_writes(old grid, grid, placed.heading_row, placed.heading_row + rows_down)
+    invariant has_rows_of(grid, placed, formulas, placed.heading_row + rows_down)
+
     number = placed.first_row() + rows_down
     row = match line {
       :data(index) => {
@@ -94,13 +151,23 @@ fn fill_table(edit grid: Grid, placed: PlacedTable, formulas: Map<Place, Resolve
       }
     }
 
+    prove if line is :data(index) { is_data_row(row, placed, formulas, index, rows_down) }
+    prove is_table_row(row, number, placed, formulas)
     put_row(edit grid, number, row, place)
   }
 
+  if placed.lines.is_empty() { put_row(edit grid, placed.last_row, empty_row, place) }
   if placed.total_row is some(number) {
     row = total_row(placed, :total, placed.table.total_label, placed.first_row(), placed.last_row)
     put_row(edit grid, number, row, place)
   }
+}
+
+fn heading_row(placed: PlacedTable) -> Row {
+  claim is_heading_row(result, placed) and spans(result, placed)
+
+  headings = placed.table.columns.map(column => Cell.text(column.heading else column.name))
+  table_row(placed, :headings, :blank, headings)
 }
 
 fn table_row(placed: PlacedTable, kind: RowKind, take margin: Cell, take cells: List<Cell>) -> Row {
@@ -114,9 +181,21 @@ fn total_row(
   first: RowNumber,
   last: RowNumber,
 ) -> Row {
+  claim result.kind == kind and spans(result, placed) and is_total_row(result, placed, first, last)
+
   var cells = List.filled(placed.column_number(placed.table.columns.size - 1), Cell.blank)
   cells[0] = :text(label)
   for index, column in placed.table.columns {
+    invariant spans(Row { kind, cells }, placed)
+    invariant every at in 0..placed.table.columns.size {
+      cell = cells[placed.margin_width() + at]
+      if at < index {
+        is_total_cell(cell, placed, at, first, last)
+      } else {
+        cell is :blank | :text(_)
+      }
+    }
+
     aggregate = column.total else continue
     number = placed.column_number(index)
     top = Reference { column: number, row: first, anchor: :relative }
@@ -140,9 +219,18 @@ fn total_call(table: Table, aggregate: Aggregate, range: Piece) -> List<Piece> {
 }
 
 fn sources_of(table: Table, formulas: Map<Place, Resolved>) -> List<Source> {
+  claim result.size == table.columns.size and every index, column in table.columns {
+    match result[index] {
+      :value(at) => column.formula is none and at == value_index(table.columns, index)
+      :formula(formula) => column.formula is not none
+        and formulas.get(:column(table.name, column.name)) is some(resolved)
+        and resolved.formula == formula
+    }
+  }
+
   var sources = List<Source>()
-  for index, value_index in value_indexes(table.columns) {
-    sources.push(match value_index {
+  for index, position in value_indexes(table.columns) {
+    sources.push(match position {
       some(at) => :value(at)
       none => :formula(formula_at(formulas, :column(table.name, table.columns[index].name)))
     })

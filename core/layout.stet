@@ -184,7 +184,9 @@ fn place_table(table: Table, sheet: Size, edit placed: PlacedSheet) -> PlacedTab
 // The margin is an extra column on the left, which numbers the data rows and labels the totals. A
 // table has one if its first column has no room for a label, or if it's grouped, since formulas
 // then use those numbers to tell data rows from subtotals.
-pub fn has_margin(table: Table) -> Bool { is_grouped(table) or table.columns[0].total is not none }
+pub fn has_margin(table: Table) -> Bool {
+  is_grouped(table) or table.columns.first()?.total is not none
+}
 
 pub fn is_grouped(table: Table) -> Bool { not table.group_by.is_empty() }
 

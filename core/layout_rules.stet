@@ -24,6 +24,12 @@ pub spec fn Layout.extent(self, owner: Owner) -> Extent? {
   }
 }
 
+pub spec fn Layout.gives(self, owner: Owner, sheet: Int, row: Int) -> Bool {
+  @extent(owner) is some(extent) and extent.sheet == sheet and extent.top <= row <= extent.bottom
+}
+
+pub spec fn PlacedTable.margin_width(self) -> Int { Int(has_margin(@table)) }
+
 pub spec fn PlacedTable.bottom(self) -> Int { @total_row else @last_row }
 
 // Whether everything is inside its sheet, and no two things share a row.
