@@ -10,9 +10,11 @@ import ./core/fill { fill }
 import ./core/functions
 import ./core/grid
 import ./core/layout { Layout }
+import ./core/promises
 import ./core/quoting
 import ./core/refusal
 import ./core/resolve { resolve_all }
+import ./proofs/contents { Build }
 
 // What you describe.
 pub type Sheet = design.Sheet
@@ -44,10 +46,26 @@ pub type Reason = refusal.Reason
 // Places the blocks, and returns the contents of every cell. Pass :xlsx if the formulas will go
 // straight into an .xlsx file.
 pub fn build(sheets: [Sheet], dialect: Dialect = :typed) -> Workbook fails Refusal {
+  // Plain text never becomes a formula.
+  claim if succeeds { promises.has_no_stray_formula(result, sheets) }
+
+  // Nothing is lost or cut to fit.
+  claim if succeeds {
+    promises.shows_everything(result, sheets) and promises.is_within_limits(result)
+  }
+
   layout = Layout.of(sheets)
   resolved = resolve_all(layout, dialect)
   refuse_cycles(resolved)
-  fill(layout, resolved)
+  book = fill(layout, resolved)
+
+  spec done = Build { sheets, layout, formulas: resolved, book }
+  proof {
+    contents.no_formula_strays(done)
+    contents.everything_is_shown(done)
+  }
+
+  book
 }
 
 // Returns text as a string that can go in a formula, whatever it holds.

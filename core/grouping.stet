@@ -140,7 +140,7 @@ proof fn push_keeps_subtotals(lines: [Line], line: Line, paths: [List<Key>]) {
   claim subtotals_are_right(lines + [line], paths)
 }
 
-spec fn times_in(lines: [Line], row: Size) -> Int {
+pub spec fn times_in(lines: [Line], row: Size) -> Int {
   lines.count(line => line is :data(index) and index == row)
 }
 

@@ -5,7 +5,7 @@ part layout_rules
 import unicode
 import ./address { Address, ColumnNumber, RowNumber, max_columns, max_rows }
 import ./design { Block, Column, NamedCell, Sheet, Table, value_indexes }
-import ./grouping { Line, arrange }
+import ./grouping { Line, arrange, times_in }
 import ./key { Key }
 import ./limits
 import ./refusal { Refusal }
@@ -43,6 +43,7 @@ pub type PlacedTable {
     none => not is_grouped(@table) and every column in @table.columns { column.total is none }
   }
   claim indexes_columns(@column_indexes, @table.columns)
+  claim every row: Size { times_in(@lines, row) == Int(row < @table.rows.size) }
 
 pub fn Layout.of(sheets: [Sheet]) -> Layout fails Refusal {
   claim if succeeds { result.is_sound() and result.is_of(sheets) }

@@ -52,7 +52,7 @@ pub spec fn Layout.has_room_for(self, extent: Extent) -> Bool {
 
 // Whether this has every block of these sheets, each on its own sheet, and nothing else.
 pub spec fn Layout.is_of(self, sheets: [Sheet]) -> Bool {
-  @has_only(sheets) and every index, sheet in sheets {
+  sheets.size > 0 and @has_only(sheets) and every index, sheet in sheets {
     every block in sheet.blocks { @has(index, block) }
   }
 }

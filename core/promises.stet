@@ -1,0 +1,126 @@
+// What `build` promises, in terms of just the sheets that it was given and the workbook that it
+// returns. Rows and columns are counted from 1.
+
+import ./address { max_columns, max_rows }
+import ./cell { Cell }
+import ./design { Block, NamedCell, Sheet, Table }
+import ./grid { Area, RowKind, Workbook }
+import ./limits
+
+pub spec data Location { sheet: Int, row: Int, column: Int }
+
+pub spec fn cell_at(book: Workbook, at: Location) -> Cell {
+  grid = book.sheets.get(at.sheet) else return :blank
+  row = grid.rows.get(at.row - 1) else return :blank
+  row.cells.get(at.column - 1) else :blank
+}
+
+pub spec fn kind_at(book: Workbook, sheet: Int, row: Int) -> RowKind {
+  grid = book.sheets.get(sheet) else return :empty
+  grid.rows.get(row - 1)?.kind else :empty
+}
+
+// The cell that's in an area's column, in any row.
+pub spec fn in_column(area: Area, row: Int) -> Location {
+  Location { sheet: area.sheet, row, column: area.first.column }
+}
+
+// Plain text never becomes a formula: each one is where the design has a formula or a total.
+
+pub spec fn has_no_stray_formula(book: Workbook, sheets: [Sheet]) -> Bool {
+  every at: Location {
+    if cell_at(book, at) is :formula(_) {
+      sheets.get(at.sheet) is some(sheet)
+        and any block in sheet.blocks { asks_for_formula(book, block, at) }
+    }
+  }
+}
+
+pub spec fn asks_for_formula(book: Workbook, block: Block, at: Location) -> Bool {
+  match block {
+    :note(_) => false
+    :cells(cells) => any cell in cells {
+      cell.content is :formula(_)
+        and book.areas.get(:cell(cell.name)) is some(area)
+        and at == in_column(area, area.first.row)
+    }
+    :table(table) => any column in table.columns {
+      book.areas.get(:column(table.name, column.name)) is some(area)
+        and at == in_column(area, at.row)
+        and match kind_at(book, at.sheet, at.row) {
+          :data(_) => column.formula is not none and area.first.row <= at.row <= area.last.row
+          :subtotal(_) => column.total is not none and area.first.row <= at.row <= area.last.row
+          :total => column.total is not none and at.row == area.last.row + 1
+          else => false
+        }
+    }
+  }
+}
+
+// Nothing is lost or cut: each note, label, heading and value is on its sheet, as it was given.
+
+pub spec fn shows_everything(book: Workbook, sheets: [Sheet]) -> Bool {
+  book.sheets.size == sheets.size and every index, sheet in sheets {
+    book.sheets[index].name == sheet.name
+      and every block in sheet.blocks { shows_block(book, index, block) }
+  }
+}
+
+pub spec fn shows_block(book: Workbook, sheet: Int, block: Block) -> Bool {
+  match block {
+    :note(text) => book.sheets.get(sheet) is some(grid) and any row in grid.rows {
+      row.kind is :note and row.cells.size == 1 and row.cells[0] == :text(text)
+    }
+    :cells(cells) => every cell in cells { shows_cell(book, sheet, cell) }
+    :table(table) => every index, column in table.columns {
+      book.areas.get(:column(table.name, column.name)) is some(area)
+        and area.sheet == sheet
+        and shows_column(book, area, table, index)
+    }
+  }
+}
+
+pub spec fn shows_cell(book: Workbook, sheet: Int, cell: NamedCell) -> Bool {
+  area = book.areas.get(:cell(cell.name)) else return false
+  at = in_column(area, area.first.row)
+  area.sheet == sheet
+    and cell_at(book, Location { ..at, column: at.column - 1 }) == :text(cell.label else cell.name)
+    and match cell.content {
+      :value(value) => cell_at(book, at).holds(value)
+      :formula(_) => cell_at(book, at) is :formula(_)
+    }
+}
+
+pub spec fn shows_column(book: Workbook, area: Area, table: Table, index: Int) -> Bool {
+  column = table.columns.get(index) else return false
+  cell_at(book, in_column(area, area.first.row - 1)) == :text(column.heading else column.name)
+    and every source: Size {
+      times_shown(book, area.sheet, area.first.row, area.last.row, source)
+        == Int(source < table.rows.size)
+    }
+    and every row in area.first.row..=area.last.row {
+      cell = cell_at(book, in_column(area, row))
+      if kind_at(book, area.sheet, row) is :data(source) {
+        if column.formula is none {
+          table.value_at(source, index) is some(value) and cell.holds(value)
+        } else {
+          cell is :formula(_)
+        }
+      }
+    }
+}
+
+// How many of the rows from `first` to `last` show this one of their table's rows.
+pub spec fn times_shown(book: Workbook, sheet: Int, first: Int, last: Int, source: Size) -> Int {
+  range_list(first, last + 1).count(row => kind_at(book, sheet, row) == :data(source))
+}
+
+// A spreadsheet can hold it. What `limits.defect` looks for is only tested.
+
+pub spec fn is_within_limits(book: Workbook) -> Bool {
+  book.sheets.size > 0 and every grid in book.sheets {
+    grid.rows.size <= max_rows and every row in grid.rows {
+      row.cells.size <= max_columns and every cell in row.cells { limits.defect(cell) is none }
+    }
+  }
+}
