@@ -15,6 +15,7 @@ import ./core/quoting
 import ./core/refusal
 import ./core/resolve { resolve_all }
 import ./proofs/contents { Build }
+import ./proofs/copying
 
 // What you describe.
 pub type Sheet = design.Sheet
@@ -54,6 +55,9 @@ pub fn build(sheets: [Sheet], dialect: Dialect = :typed) -> Workbook fails Refus
     promises.shows_everything(result, sheets) and promises.is_within_limits(result)
   }
 
+  // Copying a column's formula down gives the formula of each later row.
+  claim if succeeds { promises.can_be_copied(result, sheets) }
+
   layout = Layout.of(sheets)
   resolved = resolve_all(layout, dialect)
   refuse_cycles(resolved)
@@ -63,6 +67,7 @@ pub fn build(sheets: [Sheet], dialect: Dialect = :typed) -> Workbook fails Refus
   proof {
     contents.no_formula_strays(done)
     contents.everything_is_shown(done)
+    copying.formulas_can_be_copied(done)
   }
 
   book

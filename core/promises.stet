@@ -6,6 +6,7 @@ import ./cell { Cell }
 import ./design { Block, NamedCell, Sheet, Table }
 import ./grid { Area, RowKind, Workbook }
 import ./limits
+import ./reading { Part, parts_of }
 
 pub spec data Location { sheet: Int, row: Int, column: Int }
 
@@ -13,6 +14,11 @@ pub spec fn cell_at(book: Workbook, at: Location) -> Cell {
   grid = book.sheets.get(at.sheet) else return :blank
   row = grid.rows.get(at.row - 1) else return :blank
   row.cells.get(at.column - 1) else :blank
+}
+
+// A cell that has no formula has no parts.
+pub spec fn parts_at(book: Workbook, at: Location) -> [Part] {
+  if cell_at(book, at) is :formula(text) { parts_of(text.bytes) } else { [] }
 }
 
 pub spec fn kind_at(book: Workbook, sheet: Int, row: Int) -> RowKind {
@@ -121,6 +127,34 @@ pub spec fn is_within_limits(book: Workbook) -> Bool {
   book.sheets.size > 0 and every grid in book.sheets {
     grid.rows.size <= max_rows and every row in grid.rows {
       row.cells.size <= max_columns and every cell in row.cells { limits.defect(cell) is none }
+    }
+  }
+}
+
+// Copying a column's formula from any data row to any other gives the formula that's there.
+
+pub spec fn can_be_copied(book: Workbook, sheets: [Sheet]) -> Bool {
+  every sheet in sheets {
+    every block in sheet.blocks {
+      if block is :table(table) {
+        every column in table.columns {
+          column.formula is none
+            or (book.areas.get(:column(table.name, column.name)) is some(area)
+              and is_one_formula(book, area))
+        }
+      }
+    }
+  }
+}
+
+pub spec fn is_one_formula(book: Workbook, area: Area) -> Bool {
+  every from in area.first.row..=area.last.row {
+    every to in area.first.row..=area.last.row {
+      if kind_at(book, area.sheet, from) is :data(_) and kind_at(book, area.sheet, to) is :data(_) {
+        parts = parts_at(book, in_column(area, from))
+        not parts.has(:unknown)
+          and parts_at(book, in_column(area, to)) == parts.map(part => part.copied_down(to - from))
+      }
     }
   }
 }

@@ -18,6 +18,17 @@ pub spec data Cells { sheet: List<u8>?, first: Corner, last: Corner? }
 // A column or a row is held if it has a $.
 pub spec data Corner { column: Int, row: Int, holds_column: Bool, holds_row: Bool }
 
+// What a part becomes when its formula is copied down, or up if `rows` is negative.
+pub spec fn Part.copied_down(self, rows: Int) -> Part {
+  :cells(cells) = self else return self
+  last = if cells.last is some(corner) { some(corner.copied_down(rows)) } else { none }
+  :cells(Cells { ..cells, first: cells.first.copied_down(rows), last })
+}
+
+pub spec fn Corner.copied_down(self, rows: Int) -> Corner {
+  if @holds_row { self } else { Corner { ..self, row: @row + rows } }
+}
+
 pub spec fn parts_of(formula: [u8]) -> [Part] {
   if formula.starts_with("=") { parts_in(formula[1..]) } else { [:unknown] }
 }

@@ -2,7 +2,8 @@
 
 import ../core/design { Block, Sheet }
 import ../core/fill {
-  is_data_row, is_filled, is_heading_row, is_table_row, is_total_row, is_written, is_area_of,
+  is_copy_of, is_data_row, is_filled, is_heading_row, is_table_row, is_total_row, is_written,
+  is_area_of,
 }
 import ../core/grid { Area, RowKind, Workbook }
 import ../core/grouping { times_in }
@@ -273,4 +274,36 @@ pub proof fn rows_follow_lines(
 
   kinds_follow_lines(build, placed)
   if from < to { rows_follow_lines(build, placed, from, to - 1, source) }
+}
+
+pub proof fn data_cell_is_there(build: Build, placed: PlacedTable, index: Int, row: Int) {
+  require build.has_table(placed) and placed.heading_row < row <= placed.bottom()
+  require 0 <= index < placed.table.columns.size
+
+  spec column = placed.table.columns[index]
+  spec cell = cell_at(build.book, Location {
+    sheet: placed.sheet,
+    row,
+    column: placed.margin_width() + index + 1,
+  })
+
+  spec rows_down = row - placed.heading_row - 1
+  claim if kind_at(build.book, placed.sheet, row) is :data(_) {
+    if column.formula is none {
+      cell is not :formula(_)
+    } else {
+      is_copy_of(cell, build.formulas.get(:column(placed.table.name, column.name)), rows_down)
+    }
+  }
+
+  kinds_follow_lines(build, placed)
+  if placed.lines.get(rows_down) is some(:data(source)) {
+    unfold is_data_row(
+      build.book.sheets[placed.sheet].rows[row - 1],
+      placed,
+      build.formulas,
+      source,
+      rows_down,
+    )
+  }
 }
