@@ -137,6 +137,15 @@ spec fn are_apart(pieces: [Piece]) -> Bool {
   every at in 1..pieces.size { not would_merge(pieces[at - 1], pieces[at]) }
 }
 
+// Whether this neither hides its cell from a total nor reads cells that it doesn't name.
+pub spec fn Piece.is_harmless(self) -> Bool {
+  opaque
+
+  claim self is :call(_) or result
+
+  not @part(0).is_subtotal() and not @part(0).may_read_anything()
+}
+
 // What a spreadsheet should find in this formula, once it has been copied down by some rows.
 pub spec fn Formula.parts(self, rows_down: Int) -> [Part] {
   @pieces.map(piece => piece.part(rows_down))

@@ -28,6 +28,10 @@ pub fn on_numbered_rows(
   values: Piece,
   numbers: Piece,
 ) -> List<Piece> {
+  claim every piece in result {
+    piece == values or piece == numbers or (piece is not :range(_) and piece.is_harmless())
+  }
+
   if_numbered: List<Piece> = [comma, numbers, comma, :string(">0"), close]
   prefix = if dialect is :xlsx { "_xlfn." } else { "" }
   match aggregate {
@@ -71,4 +75,12 @@ pub fn arity(name: Str) -> Arity? {
   }
 
   Arity { least, most }
+}
+
+pub proof fn listed_functions_are_harmless(piece: Piece) {
+  require piece is :call(name) and arity(name) is not none
+
+  claim piece.is_harmless()
+
+  unfold piece.is_harmless()
 }

@@ -18,6 +18,27 @@ pub spec data Cells { sheet: List<u8>?, first: Corner, last: Corner? }
 // A column or a row is held if it has a $.
 pub spec data Corner { column: Int, row: Int, holds_column: Bool, holds_row: Bool }
 
+// SUBTOTAL leaves out each cell whose formula has such a call anywhere in it.
+pub spec fn Part.is_subtotal(self) -> Bool {
+  @calls("SUBTOTAL") or @calls("AGGREGATE") or @calls("_xlfn.AGGREGATE")
+}
+
+// Whether this can reach cells that its formula doesn't name. SUMIF and AVERAGEIF stretch a range
+// that's too short.
+pub spec fn Part.may_read_anything(self) -> Bool {
+  self is :unknown
+    or @calls("INDIRECT")
+    or @calls("OFFSET")
+    or @calls("SUMIF")
+    or @calls("AVERAGEIF")
+}
+
+pub spec fn Part.calls(self, function: [u8]) -> Bool {
+  self is :call(name)
+    and name.size == function.size
+    and every at in 0..name.size { name[at].upper_ascii() == function[at].upper_ascii() }
+}
+
 // What a part becomes when its formula is copied down, or up if `rows` is negative.
 pub spec fn Part.copied_down(self, rows: Int) -> Part {
   :cells(cells) = self else return self

@@ -8,7 +8,11 @@ import ./refusal { Place, Reason, Refusal }
 import ./syntax { ColumnName, Term }
 
 // A column's formula is the one for its first row.
-pub data Resolved { formula: Formula = Formula(), reads: List<(Place, Reach)> = [] }
+pub type Resolved {
+  pub readonly formula: Formula = Formula(),
+  pub readonly reads: List<(Place, Reach)> = [],
+}
+  claim every piece in @formula.pieces { piece.is_harmless() }
 
 // Which cells of a column one cell of a formula may read. Between a named cell and anything else,
 // there are no rows to compare, so that's always `any_row`.
@@ -65,7 +69,10 @@ fn Scope.resolve(self, source: Str) -> Resolved {
 fn Scope.add_terms(self, edit out: Resolved, terms: [Term]) {
   for term in terms {
     match term {
-      :verbatim(piece) => out.formula.add([piece])
+      :verbatim(piece) => {
+        proof if piece is :call(_) { functions.listed_functions_are_harmless(piece) }
+        out.formula.add([piece])
+      }
       :name(name) => @add_name(edit out, name)
       :aggregate(aggregate, name) => @add_aggregate(edit out, aggregate, name, :all_rows)
       :previous(column, start) => @add_previous(edit out, column, start)
