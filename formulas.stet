@@ -16,6 +16,10 @@ import ./core/refusal
 import ./core/resolve { resolve_all }
 import ./proofs/contents { Build }
 import ./proofs/copying
+import ./proofs/totals
+import ./core/key
+
+pub type Key = key.Key
 
 // What you describe.
 pub type Sheet = design.Sheet
@@ -58,6 +62,9 @@ pub fn build(sheets: [Sheet], dialect: Dialect = :typed) -> Workbook fails Refus
   // Copying a column's formula down gives the formula of each later row.
   claim if succeeds { promises.can_be_copied(result, sheets) }
 
+  // A total counts each of its rows once, and never a subtotal.
+  claim if succeeds { promises.totals_are_right(result, sheets) }
+
   layout = Layout.of(sheets)
   resolved = resolve_all(layout, dialect)
   refuse_cycles(resolved)
@@ -68,6 +75,7 @@ pub fn build(sheets: [Sheet], dialect: Dialect = :typed) -> Workbook fails Refus
     contents.no_formula_strays(done)
     contents.everything_is_shown(done)
     copying.formulas_can_be_copied(done)
+    totals.totals_count_once(done)
   }
 
   book

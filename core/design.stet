@@ -2,6 +2,7 @@
 
 import ./cell { Value }
 import ./functions { Aggregate }
+import ./key { Key }
 
 // A sheet's blocks are placed one below another, with an empty row between them.
 pub data Sheet { name: Text, blocks: List<Block> }
@@ -75,3 +76,13 @@ pub spec fn Table.value_at(self, row: Int, column: Int) -> Value? {
   values = try @rows.get(row)
   values.get(value_index(@columns, column))
 }
+
+// The groups that a row is in, from the outermost inward.
+pub spec fn Table.keys_of(self, row: Int) -> [Key] { @group_by.map(name => @key_of(row, name)) }
+
+pub spec fn Table.key_of(self, row: Int, name: Str) -> Key {
+  column = @columns.find_where(each => each.name == name) else return :blank
+  Key.of(@value_at(row, column) else :blank)
+}
+
+pub spec fn Table.paths(self) -> [List<Key>] { range_list(0, @rows.size).map(row => @keys_of(row)) }

@@ -14,17 +14,7 @@ pub data Subtotal { path: List<Key>, first_line: Size }
 pub fn arrange(paths: [List<Key>], levels: Size) -> List<Line> {
   require paths.all(path => path.size == levels)
 
-  // Every row is there exactly once, and each subtotal covers its own group's rows and no others.
-  claim every row: Size {
-    times_in(result, row) == if row < paths.size { 1 } else { 0 }
-  }
-
-  claim subtotals_are_right(result, paths)
-
-  // Each group has exactly one subtotal, and there are no others.
-  claim every group: List<Key> {
-    subtotals_of(result, group) == if is_group_inside(paths, [], group) { 1 } else { 0 }
-  }
+  claim is_arranged(result, paths)
 
   var lines = List<Line>()
   add_group(edit lines, paths, levels, [], List.filled_by(paths.size, row => Size(row)))
@@ -132,7 +122,7 @@ fn add_group(edit lines: List<Line>, paths: [List<Key>], levels: Size, path: [Ke
 proof fn push_keeps_subtotals(lines: [Line], line: Line, paths: [List<Key>]) {
   require subtotals_are_right(lines, paths)
   require if line is :subtotal(subtotal) {
-    subtotal.first_line <= lines.size and every row: Size {
+    subtotal.first_line < lines.size and every row: Size {
       times_in(lines[subtotal.first_line..], row) == membership(paths, subtotal.path, row)
     }
   }
@@ -140,31 +130,41 @@ proof fn push_keeps_subtotals(lines: [Line], line: Line, paths: [List<Key>]) {
   claim subtotals_are_right(lines + [line], paths)
 }
 
+// Every row is there exactly once. Each group has exactly one subtotal, which covers that group's
+// rows and no others.
+pub spec fn is_arranged(lines: [Line], paths: [List<Key>]) -> Bool {
+  every row: Size { times_in(lines, row) == Int(row < paths.size) }
+    and subtotals_are_right(lines, paths)
+    and every group: List<Key> {
+      subtotals_of(lines, group) == Int(is_group_inside(paths, [], group))
+    }
+}
+
 pub spec fn times_in(lines: [Line], row: Size) -> Int {
   lines.count(line => line is :data(index) and index == row)
 }
 
 // This is 1 for a row that's in the group, and 0 for any other.
-spec fn membership(paths: [List<Key>], group: [Key], row: Size) -> Int {
+pub spec fn membership(paths: [List<Key>], group: [Key], row: Size) -> Int {
   if row < paths.size and group.is_prefix_of(paths[row]) { 1 } else { 0 }
 }
 
-spec fn subtotals_are_right(lines: [Line], paths: [List<Key>]) -> Bool {
+pub spec fn subtotals_are_right(lines: [Line], paths: [List<Key>]) -> Bool {
   every at, line in lines {
     if line is :subtotal(subtotal) {
-      subtotal.first_line <= at and every row: Size {
+      subtotal.first_line < at and every row: Size {
         times_in(lines[subtotal.first_line..at], row) == membership(paths, subtotal.path, row)
       }
     }
   }
 }
 
-spec fn subtotals_of(lines: [Line], group: [Key]) -> Int {
+pub spec fn subtotals_of(lines: [Line], group: [Key]) -> Int {
   lines.count(line => line is :subtotal(subtotal) and subtotal.path == group)
 }
 
 // Whether some row is in this group, which is at any depth inside the outer one.
-spec fn is_group_inside(paths: [List<Key>], outer: [Key], group: [Key]) -> Bool {
+pub spec fn is_group_inside(paths: [List<Key>], outer: [Key], group: [Key]) -> Bool {
   outer.size < group.size
     and outer.is_prefix_of(group)
     and any path in paths { group.is_prefix_of(path) }

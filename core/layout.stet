@@ -5,7 +5,7 @@ part layout_rules
 import unicode
 import ./address { Address, ColumnNumber, RowNumber, max_columns, max_rows }
 import ./design { Block, Column, NamedCell, Sheet, Table, value_indexes }
-import ./grouping { Line, arrange, times_in }
+import ./grouping { Line, arrange, is_arranged }
 import ./key { Key }
 import ./limits
 import ./refusal { Refusal }
@@ -43,7 +43,7 @@ pub type PlacedTable {
     none => not is_grouped(@table) and every column in @table.columns { column.total is none }
   }
   claim indexes_columns(@column_indexes, @table.columns)
-  claim every row: Size { times_in(@lines, row) == Int(row < @table.rows.size) }
+  claim is_arranged(@lines, @table.paths())
 
 pub fn Layout.of(sheets: [Sheet]) -> Layout fails Refusal {
   claim if succeeds { result.is_sound() and result.is_of(sheets) }
@@ -193,6 +193,10 @@ pub fn is_grouped(table: Table) -> Bool { not table.group_by.is_empty() }
 
 // Returns each row's keys, from the outermost group inward.
 fn group_keys(table: Table, column_indexes: Map<Text, Size>) -> List<List<Key>> {
+  proved require indexes_columns(column_indexes, table.columns)
+
+  claim if succeeds { result == table.paths() }
+
   var seen = Set<Text>()
   for name in table.group_by {
     if seen.has(name) {

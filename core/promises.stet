@@ -4,9 +4,11 @@
 import ./address { max_columns, max_rows }
 import ./cell { Cell }
 import ./design { Block, NamedCell, Sheet, Table }
+import ./functions { Aggregate }
 import ./grid { Area, RowKind, Workbook }
+import ./key { Key }
 import ./limits
-import ./reading { Part, parts_of }
+import ./reading { Part, parts_of, read_total }
 
 pub spec data Location { sheet: Int, row: Int, column: Int }
 
@@ -157,4 +159,68 @@ pub spec fn is_one_formula(book: Workbook, area: Area) -> Bool {
       }
     }
   }
+}
+
+// A total counts each of its rows once, and never a subtotal.
+
+pub spec fn totals_are_right(book: Workbook, sheets: [Sheet]) -> Bool {
+  every sheet in sheets {
+    every block in sheet.blocks {
+      if block is :table(table) {
+        every column in table.columns {
+          if column.total is some(aggregate) {
+            book.areas.get(:column(table.name, column.name)) is some(area)
+              and has_its_totals(book, Totaled { table, area, aggregate })
+          }
+        }
+      }
+    }
+  }
+}
+
+// A column that has a total.
+pub spec data Totaled { table: Table, area: Area, aggregate: Aggregate }
+
+// The last total is of every row. Each subtotal is of a group at its own level, and each row's
+// groups all have one.
+pub spec fn has_its_totals(book: Workbook, column: Totaled) -> Bool {
+  area = column.area
+  is_total_of(book, column, area.last.row + 1, [])
+    and every row in area.first.row..=area.last.row {
+      if kind_at(book, area.sheet, row) is :subtotal(level) {
+        any group: List<Key> {
+          group.size == level + 1 and is_total_of(book, column, row, group)
+        }
+      }
+    }
+    and every source in 0..column.table.rows.size {
+      every level in 0..column.table.group_by.size {
+        any row in area.first.row..=area.last.row {
+          is_total_of(book, column, row, column.table.keys_of(source)[..=level])
+        }
+      }
+    }
+}
+
+// Whether the cell in this row is the right function of a range just above it, in which that
+// function finds each of the group's rows once, and nothing else.
+pub spec fn is_total_of(book: Workbook, column: Totaled, row: Int, group: [Key]) -> Bool {
+  opaque
+  area = column.area
+  total = read_total(parts_at(book, in_column(area, row)), column.aggregate) else return false
+  total.column == area.first.column
+    and area.first.row <= total.first <= total.last == row - 1
+    and every source: Size {
+      times_shown(book, area.sheet, total.first, total.last, source)
+        == Int(source < column.table.rows.size and group.is_prefix_of(column.table.keys_of(source)))
+    }
+    and every each in total.first..=total.last {
+      at = in_column(area, each)
+      is_skipped = total.skips_subtotals and parts_at(book, at).any(part => part.is_subtotal())
+      if kind_at(book, area.sheet, each) is :data(_) {
+        not is_skipped
+      } else {
+        is_skipped or cell_at(book, at) is :blank
+      }
+    }
 }

@@ -2,6 +2,7 @@
 // nothing of how the text was written.
 
 import ./address { column_named }
+import ./functions { Aggregate }
 import ./quoting { contents, unread }
 
 pub spec type Part =
@@ -48,6 +49,33 @@ pub spec fn Part.copied_down(self, rows: Int) -> Part {
 
 pub spec fn Corner.copied_down(self, rows: Int) -> Corner {
   if @holds_row { self } else { Corner { ..self, row: @row + rows } }
+}
+
+// A function of some rows of one column, on the formula's own sheet.
+pub spec data Total { column: Int, first: Int, last: Int, skips_subtotals: Bool }
+
+// Returns none unless the whole formula is that aggregate of one range. The names and codes are
+// repeated here so that a slip in the package's own table is caught.
+pub spec fn read_total(parts: [Part], aggregate: Aggregate) -> Total? {
+  (function, code) = match aggregate {
+    :average => ("AVERAGE", "1")
+    :count => ("COUNT", "2")
+    :counta => ("COUNTA", "3")
+    :max => ("MAX", "4")
+    :min => ("MIN", "5")
+    :sum => ("SUM", "9")
+  }
+
+  [.., :cells(Cells { sheet: none, first, last: some(last) }), :symbol(')')] =
+    parts else return none
+  opening = parts[..parts.size - 2]
+  skips_subtotals = opening == [Part.call("SUBTOTAL"), :literal(code.bytes), :symbol(',')]
+  if first.column != last.column
+      or not (skips_subtotals or opening == [Part.call(function.bytes)]) {
+    return none
+  }
+
+  Total { column: first.column, first: first.row, last: last.row, skips_subtotals }
 }
 
 pub spec fn parts_of(formula: [u8]) -> [Part] {

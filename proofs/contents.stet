@@ -2,8 +2,8 @@
 
 import ../core/design { Block, Sheet }
 import ../core/fill {
-  is_copy_of, is_data_row, is_filled, is_heading_row, is_table_row, is_total_row, is_written,
-  is_area_of,
+  is_copy_of, is_data_row, is_filled, is_heading_row, is_table_row, is_total_cell, is_total_row,
+  is_written, is_area_of,
 }
 import ../core/grid { Area, RowKind, Workbook }
 import ../core/grouping { times_in }
@@ -305,5 +305,34 @@ pub proof fn data_cell_is_there(build: Build, placed: PlacedTable, index: Int, r
       source,
       rows_down,
     )
+  }
+}
+
+pub proof fn total_cell_is_there(build: Build, placed: PlacedTable, index: Int, row: Int) {
+  require build.has_table(placed) and placed.heading_row < row <= placed.bottom()
+  require 0 <= index < placed.table.columns.size
+
+  spec cell = cell_at(build.book, Location {
+    sheet: placed.sheet,
+    row,
+    column: placed.margin_width() + index + 1,
+  })
+
+  spec top = placed.heading_row + 1
+  claim match placed.lines.get(row - top) {
+    some(:data(_)) => true
+    some(:subtotal(subtotal)) =>
+      is_total_cell(cell, placed, index, top + subtotal.first_line, row - 1)
+    none => if row > placed.last_row {
+      is_total_cell(cell, placed, index, top, row - 1)
+    } else {
+      cell is :blank
+    }
+  }
+
+  written = build.book.sheets[placed.sheet].rows[row - 1]
+  unfold is_total_row(written, placed, top, placed.last_row)
+  if placed.lines.get(row - top) is some(:subtotal(subtotal)) {
+    unfold is_total_row(written, placed, top + subtotal.first_line, row - 1)
   }
 }

@@ -1,0 +1,212 @@
+// Proves that each total counts its own rows once, and no subtotal.
+
+import ../core/fill { is_area_of, is_total_cell }
+import ../core/grouping { Line, is_group_inside, membership, subtotals_of, times_in }
+import ../core/key { Key }
+import ../core/layout { PlacedTable, is_grouped }
+import ../core/promises {
+  Totaled, cell_at, has_its_totals, in_column, is_total_of, kind_at, parts_at, times_shown,
+  totals_are_right,
+}
+import ../core/reading { Total, read_total }
+import ./contents {
+  Build, data_cell_is_there, kinds_follow_lines, rows_follow_lines, table_is_there,
+  total_cell_is_there,
+}
+
+pub proof fn totals_count_once(build: Build) {
+  require build.is_done()
+
+  claim totals_are_right(build.book, build.sheets)
+
+  prove every sheet in build.sheets {
+    every block in sheet.blocks {
+      if block is :table(table) {
+        every column in table.columns {
+          if column.total is some(aggregate) {
+            build.book.areas.get(:column(table.name, column.name)) is some(area)
+              and has_its_totals(build.book, Totaled { table, area, aggregate })
+          }
+        }
+      }
+    }
+  } by {
+    if block is :table(table) { table_has_its_totals(build, table.name) }
+  }
+}
+
+proof fn table_has_its_totals(build: Build, name: Text) {
+  require build.is_done() and build.layout.tables.has(name)
+
+  spec placed = build.layout.tables[name]
+  claim every index, column in placed.table.columns {
+    if column.total is some(aggregate) {
+      build.book.areas.get(:column(name, column.name)) is some(area)
+        and has_its_totals(build.book, Totaled { table: placed.table, area, aggregate })
+    }
+  } by {
+    table_is_there(build, name)
+    if column.total is some(aggregate) {
+      area = build.book.areas[:column(name, column.name)]
+      column_has_its_totals(build, placed, index, Totaled { table: placed.table, area, aggregate })
+    }
+  }
+}
+
+spec fn is_column(build: Build, placed: PlacedTable, index: Int, column: Totaled) -> Bool {
+  build.has_table(placed)
+    and is_area_of(column.area, placed, index)
+    and identical(column.table, placed.table)
+    and placed.table.columns.get(index)?.total == column.aggregate
+}
+
+proof fn column_has_its_totals(build: Build, placed: PlacedTable, index: Int, column: Totaled) {
+  require is_column(build, placed, index, column)
+
+  claim has_its_totals(build.book, column)
+
+  top = placed.heading_row + 1
+  kinds_follow_lines(build, placed)
+  total_cell_is_there(build, placed, index, placed.last_row + 1)
+  total_is_of_its_lines(build, placed, index, column, top, placed.last_row + 1, [])
+  prove every row in top..=placed.last_row {
+    if kind_at(build.book, placed.sheet, row) is :subtotal(level) {
+      any group: List<Key> {
+        group.size == level + 1 and is_total_of(build.book, column, row, group)
+      }
+    }
+  } by {
+    subtotal_is_right(build, placed, index, column, row - top)
+  }
+
+  prove every source in 0..column.table.rows.size {
+    every level in 0..column.table.group_by.size {
+      any row in column.area.first.row..=column.area.last.row {
+        is_total_of(build.book, column, row, column.table.keys_of(source)[..=level])
+      }
+    }
+  } by {
+    group = column.table.keys_of(source)[..=level]
+    prove group.is_prefix_of(placed.table.paths()[source])
+    prove subtotals_of(placed.lines, group) == 1
+    if placed.lines.find_where(line => line is :subtotal(subtotal) and subtotal.path == group)
+        is some(at) {
+      subtotal_is_right(build, placed, index, column, at)
+      prove is_total_of(build.book, column, top + at, group)
+    }
+  }
+}
+
+proof fn subtotal_is_right(
+  build: Build,
+  placed: PlacedTable,
+  index: Int,
+  column: Totaled,
+  at: Int,
+) {
+  require is_column(build, placed, index, column)
+
+  spec top = placed.heading_row + 1
+  claim if placed.lines.get(at) is some(:subtotal(subtotal)) {
+    is_total_of(build.book, column, top + at, subtotal.path)
+  }
+
+  if placed.lines.get(at) is some(:subtotal(subtotal)) {
+    total_cell_is_there(build, placed, index, top + at)
+    total_is_of_its_lines(
+      build,
+      placed,
+      index,
+      column,
+      top + subtotal.first_line,
+      top + at,
+      subtotal.path,
+    )
+  }
+}
+
+proof fn total_is_of_its_lines(
+  build: Build,
+  placed: PlacedTable,
+  index: Int,
+  column: Totaled,
+  first: Int,
+  row: Int,
+  group: [Key],
+) {
+  require is_column(build, placed, index, column)
+  require placed.heading_row < first < row <= placed.last_row + 1
+  require is_total_cell(
+    cell_at(build.book, in_column(column.area, row)),
+    placed,
+    index,
+    first,
+    row - 1,
+  )
+
+  spec from = first - placed.heading_row - 1
+  spec to = min(row - placed.heading_row - 1, placed.lines.size)
+
+  require every source: Size {
+    times_in(placed.lines[from..to], source) == membership(placed.table.paths(), group, source)
+  }
+
+  claim is_total_of(build.book, column, row, group)
+
+  skips_subtotals = is_grouped(placed.table)
+  prove read_total(parts_at(build.book, in_column(column.area, row)), column.aggregate)
+    == some(Total { column: column.area.first.column, first, last: row - 1, skips_subtotals })
+  kinds_follow_lines(build, placed)
+  prove every source: Size {
+    times_shown(build.book, placed.sheet, first, row - 1, source)
+      == membership(placed.table.paths(), group, source)
+  } by {
+    rows_follow_lines(build, placed, from, to, source)
+  }
+
+  prove every each in first..row { is_counted_if_data(build, placed, column, each) } by {
+    only_data_is_counted(build, placed, index, column, each)
+  }
+
+  unfold is_total_of(build.book, column, row, group)
+}
+
+spec fn is_counted_if_data(build: Build, placed: PlacedTable, column: Totaled, row: Int) -> Bool {
+  at = in_column(column.area, row)
+  is_skipped = is_grouped(placed.table) and parts_at(build.book, at).any(part => part.is_subtotal())
+  if kind_at(build.book, placed.sheet, row) is :data(_) {
+    not is_skipped
+  } else {
+    is_skipped or cell_at(build.book, at) is :blank
+  }
+}
+
+proof fn only_data_is_counted(
+  build: Build,
+  placed: PlacedTable,
+  index: Int,
+  column: Totaled,
+  row: Int,
+) {
+  require is_column(build, placed, index, column) and placed.heading_row < row <= placed.last_row
+
+  claim is_counted_if_data(build, placed, column, row)
+
+  kinds_follow_lines(build, placed)
+  data_cell_is_there(build, placed, index, row)
+  total_cell_is_there(build, placed, index, row)
+  if placed.lines.get(row - placed.heading_row - 1) is some(:subtotal(subtotal)) {
+    prove subtotals_of(placed.lines, subtotal.path) > 0
+    prove is_grouped(placed.table)
+    prove parts_at(build.book, in_column(column.area, row))[0].is_subtotal()
+  }
+
+  if build.formulas.get(:column(placed.table.name, placed.table.columns[index].name))
+      is some(resolved) {
+    prove every piece in resolved.formula.pieces {
+      not piece.part(row - placed.heading_row - 1).is_subtotal()
+    } by {
+      unfold piece.is_harmless()
+    }
+  }
+}
