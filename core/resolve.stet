@@ -1,5 +1,7 @@
 // Turns the names in each formula into references.
 
+part resolve_rules
+
 import ./address { ColumnNumber }
 import ./formula { Formula, Piece, Range, Reference, close, comma }
 import ./functions { Aggregate, Dialect, on_numbered_rows }
@@ -20,6 +22,10 @@ pub type Reach = rows_above | this_row_and_above | any_row
 
 // Returns the formula of every named cell and column that has one.
 pub fn resolve_all(layout: Layout, dialect: Dialect) -> Map<Place, Resolved> fails Refusal {
+  proved require layout.has_tables_by_name()
+
+  claim if succeeds { are_recorded(layout, result) }
+
   var all = Map<Place, Resolved>()
   for name, placed in layout.cells {
     :formula(source) = placed.cell.content else continue
@@ -53,10 +59,18 @@ type Scope {
   sheet: Size,
   table: read PlacedTable?,
 }
+  claim @layout.has_tables_by_name()
+  claim home_of(@layout, @place) is some(home)
+    and home.sheet == @sheet
+    and if @table is some(table) {
+      home == home_in(table) and identical(@layout.tables.get(table.table.name), some(table))
+    }
 
 fn Scope.refusal(self, take reason: Reason) -> Refusal { Refusal { place: @place, reason } }
 
 fn Scope.resolve(self, source: Str) -> Resolved {
+  claim if succeeds { @has_recorded(result) }
+
   terms = syntax.parse(source) catch error {
     fail @refusal(:bad_formula(error.offset, error.message))
   }
@@ -67,7 +81,15 @@ fn Scope.resolve(self, source: Str) -> Resolved {
 }
 
 fn Scope.add_terms(self, edit out: Resolved, terms: [Term]) {
+  proved require @has_recorded(out)
+
+  claim if succeeds {
+    @has_recorded(out) and (old out).reads.is_prefix_of(out.reads)
+  }
+
   for term in terms {
+    invariant @has_recorded(out) and (old out).reads.is_prefix_of(out.reads)
+
     match term {
       :verbatim(piece) => {
         proof if piece is :call(_) { functions.listed_functions_are_harmless(piece) }
@@ -83,12 +105,19 @@ fn Scope.add_terms(self, edit out: Resolved, terms: [Term]) {
 }
 
 fn Scope.add_name(self, edit out: Resolved, name: Str) {
+  proved require @has_recorded(out)
+
+  claim if succeeds {
+    @has_recorded(out) and (old out).reads.is_prefix_of(out.reads)
+  }
+
   if @table is some(table) and table.column_indexes.has(name) {
     // Choosing either one could silently give the wrong figures.
     if @layout.cells.has(name) { fail @refusal(:ambiguous_name(name)) }
 
     column = table.column_number(@use_column(edit out, table, name, :this_row_and_above))
     first = Reference { column, row: table.first_row(), anchor: :relative }
+    prove @is_read(:range(Range { first }), :column(table.table.name, name), :this_row_and_above)
     out.formula.add([:range(Range { first })])
     return
   }
@@ -96,12 +125,20 @@ fn Scope.add_name(self, edit out: Resolved, name: Str) {
   placed = @layout.cells.get(name) else fail @refusal(:unknown_name(name))
   out.reads.push((:cell(name), :any_row))
   first = Reference { column: placed.address.column, row: placed.address.row, anchor: :absolute }
-  out.formula.add([:range(Range { sheet: @sheet_name(placed.sheet), first })])
+  cell = Piece.range(Range { sheet: @sheet_name(placed.sheet), first })
+  prove @is_read(cell, :cell(name), :any_row)
+  out.formula.add([cell])
 }
 
 // The first row, and a row below a subtotal, can't just read the cell above. They can't have
 // formulas of their own either, or copying down would go wrong, so every row allows for both.
 fn Scope.add_previous(self, edit out: Resolved, name: Str, start: [Term]) {
+  proved require @has_recorded(out)
+
+  claim if succeeds {
+    @has_recorded(out) and (old out).reads.is_prefix_of(out.reads)
+  }
+
   table = @table else fail @refusal(:unknown_column(name))
   column = table.column_number(@use_column(edit out, table, name, :rows_above))
   top = Reference { column, row: table.heading_row, anchor: :row }
@@ -113,6 +150,10 @@ fn Scope.add_previous(self, edit out: Resolved, name: Str, start: [Term]) {
     number = Piece.range(Range { first: Reference { ..margin, row: table.first_row() } })
     numbers = Piece.range(Range { first: Reference { ..margin, anchor: :absolute }, last: margin })
     values = Piece.range(Range { first: top, last: up_one })
+    prove every piece in [number, numbers, values] {
+      @is_read(piece, :column(table.table.name, name), :rows_above)
+    }
+
     out.formula.add([:call("IF"), number, :symbol('='), :number("1"), comma])
     @add_terms(edit out, start)
     out.formula.add([comma, :call("LOOKUP"), number, :symbol('-'), :number("1")])
@@ -120,8 +161,13 @@ fn Scope.add_previous(self, edit out: Resolved, name: Str, start: [Term]) {
   } else {
     // As in IF(ROW(C1)=ROW(C$1),start,C1).
     above = Piece.range(Range { first: up_one })
+    heading = Piece.range(Range { first: top })
+    prove every piece in [above, heading] {
+      @is_read(piece, :column(table.table.name, name), :rows_above)
+    }
+
     out.formula.add([:call("IF"), :call("ROW"), above, close, :symbol('=')])
-    out.formula.add([:call("ROW"), :range(Range { first: top }), close, comma])
+    out.formula.add([:call("ROW"), heading, close, comma])
     @add_terms(edit out, start)
     out.formula.add([comma, above, close])
   }
@@ -140,11 +186,20 @@ fn Scope.add_aggregate(
   name: ColumnName,
   span: Span,
 ) {
+  proved require @has_recorded(out)
+  proved require span is :all_rows or name.table is none
+
+  claim if succeeds {
+    @has_recorded(out) and (old out).reads.is_prefix_of(out.reads)
+  }
+
   table = @find_table(name)
   index = @use_column(edit out, table, name.column, span.reach)
   values = Piece.range(@range(table, table.column_number(index), span))
+  prove @is_read(values, :column(table.table.name, name.column), span.reach)
   if table.has_subtotals_in(index) {
     numbers = Piece.range(@range(table, margin_column, span))
+    prove @is_read(numbers, :column(table.table.name, name.column), span.reach)
     out.formula.add(on_numbered_rows(aggregate, @dialect, values, numbers))
   } else {
     out.formula.add([:call(aggregate.function), values, close])
