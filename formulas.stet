@@ -16,6 +16,7 @@ import ./core/refusal
 import ./core/resolve { resolve_all }
 import ./proofs/contents { Build }
 import ./proofs/copying
+import ./proofs/order
 import ./proofs/totals
 import ./core/key
 
@@ -65,6 +66,9 @@ pub fn build(sheets: [Sheet], dialect: Dialect = :typed) -> Workbook fails Refus
   // A total counts each of its rows once, and never a subtotal.
   claim if succeeds { promises.totals_are_right(result, sheets) }
 
+  // No cell depends on itself.
+  claim if succeeds { promises.has_no_cycle(result) }
+
   layout = Layout.of(sheets)
   resolved = resolve_all(layout, dialect)
   refuse_cycles(resolved)
@@ -76,6 +80,7 @@ pub fn build(sheets: [Sheet], dialect: Dialect = :typed) -> Workbook fails Refus
     contents.everything_is_shown(done)
     copying.formulas_can_be_copied(done)
     totals.totals_count_once(done)
+    order.no_cell_reads_itself(done)
   }
 
   book

@@ -11,18 +11,47 @@ import ./resolve { Reach, Resolved }
 data Dependency { reader: Size, source: Size, reach: Reach }
 
 pub fn refuse_cycles(formulas: Map<Place, Resolved>) fails Refusal {
-  cycle = find_cycle(formulas.size, dependencies_among(formulas)) else return
+  claim if succeeds {
+    any ranks: List<Rank> { is_order_of(formulas, ranks) }
+  }
+
+  dependencies = dependencies_among(formulas)
+  prove every ranks: List<Rank> {
+    if ranks.size == formulas.size and every each in dependencies { is_in_order(each, ranks) } {
+      is_order_of(formulas, ranks)
+    }
+  } by {
+    dependencies_are_enough(formulas, dependencies, ranks)
+  }
+
+  cycle = find_cycle(formulas.size, dependencies) else return
   places = formulas.keys()
   fail Refusal { place: places[cycle[0]], reason: :circular(cycle.map(node => places[node])) }
 }
 
 fn dependencies_among(formulas: Map<Place, Resolved>) -> List<Dependency> {
+  claim every reader in 0..formulas.size {
+    has_reads(result, formulas, reader, formulas.entry_list()[reader].value.reads)
+  }
+
   var numbers = Map<Place, Size>()
-  for number, place in formulas.keys() { numbers[place] = number }
+  for number, place in formulas.keys() {
+    invariant every done in 0..number { numbers.get(formulas.entry_list()[done].key) == done }
+
+    numbers[place] = number
+  }
 
   var dependencies = List<Dependency>()
   for reader, resolved in formulas.values() {
-    for (place, reach) in resolved.reads {
+    invariant every done in 0..reader {
+      has_reads(dependencies, formulas, done, formulas.entry_list()[done].value.reads)
+    }
+
+    spec before = dependencies
+    for at, (place, reach) in resolved.reads {
+      invariant every each in before { dependencies.has(each) }
+      invariant has_reads(dependencies, formulas, reader, resolved.reads[..at])
+
       // What has no formula reads nothing, so it can't be in a cycle.
       source = numbers.get(place) else continue
       dependencies.push(Dependency { reader, source, reach })
@@ -38,7 +67,9 @@ fn dependencies_among(formulas: Map<Place, Resolved>) -> List<Dependency> {
 // So a cycle is harmful if it never has to go up, or if it can jump to any row.
 fn find_cycle(count: Size, dependencies: [Dependency]) -> List<Int>? {
   claim if result is none {
-    every chain: List<Spot> { not is_circular(dependencies, chain) }
+    any ranks: List<Rank> {
+      ranks.size == count and every each in dependencies { is_in_order(each, ranks) }
+    }
   }
 
   within_a_row = dependencies.filter(each => each.reach is :this_row_and_above)
@@ -60,10 +91,6 @@ fn find_cycle(count: Size, dependencies: [Dependency]) -> List<Int>? {
     panic("formulas with no cycle can be put in order")
   }
 
-  prove every chain: List<Spot> { not is_circular(dependencies, chain) } by {
-    chain_descends(dependencies, ranks, chain)
-  }
-
   none
 }
 
@@ -81,7 +108,7 @@ fn graph_of(count: Size, dependencies: [Dependency]) -> Graph {
 
 // An order in which a spreadsheet could work out every cell: stage by stage, each stage row by row,
 // and each row step by step.
-data Rank { stage: Int, step: Int }
+pub data Rank { stage: Int, step: Int }
 
 fn is_in_order(dependency: Dependency, ranks: [Rank]) -> Bool {
   reader = ranks.get(dependency.reader) else return false
@@ -95,39 +122,55 @@ fn is_in_order(dependency: Dependency, ranks: [Rank]) -> Bool {
   }
 }
 
-// One cell of a formula.
-data Spot { formula: Size, row: Int }
-
-spec fn may_read(dependencies: [Dependency], reader: Spot, source: Spot) -> Bool {
-  any each in dependencies {
-    each.reader == reader.formula and each.source == source.formula and match each.reach {
-      :rows_above => source.row < reader.row
-      :this_row_and_above => source.row <= reader.row
-      :any_row => true
+// Whether, with a rank for each formula, every cell comes after all that it's recorded to read.
+pub spec fn is_order_of(formulas: Map<Place, Resolved>, ranks: [Rank]) -> Bool {
+  every reader, resolved in formulas {
+    every (source, reach) in resolved.reads {
+      comes_first(rank_of(formulas, ranks, source), rank_of(formulas, ranks, reader), reach)
     }
   }
 }
 
-// Whether each of these cells may read the next.
-spec fn is_chain(dependencies: [Dependency], chain: [Spot]) -> Bool {
-  chain.size >= 2 and every at in 1..chain.size { may_read(dependencies, chain[at - 1], chain[at]) }
+// What has no formula has no rank, and comes before all that does.
+pub spec fn rank_of(formulas: Map<Place, Resolved>, ranks: [Rank], place: Place) -> Rank? {
+  ranks.get(try formulas.entry_list().find_where(entry => entry.key == place))
 }
 
-spec fn is_circular(dependencies: [Dependency], chain: [Spot]) -> Bool {
-  is_chain(dependencies, chain) and chain[chain.size - 1] == chain[0]
+pub spec fn comes_first(source: Rank?, reader: Rank?, reach: Reach) -> Bool {
+  first = source else return reader is not none
+  second = reader else return false
+  first.stage < second.stage
+    or (first.stage == second.stage
+      and (reach is :rows_above or (reach is :this_row_and_above and first.step < second.step)))
 }
 
-spec fn is_earlier(ranks: [Rank], a: Spot, b: Spot) -> Bool {
-  first = ranks.get(a.formula) else return false
-  second = ranks.get(b.formula) else return false
-  if first.stage != second.stage { return first.stage < second.stage }
-  if a.row != b.row { a.row < b.row } else { first.step < second.step }
+spec fn has_reads(
+  dependencies: [Dependency],
+  formulas: Map<Place, Resolved>,
+  reader: Int,
+  reads: [(Place, Reach)],
+) -> Bool {
+  every (place, reach) in reads {
+    every source, entry in formulas.entry_list() {
+      if entry.key == place {
+        any each in dependencies {
+          each.reader == reader and each.source == source and each.reach == reach
+        }
+      }
+    }
+  }
 }
 
-proof fn chain_descends(dependencies: [Dependency], ranks: [Rank], chain: [Spot]) {
-  require every each in dependencies { is_in_order(each, ranks) }
+proof fn dependencies_are_enough(
+  formulas: Map<Place, Resolved>,
+  dependencies: [Dependency],
+  ranks: [Rank],
+) {
+  require every reader in 0..formulas.size {
+    has_reads(dependencies, formulas, reader, formulas.entry_list()[reader].value.reads)
+  }
 
-  claim if is_chain(dependencies, chain) { is_earlier(ranks, chain[chain.size - 1], chain[0]) }
+  require ranks.size == formulas.size and every each in dependencies { is_in_order(each, ranks) }
 
-  if chain.size > 2 { chain_descends(dependencies, ranks, chain[..chain.size - 1]) }
+  claim is_order_of(formulas, ranks)
 }

@@ -131,8 +131,13 @@ fn Layout.add_cells(edit self, sheet: Size, cells: [NamedCell]) {
 }
 
 fn check_sheet_names(sheets: [Sheet]) {
+  claim if succeeds { have_distinct_names(sheets) }
+
   var seen = Set<Text>()
-  for sheet in sheets {
+  for index, sheet in sheets {
+    invariant have_distinct_names(sheets[..index])
+    invariant every done in sheets[..index] { seen.has(unicode.fold_simple(done.name)) }
+
     if not limits.is_valid_sheet_name(sheet.name) {
       fail Refusal { place: :sheet(sheet.name), reason: :bad_sheet_name }
     }

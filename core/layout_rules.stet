@@ -56,8 +56,17 @@ pub spec fn Layout.has_room_for(self, extent: Extent) -> Bool {
 
 // Whether this has every block of these sheets, each on its own sheet, and nothing else.
 pub spec fn Layout.is_of(self, sheets: [Sheet]) -> Bool {
-  sheets.size > 0 and @has_only(sheets) and every index, sheet in sheets {
-    every block in sheet.blocks { @has(index, block) }
+  sheets.size > 0
+    and have_distinct_names(sheets)
+    and @has_only(sheets)
+    and every index, sheet in sheets {
+      every block in sheet.blocks { @has(index, block) }
+    }
+}
+
+pub spec fn have_distinct_names(sheets: [Sheet]) -> Bool {
+  every later, sheet in sheets {
+    every earlier in 0..later { sheets[earlier].name != sheet.name }
   }
 }
 

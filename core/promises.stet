@@ -8,7 +8,7 @@ import ./functions { Aggregate }
 import ./grid { Area, RowKind, Workbook }
 import ./key { Key }
 import ./limits
-import ./reading { Part, parts_of, read_total }
+import ./reading { Cells, Part, parts_of, read_total }
 
 pub spec data Location { sheet: Int, row: Int, column: Int }
 
@@ -223,4 +223,39 @@ pub spec fn is_total_of(book: Workbook, column: Totaled, row: Int, group: [Key])
         is_skipped or cell_at(book, at) is :blank
       }
     }
+}
+
+// No cell leads back to itself, even through a branch that isn't taken.
+
+pub spec fn has_no_cycle(book: Workbook) -> Bool {
+  every chain: Chain {
+    if is_chain(book, chain.cells) { chain.cells[0] != chain.cells[chain.cells.size - 1] }
+  }
+}
+
+pub spec data Chain { cells: List<Location> }
+
+// Whether each of these cells reads the next.
+pub spec fn is_chain(book: Workbook, cells: [Location]) -> Bool {
+  cells.size >= 2 and every at in 1..cells.size { reads(book, cells[at - 1], cells[at]) }
+}
+
+pub spec fn reads(book: Workbook, reader: Location, source: Location) -> Bool {
+  any part in parts_at(book, reader) {
+    part.may_read_anything()
+      or (part is :cells(cells) and covers(book, reader.sheet, cells, source))
+  }
+}
+
+pub spec fn covers(book: Workbook, own_sheet: Int, cells: Cells, at: Location) -> Bool {
+  is_on_sheet = match cells.sheet {
+    some(name) => book.sheets.get(at.sheet) is some(grid) and grid.name.bytes == name
+    none => at.sheet == own_sheet
+  }
+
+  first = cells.first
+  last = cells.last else first
+  is_on_sheet
+    and min(first.row, last.row) <= at.row <= max(first.row, last.row)
+    and min(first.column, last.column) <= at.column <= max(first.column, last.column)
 }

@@ -1,0 +1,286 @@
+// Proves that no cell depends on itself, since each only reads cells that come earlier in the order
+// that the check for cycles found.
+
+import ../core/cycles { Rank, comes_first, is_order_of, rank_of }
+import ../core/fill { is_copy_of, is_total_cell, is_written }
+import ../core/formula { Range }
+import ../core/layout { Owner, PlacedTable }
+import ../core/promises {
+  Chain, Location, cell_at, covers, has_no_cycle, is_chain, kind_at, parts_at, reads,
+}
+import ../core/refusal { Place }
+import ../core/resolve {
+  Home, Reach, Strip, are_recorded, home_of, is_inside, is_read_of, keeps_to, margin_of, strip_of,
+}
+import ./contents {
+  Build, data_cell_is_there, formula_has_a_place, formula_is_in_a_column, is_place_of,
+  kinds_follow_lines, table_is_there, total_cell_is_there,
+}
+
+pub proof fn no_cell_reads_itself(build: Build) {
+  require build.is_done() and are_recorded(build.layout, build.formulas)
+  require any ranks: List<Rank> { is_order_of(build.formulas, ranks) }
+
+  claim has_no_cycle(build.book)
+
+  prove every ranks: List<Rank> {
+    if is_order_of(build.formulas, ranks) { has_no_cycle(build.book) }
+  } by {
+    prove every chain: Chain {
+      if is_chain(build.book, chain.cells) { chain.cells[0] != chain.cells[chain.cells.size - 1] }
+    } by {
+      prove reads(build.book, chain.cells[0], chain.cells[1])
+      formula_has_a_place(build, chain.cells[0])
+      chain_descends(build, ranks, chain.cells)
+    }
+  }
+}
+
+spec fn is_ordered(build: Build, ranks: [Rank]) -> Bool {
+  build.is_done()
+    and are_recorded(build.layout, build.formulas)
+    and is_order_of(build.formulas, ranks)
+}
+
+// A cell's turn: stage by stage, then row by row, and then step by step. A subtotal or a total has
+// its column's rank.
+spec fn is_earlier(a: Rank?, a_row: Int, b: Rank?, b_row: Int) -> Bool {
+  first = a else return b is not none or a_row < b_row
+  second = b else return false
+  if first.stage != second.stage { return first.stage < second.stage }
+  if a_row != b_row { a_row < b_row } else { first.step < second.step }
+}
+
+spec fn precedes(build: Build, ranks: [Rank], source: Location, reader: Location) -> Bool {
+  every first: Place {
+    every second: Place {
+      if is_place_of(build.layout, first, source) and is_place_of(build.layout, second, reader) {
+        is_earlier(
+          rank_of(build.formulas, ranks, first),
+          source.row,
+          rank_of(build.formulas, ranks, second),
+          reader.row,
+        )
+      }
+    }
+  }
+}
+
+proof fn chain_descends(build: Build, ranks: [Rank], cells: [Location]) {
+  require is_ordered(build, ranks) and is_chain(build.book, cells)
+  require cell_at(build.book, cells[cells.size - 1]) is :formula(_)
+  decreases cells.size
+
+  claim precedes(build, ranks, cells[cells.size - 1], cells[0])
+
+  last = cells.size - 1
+  prove reads(build.book, cells[last - 1], cells[last])
+  read_descends(build, ranks, cells[last - 1], cells[last])
+  if last > 1 {
+    formula_has_a_place(build, cells[last - 1])
+    chain_descends(build, ranks, cells[..last])
+  }
+}
+
+proof fn read_descends(build: Build, ranks: [Rank], reader: Location, source: Location) {
+  require is_ordered(build, ranks) and reads(build.book, reader, source)
+  require cell_at(build.book, source) is :formula(_)
+
+  claim precedes(build, ranks, source, reader)
+
+  prove every first: Place {
+    every second: Place {
+      if is_place_of(build.layout, first, source) and is_place_of(build.layout, second, reader) {
+        is_earlier(
+          rank_of(build.formulas, ranks, first),
+          source.row,
+          rank_of(build.formulas, ranks, second),
+          reader.row,
+        )
+      }
+    }
+  } by {
+    formula_or_total(build, second, reader, source)
+    if is_place_of(build.layout, second, source) { has_one_place(build, first, second, source) }
+    if is_own_formula(build, second, reader) {
+      read_is_recorded(build, second, reader, source)
+      prove every (place, reach) in build.formulas[second].reads {
+        if is_place_of(build.layout, place, source) { place == first }
+      } by {
+        has_one_place(build, place, first, source)
+      }
+    }
+  }
+}
+
+// Whether a cell has a copy of the formula that was resolved for this place.
+spec fn is_own_formula(build: Build, place: Place, at: Location) -> Bool {
+  home_of(build.layout, place) is some(home)
+    and at.sheet == home.sheet
+    and 0 <= at.row - home.row <= home.copies
+    and is_copy_of(cell_at(build.book, at), build.formulas.get(place), at.row - home.row)
+}
+
+// Any other formula is a total, which only reads its own column, further up.
+proof fn formula_or_total(build: Build, place: Place, reader: Location, source: Location) {
+  require build.is_done()
+    and is_place_of(build.layout, place, reader)
+    and reads(build.book, reader, source)
+
+  claim is_own_formula(build, place, reader)
+    or (is_place_of(build.layout, place, source) and source.row < reader.row)
+
+  if place is :cell(name) {
+    prove is_written(build.book.sheets, build.layout, build.formulas, :cell(name))
+  }
+
+  if place is :column(table, name) {
+    table_is_there(build, table)
+    placed = build.layout.tables[table]
+    index = placed.column_indexes[name]
+    kinds_follow_lines(build, placed)
+    data_cell_is_there(build, placed, index, reader.row)
+    total_cell_is_there(build, placed, index, reader.row)
+    top = placed.heading_row + 1
+    if placed.lines.get(reader.row - top) is some(:subtotal(subtotal)) {
+      total_reads_above(build, placed, index, top + subtotal.first_line, reader, source)
+    }
+
+    if reader.row > placed.last_row { total_reads_above(build, placed, index, top, reader, source) }
+  }
+}
+
+proof fn total_reads_above(
+  build: Build,
+  placed: PlacedTable,
+  index: Int,
+  first: Int,
+  reader: Location,
+  source: Location,
+) {
+  require first < reader.row and reads(build.book, reader, source)
+  require is_total_cell(cell_at(build.book, reader), placed, index, first, reader.row - 1)
+
+  claim source.sheet == reader.sheet
+    and source.column == placed.margin_width() + index + 1
+    and first <= source.row < reader.row
+
+  prove every part in parts_at(build.book, reader) { not part.may_read_anything() }
+}
+
+spec fn allows(reach: Reach, reader: Location, source: Location) -> Bool {
+  match reach {
+    :rows_above => source.row < reader.row
+    :this_row_and_above => source.row <= reader.row
+    :any_row => true
+  }
+}
+
+// The check for cycles sees every formula that a cell reads.
+proof fn read_is_recorded(build: Build, place: Place, reader: Location, source: Location) {
+  require build.is_done() and are_recorded(build.layout, build.formulas)
+  require is_own_formula(build, place, reader) and reads(build.book, reader, source)
+  require cell_at(build.book, source) is :formula(_)
+
+  claim build.formulas.get(place) is some(resolved) and any (target, reach) in resolved.reads {
+    is_place_of(build.layout, target, source) and allows(reach, reader, source)
+  }
+
+  if build.formulas.get(place) is some(resolved) and home_of(build.layout, place) is some(home) {
+    rows_down = reader.row - home.row
+    prove every piece in resolved.formula.pieces {
+      not piece.part(rows_down).may_read_anything()
+    } by {
+      unfold piece.is_harmless()
+    }
+
+    prove any piece in resolved.formula.pieces {
+      piece is :range(range) and covers(build.book, home.sheet, range.cells(rows_down), source)
+    }
+
+    if resolved.formula.pieces.first_where(
+      piece => piece is :range(range)
+        and covers(build.book, home.sheet, range.cells(rows_down), source)
+    ) is some(:range(found)) {
+      prove every (target, reach) in resolved.reads {
+        if is_read_of(build.layout, home, found, target, reach) {
+          is_place_of(build.layout, target, source) and allows(reach, reader, source)
+        }
+      } by {
+        range_reads_its_place(build, home, found, target, reach, reader, source)
+      }
+    }
+  }
+}
+
+proof fn range_reads_its_place(
+  build: Build,
+  home: Home,
+  range: Range,
+  place: Place,
+  reach: Reach,
+  reader: Location,
+  source: Location,
+) {
+  require build.is_done() and is_read_of(build.layout, home, range, place, reach)
+  require 0 <= reader.row - home.row <= home.copies
+  require covers(build.book, home.sheet, range.cells(reader.row - home.row), source)
+  require cell_at(build.book, source) is :formula(_)
+
+  claim is_place_of(build.layout, place, source) and allows(reach, reader, source)
+
+  unfold is_read_of(build.layout, home, range, place, reach)
+  if strip_of(build.layout, place) is some(strip) and is_inside(build.layout, home, range, strip) {
+    covers_only_its_strip(build, home, range, strip, reader.row - home.row, source)
+  }
+
+  if margin_of(build.layout, place) is some(margin)
+      and is_inside(build.layout, home, range, margin) {
+    covers_only_its_strip(build, home, range, margin, reader.row - home.row, source)
+  }
+
+  // A heading or a margin has no formula.
+  if place is :column(table, _) {
+    table_is_there(build, table)
+    formula_is_in_a_column(build, build.layout.tables[table], source)
+  }
+}
+
+proof fn covers_only_its_strip(
+  build: Build,
+  home: Home,
+  range: Range,
+  strip: Strip,
+  rows_down: Int,
+  at: Location,
+) {
+  require build.is_done() and is_inside(build.layout, home, range, strip)
+  require 0 <= rows_down <= home.copies
+    and covers(build.book, home.sheet, range.cells(rows_down), at)
+
+  claim at.sheet == strip.sheet
+    and at.column == strip.column
+    and strip.top <= at.row <= strip.bottom
+
+  if range.sheet is not none {
+    prove build.sheets[at.sheet].name == build.sheets[strip.sheet].name
+  }
+}
+
+proof fn has_one_place(build: Build, a: Place, b: Place, at: Location) {
+  require build.is_done() and is_place_of(build.layout, a, at) and is_place_of(build.layout, b, at)
+
+  claim a == b
+
+  prove build.layout.gives(owner_of(a), at.sheet, at.row)
+    and build.layout.gives(owner_of(b), at.sheet, at.row)
+  prove owner_of(a) == owner_of(b)
+}
+
+spec fn owner_of(place: Place) -> Owner {
+  match place {
+    :cell(name) => :cell(name)
+    :column(table, _) => :table(table)
+    else => :note(0)
+  }
+}
