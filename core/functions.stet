@@ -28,6 +28,7 @@ pub fn on_numbered_rows(
   values: Piece,
   numbers: Piece,
 ) -> List<Piece> {
+  claim result.has(values) and result.has(numbers)
   claim every piece in result {
     piece == values or piece == numbers or (piece is not :range(_) and piece.is_harmless())
   }

@@ -111,6 +111,11 @@ fn Scope.add_name(self, edit out: Resolved, name: Str) {
     @has_recorded(out) and (old out).reads.is_prefix_of(out.reads)
   }
 
+  // Every copy of the formula leads to the cell that has this name.
+  claim if succeeds {
+    out.added_to(old out) is [:range(range)] and @leads_to(range, name)
+  }
+
   if @table is some(table) and table.column_indexes.has(name) {
     // Choosing either one could silently give the wrong figures.
     if @layout.cells.has(name) { fail @refusal(:ambiguous_name(name)) }
@@ -192,6 +197,10 @@ fn Scope.add_aggregate(
   claim if succeeds {
     @has_recorded(out) and (old out).reads.is_prefix_of(out.reads)
   }
+
+  // It reads just the rows that were asked for. If they may have subtotals among them, it reads the
+  // same rows of the margin too.
+  claim if succeeds { @takes_in(out.added_to(old out), name, span) }
 
   table = @find_table(name)
   index = @use_column(edit out, table, name.column, span.reach)

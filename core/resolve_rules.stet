@@ -1,5 +1,5 @@
 // What's proved of resolved formulas: wherever one is copied to, its ranges only cover what it's
-// recorded to read, or a margin.
+// recorded to read, or a margin, and each name leads to its own cells.
 
 part of resolve
 
@@ -115,4 +115,55 @@ spec fn Scope.is_read(self, piece: Piece, place: Place, reach: Reach) -> Bool {
   piece is :range(range)
     and home_of(@layout, @place) is some(home)
     and is_read_of(@layout, home, range, place, reach)
+}
+
+spec fn Resolved.added_to(self, earlier: Resolved) -> [Piece] {
+  if earlier.formula.pieces.is_prefix_of(@formula.pieces) {
+    @formula.pieces[earlier.formula.pieces.size..]
+  } else {
+    []
+  }
+}
+
+spec fn Scope.leads_to(self, range: Range, name: Text) -> Bool {
+  home = home_of(@layout, @place) else return false
+  if @table is some(table) and strip_of(@layout, :column(table.table.name, name)) is some(strip) {
+    return range.last is none
+      and is_inside(@layout, home, range, strip)
+      and every rows_down in 0..=home.copies {
+        range.first.corner(rows_down).row == home.row + rows_down
+      }
+  }
+
+  range.last is none
+    and strip_of(@layout, :cell(name)) is some(cell)
+    and is_inside(@layout, home, range, cell)
+}
+
+spec fn Scope.takes_in(self, pieces: [Piece], name: ColumnName, span: Span) -> Bool {
+  table =
+    (if name.table is some(other) { @layout.tables.get(other) } else { @table }) else return false
+  index = table.column_indexes.get(name.column) else return false
+  column = table.margin_width() + index + 1
+  has_subtotals = table.table.group_by.size > 0 and table.table.columns[index].total is not none
+  every piece in pieces {
+    piece is not :range(_)
+      or @is_span(piece, table, column, span)
+      or (has_subtotals and @is_span(piece, table, 1, span))
+  }
+    and any piece in pieces { @is_span(piece, table, column, span) }
+    and (not has_subtotals or any piece in pieces { @is_span(piece, table, 1, span) })
+}
+
+spec fn Scope.is_span(self, piece: Piece, table: PlacedTable, column: Int, span: Span) -> Bool {
+  home = home_of(@layout, @place) else return false
+  :range(range) = piece else return false
+  last = range.last else return false
+  is_inside(@layout, home, range, strip_in(table, column)) and every rows_down in 0..=home.copies {
+    range.first.corner(rows_down).row == table.heading_row + 1
+      and last.corner(rows_down).row == match span {
+        :all_rows => table.last_row
+        :rows_so_far => home.row + rows_down
+      }
+  }
 }
