@@ -135,6 +135,7 @@ fn fill_table(edit grid: Grid, placed: PlacedTable, formulas: Map<Place, Resolve
   for rows_down, line in placed.lines {
     invariant only_writes(old grid, grid, placed.heading_row, placed.heading_row + rows_down)
     invariant has_rows_of(grid, placed, formulas, placed.heading_row + rows_down)
+    invariant row_count == placed.lines[..rows_down].count(each => each is :data(_))
 
     number = placed.first_row() + rows_down
     row = match line {
@@ -151,7 +152,10 @@ fn fill_table(edit grid: Grid, placed: PlacedTable, formulas: Map<Place, Resolve
       }
     }
 
-    prove if line is :data(index) { is_data_row(row, placed, formulas, index, rows_down) }
+    prove if line is :data(index) {
+      is_data_row(row, placed, formulas, index, rows_down) and is_numbered(row, placed, rows_down)
+    }
+
     prove is_table_row(row, number, placed, formulas)
     put_row(edit grid, number, row, place)
   }
@@ -186,13 +190,13 @@ fn total_row(
   var cells = List.filled(placed.column_number(placed.table.columns.size - 1), Cell.blank)
   cells[0] = :text(label)
   for index, column in placed.table.columns {
-    invariant spans(Row { kind, cells }, placed)
+    invariant spans(Row { kind, cells }, placed) and cells[0] is :text(_)
     invariant every at in 0..placed.table.columns.size {
       cell = cells[placed.margin_width() + at]
       if at < index {
         is_total_cell(cell, placed, at, first, last)
       } else {
-        cell is :blank | :text(_)
+        cell is :blank or placed.margin_width() + at == 0
       }
     }
 

@@ -98,6 +98,7 @@ pub spec fn is_table_row(
   match placed.lines.get(number - top) {
     none => row.kind is :empty and row.cells.is_empty()
     some(:data(index)) => is_data_row(row, placed, formulas, index, number - top)
+      and is_numbered(row, placed, number - top)
     some(:subtotal(subtotal)) => row.kind is :subtotal(level)
       and level == subtotal.path.size - 1
       and is_total_row(row, placed, top + subtotal.first_line, number - 1)
@@ -130,10 +131,20 @@ pub spec fn is_data_row(
   }
 }
 
-// Whether each column that has a total has one of these rows, and no other has a formula.
+// A margin counts the data rows from 1, which is how formulas tell them from subtotals.
+pub spec fn is_numbered(row: Row, placed: PlacedTable, rows_down: Int) -> Bool {
+  opaque
+  placed.margin_width() == 0
+    or (0 <= rows_down < placed.lines.size
+      and row.cells.first() is some(:number(number))
+      and identical(number, F64(placed.lines[..=rows_down].count(line => line is :data(_)))))
+}
+
+// Whether each column that has a total has one of these rows. The rest are blank, but for the
+// label.
 pub spec fn is_total_row(row: Row, placed: PlacedTable, first: Int, last: Int) -> Bool {
   opaque
-  spans(row, placed) and every index in 0..placed.table.columns.size {
+  spans(row, placed) and row.cells[0] is :text(_) and every index in 0..placed.table.columns.size {
     is_total_cell(row.cells[placed.margin_width() + index], placed, index, first, last)
   }
 }
@@ -145,7 +156,8 @@ pub spec fn is_total_cell(
   first: Int,
   last: Int,
 ) -> Bool {
-  aggregate = placed.table.columns.get(index)?.total else return cell is :blank | :text(_)
+  aggregate = placed.table.columns.get(index)?.total
+    else return cell is :blank or (cell is :text(_) and placed.margin_width() + index == 0)
   top = Corner {
     column: placed.margin_width() + index + 1,
     row: first,
