@@ -6,7 +6,20 @@ test "text that looks like a formula is marked as text" {
 }
 
 test "text that looks like another value is marked as text" {
-  text = each("007", "1e5", "MAR12", "2027-01-07", "true", "False ", "#N/A", "(5)", "$5", "")
+  text = each(
+    "007",
+    "1e5",
+    "MAR12",
+    "2027-01-07",
+    "true",
+    "False ",
+    "#N/A",
+    "[x]",
+    "^x",
+    "(5)",
+    "$5",
+    "",
+  )
   expect Cell.of(:text(text)).entry() == "'" + text
 }
 

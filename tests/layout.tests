@@ -57,6 +57,13 @@ test "a sheet's name has to be one that a spreadsheet accepts" {
   }
 }
 
+test "a sheet's name can't have any control character" {
+  expect formulas.build([empty_sheet("a{Char(u8(each(0..32)))}b")]) fails Refusal {
+    reason: :bad_sheet_name,
+    ..,
+  }
+}
+
 test "a sheet's name has up to 31 characters, and an emoji counts as two" {
   expect formulas.build([empty_sheet("é".repeat(31))]).sheets.size == 1
   expect formulas.build([empty_sheet("é".repeat(30) + "🙂")]) fails Refusal {

@@ -1,4 +1,4 @@
-import formulas { Aggregate, Block, Column, NamedCell, Refusal, Table, Value }
+import formulas { Aggregate, Block, Column, NamedCell, Refusal, Table, Value, quote_string }
 import time
 import ./helpers { build_blocks }
 
@@ -6,8 +6,10 @@ fn holding(value: Value) -> Block {
   :table(Table { name: "t", columns: [Column { name: "a" }], rows: [[:blank], [value]] })
 }
 
+fn computing(formula: Str) -> Block { :cells([NamedCell.computed("x", formula)]) }
+
 test "a number that a spreadsheet can't hold is refused" {
-  number = each(F64.nan(), F64.infinity(), -F64.infinity(), 1e308)
+  number = each(F64.nan(), F64.infinity(), -F64.infinity(), 1e308, -1e308)
   expect build_blocks([holding(:number(number))]) fails Refusal {
     place: :row("t", 1),
     reason: :bad_number,
@@ -18,6 +20,9 @@ test "a number that a spreadsheet can't hold is refused" {
     reason: :bad_number,
   }
 }
+
+expect build_blocks([holding(:number(9.99999999999999e307))]) succeeds
+expect build_blocks([holding(:number(-9.99999999999999e307))]) succeeds
 
 test "dates start in 1900" {
   _ = build_blocks([holding(:date(time.Date { year: 1900, month: 1, day: 1 }))])
@@ -41,6 +46,37 @@ test "text is refused rather than cut short, wherever it is" {
   )
 
   expect build_blocks([block]) fails Refusal { reason: :text_too_long, .. }
+}
+
+test "text, strings and formulas are measured in UTF-16 units" {
+  (char, units) = each(("a", 1), ("€", 1), ("🙂", 2))
+  text = char.repeat(32_766 / units) + "a"
+  _ = build_blocks([:note(text)])
+  expect build_blocks([:note(text + "a")]) fails Refusal { reason: :text_too_long, .. }
+
+  string = char.repeat(254 / units)
+  _ = build_blocks([computing(quote_string(string + "a"))])
+  expect build_blocks([computing(quote_string(string + "aa"))]) fails Refusal {
+    reason: :bad_formula(0, "a string can have at most 255 characters"),
+    ..,
+  }
+
+  // With the =, the strings and their quotes take 1 + 31 * 257 units, which leaves 224.
+  strings = (quote_string(string) + "&").repeat(31)
+  _ = build_blocks([computing(strings + "1".repeat(224))])
+  expect build_blocks([computing(strings + "1".repeat(225))]) fails Refusal {
+    place: :cell("x"),
+    reason: :formula_too_long,
+  }
+}
+
+test "a function takes at most 255 values" {
+  function = each("and", "or", "sum", "choose")
+  _ = build_blocks([computing("{function}({"1,".repeat(254)}1)")])
+  expect build_blocks([computing("{function}({"1,".repeat(255)}1)")]) fails Refusal {
+    reason: :bad_formula(0, "{function.upper_ascii()} can't take 256 values"),
+    ..,
+  }
 }
 
 test "a formula's length is measured once its names are addresses" {
