@@ -28,6 +28,13 @@ fn complaint(source: Str) -> Text {
 expect parsed("price * (1 + tax_rate)") == "<price>*(1+<tax_rate>)"
 expect parsed("= - -a ^ 2 >= 5% & b <> .5e-3") == "--<a>^2>=5%&<b><>.5E-3"
 expect parsed(`if(Größe, "say ""hi"" to b", False)`) == `IF(<Größe>,"say ""hi"" to b",FALSE)`
+expect parsed("true & FALSE") == "TRUE&FALSE"
+
+test "each operator is kept as it was written" {
+  operator = each("+", "-", "*", "/", "^", "&", "=", "<>", "<", "<=", ">", ">=")
+  expect parsed("a {operator} b") == "<a>{operator}<b>"
+}
+
 expect parsed("today() - round (a, 2)") == "TODAY()-ROUND(<a>,2)"
 expect parsed("[Unit price] + [a]]b] + [true]") == "<Unit price>+<a]b>+<true>"
 

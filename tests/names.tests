@@ -45,6 +45,23 @@ test "a quoted name finds its cell, whatever it holds" (name: Text) {
   expect book.sheets[0].rows[1].cells[1] == :formula("=$B$1")
 }
 
+fn check_column_is_found(name: Str) {
+  quoted = formulas.quote_name(name)
+  formula = "{quoted}+sum({quoted}.{quoted})+running_sum({quoted})+previous({quoted})"
+  columns: List<Column> = [
+    Column { name, heading: "" },
+    Column { name: "not " + name, heading: "", formula },
+  ]
+  book = build_blocks([:table(Table { name, columns, rows: [[:blank]] })])
+  expect book.sheets[0].rows[1].cells[1]
+    == :formula("=A2+SUM($A$2:$A$2)+SUM(A$2:A2)+IF(ROW(A1)=ROW(A$1),0,A1)")
+}
+
+test "a quoted name finds its table and its column, whatever it holds" (name: Text) {
+  check_column_is_found(name)
+  check_column_is_found(" {name}] ")
+}
+
 test "a name has to mean exactly one thing" {
   expect build_blocks([:table(orders("Price"))]) fails Refusal {
     place: :column("orders", "tax"),

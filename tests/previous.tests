@@ -30,6 +30,14 @@ test "in a grouped table, the previous row is found by its number" {
   ]
 }
 
+test "the starting value can be any formula, even one that looks up a row itself" {
+  table = account("previous(balance, 2 * previous(paid, paid + 1))")
+  expect lines(build_blocks([:table(table)]).sheets[0])[2]
+    == "7|=IF(ROW(B2)=ROW(B$1),2*IF(ROW(A2)=ROW(A$1),A3+1,A2),B2)"
+  expect lines(build_blocks([:table(Table { ..table, group_by: ["paid"] })]).sheets[0])[3]
+    == "2|7|=IF($A4=1,2*IF($A4=1,B4+1,LOOKUP($A4-1,$A$1:$A3,B$1:B3)),LOOKUP($A4-1,$A$1:$A3,C$1:C3))"
+}
+
 test "a named cell has no previous row" {
   expect build_blocks([
     :table(account("1")),

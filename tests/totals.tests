@@ -139,6 +139,36 @@ test "dates, truth values and numbers are grouped apart, and apart from text tha
   }
 }
 
+test "groups nest in the order of group_by, and each subtotal is named for its own group" {
+  columns: List<Column> = [
+    Column { name: "one", formula: "1", total: :sum },
+    Column { name: "shop" },
+    Column { name: "year" },
+    Column { name: "city" },
+  ]
+
+  rows: List<List<Value>> = [
+    [:text("Mall"), :number(2026.0), :text("Oslo")],
+    [:text("Mall"), :number(2026.0), :text("Bern")],
+    [:text("Pier"), :number(2026.0), :text("Oslo")],
+  ]
+
+  table = Table { name: "t", columns, rows, group_by: ["year", "city", "shop"] }
+  expect lines(build_blocks([:table(table)]).sheets[0]) == [
+    "|one|shop|year|city",
+    "1|=1|Mall|2026|Oslo",
+    "Mall Total|=SUBTOTAL(9,B2:B2)|||",
+    "2|=1|Pier|2026|Oslo",
+    "Pier Total|=SUBTOTAL(9,B4:B4)|||",
+    "Oslo Total|=SUBTOTAL(9,B2:B5)|||",
+    "3|=1|Mall|2026|Bern",
+    "Mall Total|=SUBTOTAL(9,B7:B7)|||",
+    "Bern Total|=SUBTOTAL(9,B7:B8)|||",
+    "'2026 Total|=SUBTOTAL(9,B2:B9)|||",
+    "Total|=SUBTOTAL(9,B2:B10)|||",
+  ]
+}
+
 test "rows can only be grouped by a column of values" {
   name = each("result", "city")
   expect build_blocks([:table(Table { ..by_region("1"), group_by: [name] })]) fails Refusal {
