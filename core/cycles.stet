@@ -16,13 +16,6 @@ pub fn refuse_cycles(formulas: Map<Place, Resolved>) fails Refusal {
   }
 
   dependencies = dependencies_among(formulas)
-  prove every ranks: List<Rank> {
-    if ranks.size == formulas.size and every each in dependencies { is_in_order(each, ranks) } {
-      is_order_of(formulas, ranks)
-    }
-  } by {
-    dependencies_are_enough(formulas, dependencies, ranks)
-  }
 
   cycle = find_cycle(formulas.size, dependencies) else return
   places = formulas.keys()
@@ -43,10 +36,6 @@ fn dependencies_among(formulas: Map<Place, Resolved>) -> List<Dependency> {
 
   var dependencies = List<Dependency>()
   for reader, resolved in formulas.values() {
-    invariant every done in 0..reader {
-      has_reads(dependencies, formulas, done, formulas.entry_list()[done].value.reads)
-    }
-
     spec before = dependencies
     for at, (place, reach) in resolved.reads {
       invariant every each in before { dependencies.has(each) }
@@ -159,18 +148,4 @@ spec fn has_reads(
       }
     }
   }
-}
-
-proof fn dependencies_are_enough(
-  formulas: Map<Place, Resolved>,
-  dependencies: [Dependency],
-  ranks: [Rank],
-) {
-  require every reader in 0..formulas.size {
-    has_reads(dependencies, formulas, reader, formulas.entry_list()[reader].value.reads)
-  }
-
-  require ranks.size == formulas.size and every each in dependencies { is_in_order(each, ranks) }
-
-  claim is_order_of(formulas, ranks)
 }

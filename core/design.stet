@@ -53,9 +53,7 @@ pub fn value_indexes(columns: [Column]) -> List<Size?> {
   }
 
   var indexes = List<Size?>(), next = 0
-  for done, column in columns {
-    invariant next == value_index(columns, done)
-
+  for column in columns {
     if column.formula is none {
       indexes.push(next)
       next += 1

@@ -71,7 +71,23 @@ fn areas(layout: Layout) -> Map<Place, Area> {
   }
 
   for name, placed in layout.tables {
+    invariant has_cell_areas(all, layout)
+    invariant every key, table in layout.tables {
+      _rest.has(key) or has_column_areas(all, key, table)
+    }
+
+    spec before = all
     for index, column in placed.table.columns {
+      // Only this table's own areas change.
+      invariant every place: Place {
+        (place is :column(table, _) and table == name) or all.get(place) == before.get(place)
+      }
+
+      invariant every done in 0..index {
+        all.get(:column(name, placed.table.columns[done].name)) is some(area)
+          and is_area_of(area, placed, done)
+      }
+
       first = Address { row: placed.first_row(), column: placed.column_number(index) }
       last = Address { ..first, row: placed.last_row }
       all[:column(name, column.name)] = Area { sheet: placed.sheet, first, last }
@@ -156,7 +172,6 @@ fn fill_table(edit grid: Grid, placed: PlacedTable, formulas: Map<Place, Resolve
       is_data_row(row, placed, formulas, index, rows_down) and is_numbered(row, placed, rows_down)
     }
 
-    prove is_table_row(row, number, placed, formulas)
     put_row(edit grid, number, row, place)
   }
 

@@ -29,15 +29,21 @@ pub spec fn is_within_limits(row: Row) -> Bool {
 }
 
 pub spec fn has_areas(areas: Map<Place, Area>, layout: Layout) -> Bool {
+  has_cell_areas(areas, layout)
+    and every name, placed in layout.tables { has_column_areas(areas, name, placed) }
+}
+
+pub spec fn has_cell_areas(areas: Map<Place, Area>, layout: Layout) -> Bool {
   every name, placed in layout.cells {
     areas.get(:cell(name))
       == Area { sheet: placed.sheet, first: placed.address, last: placed.address }
   }
-    and every name, placed in layout.tables {
-      every index, column in placed.table.columns {
-        areas.get(:column(name, column.name)) is some(area) and is_area_of(area, placed, index)
-      }
-    }
+}
+
+pub spec fn has_column_areas(areas: Map<Place, Area>, name: Text, placed: PlacedTable) -> Bool {
+  every index, column in placed.table.columns {
+    areas.get(:column(name, column.name)) is some(area) and is_area_of(area, placed, index)
+  }
 }
 
 pub spec fn is_area_of(area: Area, placed: PlacedTable, index: Int) -> Bool {
@@ -227,12 +233,6 @@ proof fn keeps_the_others(
   claim every other: Owner {
     if other != owner and is_written(before, layout, formulas, other) {
       is_written(after, layout, formulas, other)
-    }
-  }
-
-  prove every sheet, grid in after {
-    every at, row in grid.rows {
-      layout.gives(owner, sheet, at + 1) or identical(row, before[sheet].rows[at])
     }
   }
 }

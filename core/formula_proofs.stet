@@ -58,19 +58,8 @@ proof fn pieces_read_back(pieces: [Piece], rows_down: Int) {
   if pieces.size > 0 {
     rest = spelled(pieces[1..], rows_down)
     pieces_read_back(pieces[1..], rows_down)
-    spelled_from_front(pieces, rows_down)
-    if pieces.size > 1 { spelled_from_front(pieces[1..], rows_down) }
     piece_reads_back(pieces[0], rows_down, rest)
   }
-}
-
-proof fn spelled_from_front(pieces: [Piece], rows_down: Int) {
-  require pieces.size > 0
-
-  claim spelled(pieces, rows_down)
-    == pieces[0].spelling(rows_down) + spelled(pieces[1..], rows_down)
-
-  flat_map_join([pieces[0]], pieces[1..], piece => piece.spelling(rows_down))
 }
 
 proof fn piece_reads_back(piece: Piece, rows_down: Int, rest: [u8]) {
@@ -78,8 +67,6 @@ proof fn piece_reads_back(piece: Piece, rows_down: Int, rest: [u8]) {
 
   claim read_part(piece.spelling(rows_down) + rest) == some((piece.part(rows_down), rest))
 
-  text = piece.spelling(rows_down) + rest
-  unfold read_part(text)
   if piece is :number(numeral) { number_reads(numeral, rest) }
   if piece is :string(string) { quoted_reads_back(string.bytes, '"', rest) }
   if piece is :truth(_) { run_reads_back(piece.spelling(rows_down), :name, rest) }
@@ -91,9 +78,6 @@ proof fn number_reads(numeral: Numeral, rest: [u8]) {
   require ends_operand(rest)
 
   claim number_end(numeral.bytes + rest, 1) == numeral.size
-
-  prove every at in 1..numeral.size { continues_number(numeral.bytes + rest, at) }
-  prove not continues_number(numeral.bytes + rest, numeral.size)
 }
 
 proof fn range_reads_back(range: Range, rows_down: Int, rest: [u8]) {
@@ -111,7 +95,6 @@ proof fn range_reads_back(range: Range, rows_down: Int, rest: [u8]) {
     (word, after) = read_run(corners + rest, :name)
     prove word.size <= corners.size
     prove not after.starts_with("(")
-    prove word != "TRUE" and word != "FALSE"
   }
 }
 

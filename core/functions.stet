@@ -82,6 +82,4 @@ pub proof fn listed_functions_are_harmless(piece: Piece) {
   require piece is :call(name) and arity(name) is not none
 
   claim piece.is_harmless()
-
-  unfold piece.is_harmless()
 }

@@ -85,7 +85,6 @@ fn Layout.add(edit self, sheet: Size, block: Block) {
       row = @sheets[sheet].add_block(1)
       @notes.push(PlacedNote { text, sheet, row })
       proof stays_sound(before, self, :note(before.notes.size))
-      prove @notes[before.notes.size].text == text
     }
     :cells(cells) => if not cells.is_empty() { @add_cells(sheet, cells) }
     :table(table) => {
@@ -94,7 +93,6 @@ fn Layout.add(edit self, sheet: Size, block: Block) {
       }
 
       @tables[table.name] = place_table(table, sheet, edit @sheets[sheet])
-      proof stays_sound(before, self, :table(table.name))
     }
   }
 }
@@ -113,7 +111,6 @@ fn Layout.add_cells(edit self, sheet: Size, cells: [NamedCell]) {
 
   top = @sheets[sheet].add_block(cells.size)
   for offset, cell in cells {
-    invariant @is_sound() and @extends(old self)
     invariant @has_cells(sheet, cells[..offset]) and @adds_only_cells(old self, sheet, cells)
     invariant every owner: Owner {
       if @extent(owner) is some(extent) and extent.sheet == sheet { extent.bottom < top + offset }
@@ -135,7 +132,6 @@ fn check_sheet_names(sheets: [Sheet]) {
 
   var seen = Set<Text>()
   for index, sheet in sheets {
-    invariant have_distinct_names(sheets[..index])
     invariant every done in sheets[..index] { seen.has(unicode.fold_simple(done.name)) }
 
     if not limits.is_valid_sheet_name(sheet.name) {
@@ -226,8 +222,6 @@ fn index_columns(table: Table) -> Map<Text, Size> {
 
   var indexes = Map<Text, Size>()
   for index, column in table.columns {
-    invariant indexes_columns(indexes, table.columns[..index])
-
     if indexes.has(column.name) {
       fail Refusal { place: :column(table.name, column.name), reason: :duplicate_name }
     }

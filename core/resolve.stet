@@ -88,10 +88,9 @@ fn Scope.add_terms(self, edit out: Resolved, terms: [Term]) {
   }
 
   for term in terms {
-    invariant @has_recorded(out) and (old out).reads.is_prefix_of(out.reads)
-
     match term {
       :verbatim(piece) => {
+        // The parser only lets listed functions through.
         proof if piece is :call(_) { functions.listed_functions_are_harmless(piece) }
         out.formula.add([piece])
       }
@@ -131,7 +130,6 @@ fn Scope.add_name(self, edit out: Resolved, name: Str) {
   out.reads.push((:cell(name), :any_row))
   first = Reference { column: placed.address.column, row: placed.address.row, anchor: :absolute }
   cell = Piece.range(Range { sheet: @sheet_name(placed.sheet), first })
-  prove @is_read(cell, :cell(name), :any_row)
   out.formula.add([cell])
 }
 
@@ -206,13 +204,18 @@ fn Scope.add_aggregate(
   index = @use_column(edit out, table, name.column, span.reach)
   values = Piece.range(@range(table, table.column_number(index), span))
   prove @is_read(values, :column(table.table.name, name.column), span.reach)
-  if table.has_subtotals_in(index) {
+  call: List<Piece> = if table.has_subtotals_in(index) {
     numbers = Piece.range(@range(table, margin_column, span))
     prove @is_read(numbers, :column(table.table.name, name.column), span.reach)
-    out.formula.add(on_numbered_rows(aggregate, @dialect, values, numbers))
+    on_numbered_rows(aggregate, @dialect, values, numbers)
   } else {
-    out.formula.add([:call(aggregate.function), values, close])
+    [:call(aggregate.function), values, close]
   }
+
+  out.formula.add(call)
+
+  // Naming what was added keeps the proof short.
+  prove out.added_to(old out) == call
 }
 
 fn Scope.range(self, table: PlacedTable, column: ColumnNumber, span: Span) -> Range {

@@ -71,10 +71,7 @@ pub proof fn formula_has_a_place(build: Build, at: Location) {
       any place: Place { is_place_of(build.layout, place, at) }
     }
   } by {
-    prove is_written(build.book.sheets, build.layout, build.formulas, owner)
-    if owner is :cell(name) { prove is_place_of(build.layout, :cell(name), at) }
     if owner is :table(name) {
-      table_is_there(build, name)
       placed = build.layout.tables[name]
       formula_is_in_a_column(build, placed, at)
       column = placed.table.columns[at.column - 1 - placed.margin_width()]
@@ -96,17 +93,7 @@ pub proof fn formula_is_in_a_column(build: Build, placed: PlacedTable, at: Locat
     }
 
   row = build.book.sheets[at.sheet].rows[at.row - 1]
-  top = placed.heading_row + 1
   prove is_table_row(row, at.row, placed, build.formulas)
-  unfold is_heading_row(row, placed)
-  unfold is_total_row(row, placed, top, placed.last_row)
-  if placed.lines.get(at.row - top) is some(:data(source)) {
-    unfold is_data_row(row, placed, build.formulas, source, at.row - top)
-  }
-
-  if placed.lines.get(at.row - top) is some(:subtotal(subtotal)) {
-    unfold is_total_row(row, placed, top + subtotal.first_line, at.row - 1)
-  }
 }
 
 pub proof fn no_formula_strays(build: Build) {
@@ -140,13 +127,6 @@ proof fn formula_is_asked_for(build: Build, place: Place, at: Location) {
 
   if place is :cell(name) {
     prove is_written(build.book.sheets, build.layout, build.formulas, :cell(name))
-    placed = build.layout.cells[name]
-    prove placed.cell.content is :formula(_)
-    prove every block in build.sheets[at.sheet].blocks {
-      if block is :cells(cells) and placed.is_one_of(cells, name) {
-        asks_for_formula(build.book, block, at)
-      }
-    }
   }
 
   if place is :column(name, _) {
@@ -180,7 +160,6 @@ proof fn block_is_shown(build: Build, sheet: Int, block: Block) {
       and build.layout.notes.find_where(note => note.sheet == sheet and note.text == text)
         is some(index) {
     prove is_written(build.book.sheets, build.layout, build.formulas, :note(Size(index)))
-    prove build.book.sheets[sheet].rows[build.layout.notes[index].row - 1].cells[0] == :text(text)
   }
 
   if block is :cells(cells) {
@@ -216,8 +195,6 @@ proof fn column_is_shown(build: Build, placed: PlacedTable, index: Int, area: Ar
   rows = build.book.sheets[placed.sheet].rows
   top = placed.heading_row + 1
   prove is_table_row(rows[top - 2], top - 1, placed, build.formulas)
-  unfold is_heading_row(rows[top - 2], placed)
-  kinds_follow_lines(build, placed)
   prove every source: Size {
     times_shown(build.book, placed.sheet, top, placed.last_row, source)
       == Int(source < placed.table.rows.size)
@@ -237,16 +214,6 @@ pub proof fn kinds_follow_lines(build: Build, placed: PlacedTable) {
 
   claim every row in placed.heading_row + 1..=placed.bottom() {
     has_kind(placed, row, kind_at(build.book, placed.sheet, row))
-  }
-
-  prove every number in placed.heading_row + 1..=placed.bottom() {
-    has_kind(placed, number, kind_at(build.book, placed.sheet, number))
-  } by {
-    row = build.book.sheets[placed.sheet].rows[number - 1]
-    rows_down = number - placed.heading_row - 1
-    if placed.lines.get(rows_down) is some(:data(source)) {
-      unfold is_data_row(row, placed, build.formulas, source, rows_down)
-    }
   }
 }
 
@@ -295,17 +262,6 @@ pub proof fn data_cell_is_there(build: Build, placed: PlacedTable, index: Int, r
       is_copy_of(cell, build.formulas.get(:column(placed.table.name, column.name)), rows_down)
     }
   }
-
-  kinds_follow_lines(build, placed)
-  if placed.lines.get(rows_down) is some(:data(source)) {
-    unfold is_data_row(
-      build.book.sheets[placed.sheet].rows[row - 1],
-      placed,
-      build.formulas,
-      source,
-      rows_down,
-    )
-  }
 }
 
 pub proof fn total_cell_is_there(build: Build, placed: PlacedTable, index: Int, row: Int) {
@@ -328,11 +284,5 @@ pub proof fn total_cell_is_there(build: Build, placed: PlacedTable, index: Int, 
     } else {
       cell is :blank
     }
-  }
-
-  written = build.book.sheets[placed.sheet].rows[row - 1]
-  unfold is_total_row(written, placed, top, placed.last_row)
-  if placed.lines.get(row - top) is some(:subtotal(subtotal)) {
-    unfold is_total_row(written, placed, top + subtotal.first_line, row - 1)
   }
 }

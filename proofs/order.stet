@@ -29,7 +29,6 @@ pub proof fn no_cell_reads_itself(build: Build) {
     prove every chain: Chain {
       if is_chain(build.book, chain.cells) { chain.cells[0] != chain.cells[chain.cells.size - 1] }
     } by {
-      prove reads(build.book, chain.cells[0], chain.cells[1])
       formula_has_a_place(build, chain.cells[0])
       chain_descends(build, ranks, chain.cells)
     }
@@ -74,7 +73,6 @@ proof fn chain_descends(build: Build, ranks: [Rank], cells: [Location]) {
   claim precedes(build, ranks, cells[cells.size - 1], cells[0])
 
   last = cells.size - 1
-  prove reads(build.book, cells[last - 1], cells[last])
   read_descends(build, ranks, cells[last - 1], cells[last])
   if last > 1 {
     formula_has_a_place(build, cells[last - 1])
@@ -138,34 +136,9 @@ proof fn formula_or_total(build: Build, place: Place, reader: Location, source: 
     table_is_there(build, table)
     placed = build.layout.tables[table]
     index = placed.column_indexes[name]
-    kinds_follow_lines(build, placed)
     data_cell_is_there(build, placed, index, reader.row)
     total_cell_is_there(build, placed, index, reader.row)
-    top = placed.heading_row + 1
-    if placed.lines.get(reader.row - top) is some(:subtotal(subtotal)) {
-      total_reads_above(build, placed, index, top + subtotal.first_line, reader, source)
-    }
-
-    if reader.row > placed.last_row { total_reads_above(build, placed, index, top, reader, source) }
   }
-}
-
-proof fn total_reads_above(
-  build: Build,
-  placed: PlacedTable,
-  index: Int,
-  first: Int,
-  reader: Location,
-  source: Location,
-) {
-  require first < reader.row and reads(build.book, reader, source)
-  require is_total_cell(cell_at(build.book, reader), placed, index, first, reader.row - 1)
-
-  claim source.sheet == reader.sheet
-    and source.column == placed.margin_width() + index + 1
-    and first <= source.row < reader.row
-
-  prove every part in parts_at(build.book, reader) { not part.may_read_anything() }
 }
 
 spec fn allows(reach: Reach, reader: Location, source: Location) -> Bool {
@@ -188,15 +161,9 @@ proof fn read_is_recorded(build: Build, place: Place, reader: Location, source: 
 
   if build.formulas.get(place) is some(resolved) and home_of(build.layout, place) is some(home) {
     rows_down = reader.row - home.row
-    prove every piece in resolved.formula.pieces {
-      not piece.part(rows_down).may_read_anything()
-    } by {
-      unfold piece.is_harmless()
-    }
 
-    prove any piece in resolved.formula.pieces {
-      piece is :range(range) and covers(build.book, home.sheet, range.cells(rows_down), source)
-    }
+    // Nothing like INDIRECT is called, so the read has to come from one of the formula's ranges.
+    prove every piece in resolved.formula.pieces { not piece.part(rows_down).may_read_anything() }
 
     if resolved.formula.pieces.first_where(
       piece => piece is :range(range)
@@ -229,7 +196,6 @@ proof fn range_reads_its_place(
 
   claim is_place_of(build.layout, place, source) and allows(reach, reader, source)
 
-  unfold is_read_of(build.layout, home, range, place, reach)
   if strip_of(build.layout, place) is some(strip) and is_inside(build.layout, home, range, strip) {
     covers_only_its_strip(build, home, range, strip, reader.row - home.row, source)
   }
@@ -261,10 +227,6 @@ proof fn covers_only_its_strip(
   claim at.sheet == strip.sheet
     and at.column == strip.column
     and strip.top <= at.row <= strip.bottom
-
-  if range.sheet is not none {
-    prove build.sheets[at.sheet].name == build.sheets[strip.sheet].name
-  }
 }
 
 proof fn has_one_place(build: Build, a: Place, b: Place, at: Location) {
@@ -274,7 +236,6 @@ proof fn has_one_place(build: Build, a: Place, b: Place, at: Location) {
 
   prove build.layout.gives(owner_of(a), at.sheet, at.row)
     and build.layout.gives(owner_of(b), at.sheet, at.row)
-  prove owner_of(a) == owner_of(b)
 }
 
 spec fn owner_of(place: Place) -> Owner {

@@ -66,8 +66,6 @@ proof fn column_has_its_totals(build: Build, placed: PlacedTable, index: Int, co
   claim has_its_totals(build.book, column)
 
   top = placed.heading_row + 1
-  kinds_follow_lines(build, placed)
-  total_cell_is_there(build, placed, index, placed.last_row + 1)
   total_is_of_its_lines(build, placed, index, column, top, placed.last_row + 1, [])
   prove every row in top..=placed.last_row {
     if kind_at(build.book, placed.sheet, row) is :subtotal(level) {
@@ -88,7 +86,6 @@ proof fn column_has_its_totals(build: Build, placed: PlacedTable, index: Int, co
   } by {
     group = column.table.keys_of(source)[..=level]
     prove group.is_prefix_of(placed.table.paths()[source])
-    prove subtotals_of(placed.lines, group) == 1
     if placed.lines.find_where(line => line is :subtotal(subtotal) and subtotal.path == group)
         is some(at) {
       subtotal_is_right(build, placed, index, column, at)
@@ -112,7 +109,6 @@ proof fn subtotal_is_right(
   }
 
   if placed.lines.get(at) is some(:subtotal(subtotal)) {
-    total_cell_is_there(build, placed, index, top + at)
     total_is_of_its_lines(
       build,
       placed,
@@ -167,8 +163,6 @@ proof fn total_is_of_its_lines(
   prove every each in first..row { is_counted_if_data(build, placed, column, each) } by {
     only_data_is_counted(build, placed, index, column, each)
   }
-
-  unfold is_total_of(build.book, column, row, group)
 }
 
 spec fn is_counted_if_data(build: Build, placed: PlacedTable, column: Totaled, row: Int) -> Bool {
@@ -199,14 +193,5 @@ proof fn only_data_is_counted(
     prove subtotals_of(placed.lines, subtotal.path) > 0
     prove is_grouped(placed.table)
     prove parts_at(build.book, in_column(column.area, row))[0].is_subtotal()
-  }
-
-  if build.formulas.get(:column(placed.table.name, placed.table.columns[index].name))
-      is some(resolved) {
-    prove every piece in resolved.formula.pieces {
-      not piece.part(row - placed.heading_row - 1).is_subtotal()
-    } by {
-      unfold piece.is_harmless()
-    }
   }
 }
