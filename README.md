@@ -68,19 +68,30 @@ Numbers, `"strings"`, `true`, `false` and the operators `+ - * / ^ % & = <> < <=
 Formulas are code. To put outside text in one, pass it through `formulas.quote_string` or `formulas.quote_name`. There are no raw addresses, lookups between tables or conditional sums.
 
 ## Writing the result out
-`build` returns a Workbook, or fails with a Refusal that names the place and the reason: an unknown name, a mistake in a formula, a circular reference, or something beyond Excel's limits.
+`build` returns a Workbook, or fails with a Refusal that names the place and the reason: an unknown name, a mistake in a formula, a circular reference, no sheets at all, or something beyond Excel's limits.
 
 Each sheet has `rows`, and each row has `cells` and a `kind` to style it by. `book.areas` says where each named cell and column ended up.
 - **For an .xlsx file,** call `formulas.build(sheets, :xlsx)`, and match on each cell. Store `:text` as a string, and only `:formula` as a formula.
 - **For an API that reads typed input,** send `cell.entry()`. It puts a `'` before any text that could be taken for a formula, a number or a date.
 
 ## What's proved
-- Turning a value into a cell never makes a formula. That labels and headings stay text is only tested.
+These hold for every workbook that `build` returns, and core/promises.stet states them exactly. They're about the text of its formulas, as core/reading.stet says a spreadsheet reads it.
+- **Plain text never becomes a formula.** The only formulas are in computed cells, in the data rows of columns that have a formula, and in totals.
+- **Nothing is lost or cut.** Each note, label, heading and value is on its sheet as it was given, and each of a table's rows is there once. The wording of a total's label is only tested.
+- **Copying a column's formula** from any data row to any other gives the formula that's there.
+- **A total counts each of its rows once, and never a subtotal.** The last total covers every row. Each group has a subtotal, which covers that group's rows and no others, and rows share a group exactly when their values are equal.
+- **No cell depends on itself,** by any chain of the cells that formulas read, and none calls INDIRECT or OFFSET. That no two sheets' names differ only in case is only tested.
+- **It has a sheet, and no sheet has too many rows or columns.** Every cell has passed the check of its number, date or length. That this check and these limits are Excel's is only tested.
+
+These are proved of one step, and that the steps are joined up rightly is only tested.
+- A name becomes a reference to its own cell, on its own sheet, in every copy of the formula.
+- `sum(price)`, `running_sum(price)` and the like read exactly the rows that they should. Where the column has subtotals they read the margin too, in which only data rows have numbers. That the functions they call then skip the subtotals is only tested.
+- No group gets a second subtotal.
+- A quoted string, sheet name or name reads back as the same text, and ends at its last quote or bracket and no sooner. That includes `quote_string` and `quote_name`. That the package's own parser reads them that way is only tested.
 - The entry for a text never begins with `=`, `+`, `-`, `@`, a space, a tab or a line break, and is the same text once a leading `'` is dropped.
-- A quoted string or sheet name reads back as the same text, and ends at its last quote and no sooner.
-- Grouping keeps every row exactly once, and each subtotal spans all the rows of its group and no others. Finding each row's group, and writing those spans as formulas, are only tested.
-- A column's letters name that column.
 
-**Checked on every call:** an accepted workbook's formulas can be put in an order, and it's proved that no cell then leads back to itself, however many rows there are. Finding what each formula reads is only tested.
+**Checked on every call:** that the formulas can be put in an order, which the proof about cycles rests on, and that a formula's operators are known ones and none of its operands run together, which the proofs about its text rest on. A bug there would panic, and not return a wrong workbook.
 
-**Only tested:** that names lead to the right cells, that no total counts a subtotal, that copying a formula down gives the later rows' formulas, that only circular designs are refused as circular, and the limits. The tests generate workbooks, work out their text in a small spreadsheet of their own, and compare each cell with a model that has no layout. That spreadsheet follows Excel's documented behavior, but no output has been opened in a real one. A full sheet of 1,048,576 rows builds in under a second.
+**Only tested:** that a valid design is accepted, and that only circular ones are refused as circular; that a formula is parsed as it was written; that `previous` finds the row above; and the limits on sheets' names, strings, nesting and a function's values. The tests generate workbooks, work out their text in a small spreadsheet of their own, and compare each cell with a model that has no layout. A script builds a full sheet of 1,048,576 rows, which takes about a second.
+
+That spreadsheet and core/reading.stet follow Excel's documented behavior, but no output has been opened in a real one.
