@@ -92,6 +92,6 @@ These are proved of one step, and that the steps are joined up rightly is only t
 
 **Checked on every call:** that the formulas can be put in an order, which the proof about cycles rests on, and that a formula's operators are known ones and none of its operands run together, which the proofs about its text rest on. A bug there would panic, and not return a wrong workbook.
 
-**Only tested:** that a valid design is accepted, and that only circular ones are refused as circular; that a formula is parsed as it was written; that `previous` finds the row above; and the limits on sheets' names, strings, nesting and a function's values. The tests generate workbooks, work out their text in a small spreadsheet of their own, and compare each cell with a model that has no layout. A script builds a full sheet of 1,048,576 rows, which takes about a second.
+**Only tested:** that a valid design is accepted, and that only circular ones are refused as circular; that a formula is parsed as it was written; that `previous` finds the row above; the order of blocks, groups and rows; and the limits on sheets' names, strings, nesting and a function's values. The tests generate workbooks, work out their text in a small spreadsheet of their own, and compare each cell with a model that has no layout. A script builds a full sheet of 1,048,576 rows, which takes about a second.
 
 That spreadsheet and core/reading.stet follow Excel's documented behavior, but no output has been opened in a real one.

@@ -113,9 +113,12 @@ pub spec fn is_table_row(
 
 pub spec fn is_heading_row(row: Row, placed: PlacedTable) -> Bool {
   opaque
-  row.kind is :headings and spans(row, placed) and every index, column in placed.table.columns {
-    row.cells[placed.margin_width() + index] == :text(column.heading else column.name)
-  }
+  row.kind is :headings
+    and spans(row, placed)
+    and (placed.margin_width() == 0 or row.cells[0] is :blank)
+    and every index, column in placed.table.columns {
+      row.cells[placed.margin_width() + index] == :text(column.heading else column.name)
+    }
 }
 
 pub spec fn is_data_row(
