@@ -94,6 +94,20 @@ test "a name that a column and a cell share means the column, where only a colum
   ]) fails Refusal { reason: :ambiguous_name("price"), .. }
 }
 
+test "True is refused where it could be a column or a truth value" {
+  answers = Table {
+    name: "answers",
+    columns: [
+      Column { name: "True" },
+      Column { name: "False" },
+      Column { name: "share", formula: "True / (True + False)" },
+    ],
+    rows: [[:number(1.0), :number(3.0)]],
+  }
+
+  expect build_blocks([:table(answers)]) fails Refusal { place: :column("answers", "share"), .. }
+}
+
 test "a mistake in a formula is refused, even in a table with no rows" {
   message = {
     _ = build_blocks([:table(Table { ..orders("price *"), rows: [] })])
