@@ -108,6 +108,58 @@ test "True is refused where it could be a column or a truth value" {
   expect build_blocks([:table(answers)]) fails Refusal { place: :column("answers", "share"), .. }
 }
 
+// Words that mean something else to the parser, to a spreadsheet or to a reader of numbers.
+const loaded_words: List<Text> = [
+  "true", "false", "sum", "count", "running_sum", "previous", "if", "and", "not", "pi", "today",
+  "na", "n", "log10", "a1", "r1c1", "e", "e5", "inf", "nan", "null", "blank", "_",
+]
+
+// Returns what the source becomes, or none if it's refused, where a column or a cell has the name.
+fn formula_beside(name: Str, is_column: Bool, source: Str) -> formulas.Cell? {
+  columns: List<Column> = [
+    Column { name: if is_column { name } else { "some other" } },
+    Column { name: "the reader", formula: source },
+  ]
+
+  book = build_blocks([
+    :table(Table { name: "t", columns, rows: [[:blank]] }),
+    :cells([NamedCell.input(if is_column { "some other" } else { name }, :blank)]),
+  ]) catch _ {
+    return none
+  }
+
+  book.sheets[0].rows[1].cells[1]
+}
+
+test "a word that names a column or a cell is never taken for anything else" (capitals: u16) {
+  for word in loaded_words {
+    var name = ""
+    for at, byte in word.bytes {
+      name.push_char(Char(if (capitals >> at) & 1 == 1 { byte.upper_ascii() } else { byte }))
+    }
+
+    for is_column in [true, false] {
+      for source in [
+        "@",
+        "1+@",
+        "-@%",
+        "(@)",
+        "max(@, 1)",
+        "if(1, 2, @)",
+        "previous([the reader], @)",
+      ] {
+        bracketed = formula_beside(name, is_column, source.replace("@", formulas.quote_name(name)))
+        bare = formula_beside(name, is_column, source.replace("@", name))
+        expect bracketed is not none
+
+        // A word may only be refused if it would also make sense without the name.
+        has_other_meaning = formula_beside("no name", is_column, name) is not none
+        expect bare == if has_other_meaning { none } else { bracketed }
+      }
+    }
+  }
+}
+
 test "a mistake in a formula is refused, even in a table with no rows" {
   message = {
     _ = build_blocks([:table(Table { ..orders("price *"), rows: [] })])
