@@ -17,6 +17,7 @@
 ## Other rules
 - Names of tables, columns and cells are case-sensitive. Names of functions and sheets aren't.
 - Tables' names are unique in the workbook, and so are named cells'. If a name is both a column of a formula's table and a named cell, it's refused where it could mean either, as in `price * 2`. Where only a column can go, as in `sum(price)`, `running_sum(price)` or `previous(price)`, it means the column.
+- `true` and `false` may be written in any case, but are refused where the formula could also mean a column or a cell of exactly that name. `[True]` is always the name.
 - A design is circular if it would be with enough rows, or in a branch that isn't taken, so new data never makes it so.
 - A formula may begin with `=`. Its parentheses nest at most 63 deep, counting every pair, even those of `sum(price)` or `pi()`, and a string in it has at most 255 characters.
 - A workbook needs at least one sheet, though a sheet may be empty.

@@ -26,6 +26,7 @@ pub type Reason =
   | unknown_table(Text)
   | unknown_column(Text)
   | ambiguous_name(Text)
+  | ambiguous_truth(Text)
   | circular(List<Place>)  // Each reads the next, and the last reads the first.
   | bad_number
   | bad_date
@@ -68,6 +69,9 @@ pub Reason is Shown {
       :unknown_table(name) => "there's no table named {name}"
       :unknown_column(name) => "there's no column named {name} there"
       :ambiguous_name(name) => "{name} is both a column and a named cell"
+      :ambiguous_truth(word) =>
+        "{word} is both a name and a truth value, so write [{word}] for the name, or change its "
+          + "case for the value"
       :circular(cycle) =>
         "it's circular: " + (cycle + cycle.first_items(1)).map(place => "{place}").join(" -> ")
       :bad_number => "a number has to be finite, and between -1e308 and 1e308"

@@ -95,12 +95,22 @@ fn Scope.add_terms(self, edit out: Resolved, terms: [Term]) {
         out.formula.add([piece])
       }
       :name(name) => @add_name(edit out, name)
+      :truth(word, is_true) => {
+        // Choosing either one could silently give the wrong figures.
+        if @can_see(word) { fail @refusal(:ambiguous_truth(word)) }
+        out.formula.add([:truth(is_true)])
+      }
       :aggregate(aggregate, name) => @add_aggregate(edit out, aggregate, name, :all_rows)
       :previous(column, start) => @add_previous(edit out, column, start)
       :running(aggregate, column) =>
         @add_aggregate(edit out, aggregate, ColumnName { table: none, column }, :rows_so_far)
     }
   }
+}
+
+// Whether a column of the formula's own table, or a cell, has this name.
+fn Scope.can_see(self, name: Str) -> Bool {
+  @layout.cells.has(name) or (@table is some(table) and table.column_indexes.has(name))
 }
 
 fn Scope.add_name(self, edit out: Resolved, name: Str) {

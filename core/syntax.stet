@@ -21,6 +21,7 @@ import ./limits
 pub type Term =
   | verbatim(Verbatim)
   | name(Text)
+  | truth(Text, Bool)  // With the word as it was written, since something may have that name.
   | aggregate(Aggregate, ColumnName)
   | running(Aggregate, Text)
   | previous(Text, List<Term>)  // A column, and what to use in the first row.
@@ -152,7 +153,7 @@ fn read_word(edit input: Scanner, edit terms: List<Term>) {
   if input.eat_token("(") {
     read_parentheses(edit input, edit terms, upper, start)
   } else if upper == "TRUE" or upper == "FALSE" {
-    terms.push(:verbatim(:truth(upper == "TRUE")))
+    terms.push(:truth(word, upper == "TRUE"))
   } else {
     terms.push(:name(word))
   }

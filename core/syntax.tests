@@ -13,6 +13,7 @@ fn parsed(source: Str) -> Text {
     .map(term => match term {
       :verbatim(piece) => written(piece)
       :name(name) => "<{name}>"
+      :truth(_, is_true) => written(:truth(is_true))
       :aggregate(aggregate, name) => "<{aggregate.name} of {name.column} in {name.table else "it"}>"
       :running(aggregate, column) => "<running {aggregate.name} of {column}>"
       :previous(column, start) => "<previous {column} or {start.size} terms>"

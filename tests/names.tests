@@ -95,7 +95,7 @@ test "a name that a column and a cell share means the column, where only a colum
 }
 
 test "True is refused where it could be a column or a truth value" {
-  answers = Table {
+  var answers = Table {
     name: "answers",
     columns: [
       Column { name: "True" },
@@ -105,7 +105,26 @@ test "True is refused where it could be a column or a truth value" {
     rows: [[:number(1.0), :number(3.0)]],
   }
 
-  expect build_blocks([:table(answers)]) fails Refusal { place: :column("answers", "share"), .. }
+  expect build_blocks([:table(answers)]) fails Refusal {
+    place: :column("answers", "share"),
+    reason: :ambiguous_truth("True"),
+  }
+
+  // Brackets mean the column, and another case means the value.
+  answers.columns[2].formula = "if(TRUE, [True] / sum(True), false)"
+  expect lines(build_blocks([:table(answers)]).sheets[0])[1]
+    == "1|3|=IF(TRUE,A2/SUM($A$2:$A$2),FALSE)"
+}
+
+test "True is refused in a named cell's formula if a cell has that name, but not if a column does" {
+  reader = NamedCell.computed("x", "True")
+  expect build_blocks([:cells([reader, NamedCell.input("True", :blank)])]) fails Refusal {
+    place: :cell("x"),
+    reason: :ambiguous_truth("True"),
+  }
+
+  table = Table { name: "t", columns: [Column { name: "True" }], rows: [] }
+  expect lines(build_blocks([:cells([reader]), :table(table)]).sheets[0])[0] == "x|=TRUE"
 }
 
 // Words that mean something else to the parser, to a spreadsheet or to a reader of numbers.
