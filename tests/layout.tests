@@ -106,3 +106,8 @@ test "a table needs columns, and rows that fit them" {
     :table(Table { ..stock(), rows: [[:blank, :blank], [:blank]] }),
   ]) fails Refusal { place: :row("stock", 1), reason: :wrong_row_size(2) }
 }
+
+test "a note that's given twice is there twice" {
+  book = build_blocks([:note("Draft"), :note("Draft")])
+  expect lines(book.sheets[0]) == ["Draft", "", "Draft"]
+}

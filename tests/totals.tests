@@ -92,6 +92,13 @@ test "in an .xlsx file, MINIFS and MAXIFS have a prefix" {
   )
 }
 
+test "a named cell's formula has that prefix too" {
+  cells = [NamedCell.computed("x", "max(sales.amount)")]
+  sheet = Sheet { name: "Main", blocks: [:cells(cells), :table(by_region("1"))] }
+  expect formulas.build([sheet], :xlsx).sheets[0].rows[0].cells[1]
+    == :formula(`=_xlfn.MAXIFS($C$4:$C$8,$A$4:$A$8,">0")`)
+}
+
 test "only equal values share a group, and its label is always text" {
   keys: List<Value> = [
     :number(1.0),
