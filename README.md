@@ -77,15 +77,15 @@ Each sheet has `rows`, and each row has `cells` and a `kind` to style it by. `bo
 ## What's proved
 These hold for every workbook that `build` returns, and core/promises.stet states them exactly. They're about the text of its formulas, as core/reading.stet says a spreadsheet reads it.
 - **Plain text never becomes a formula.** The only formulas are in computed cells, in the data rows of columns that have a formula, and in totals.
-- **Nothing is lost or cut.** Each note, label, heading and value is on its sheet as it was given, and each of a table's rows is there once. The wording of a total's label is only tested.
+- **Nothing is lost or cut.** Each note, label, heading and value is on its sheet as it was given, and each of a table's rows is there once. The wording of a total's label, and that a note given twice is there twice, are only tested.
 - **Copying a column's formula** from any data row to any other gives the formula that's there.
 - **A total counts each of its rows once, and never a subtotal.** The last total covers every row. Each group has a subtotal, which covers that group's rows and no others, and rows share a group exactly when their values are equal.
-- **No cell depends on itself,** by any chain of the cells that formulas read, and none calls INDIRECT or OFFSET. That no two sheets' names differ only in case is only tested.
+- **No cell depends on itself,** by any chain of the cells that formulas name, and none calls INDIRECT or OFFSET. Two things that this relies on are only tested: that no two sheets' names differ only in case, and that the LOOKUP in `previous` gets two ranges of one size, so that it reads no further.
 - **It has a sheet, and no sheet has too many rows or columns.** Every cell has passed the check of its number, date or length. That this check and these limits are Excel's is only tested.
 
 These are proved of one step, and that the steps are joined up rightly is only tested.
-- A name becomes a reference to its own cell, on its own sheet, in every copy of the formula.
-- `sum(price)`, `running_sum(price)` and the like read exactly the rows that they should. Where the column has subtotals they read the margin too, in which only data rows have numbers. That the functions they call then skip the subtotals is only tested.
+- A name becomes a reference to its own cell, on its own sheet, in every copy of the formula. Telling which words are names is only tested.
+- `sum(price)`, `running_sum(price)` and the like read exactly the rows that they should. Where the column has subtotals they read the margin too, in which only data rows have numbers. That they call the right function, and that it then skips the subtotals, is only tested.
 - No group gets a second subtotal.
 - A quoted string, sheet name or name reads back as the same text, and ends at its last quote or bracket and no sooner. That includes `quote_string` and `quote_name`. That the package's own parser reads them that way is only tested.
 - The entry for a text never begins with `=`, `+`, `-`, `@`, a space, a tab or a line break, and is the same text once a leading `'` is dropped.
