@@ -4,7 +4,10 @@
 - **Which spreadsheet?** SPEC.md names none. Formulas are written in Excel's English syntax, with A1 references and commas, and Excel's limits apply. `min` or `max` of a column that has subtotals uses MINIFS or MAXIFS, which need Excel 2019.
 - **What does copying down mean at a subtotal row?** We take it that a column's formula can be copied to any other data row of that column, across subtotals. That costs a grouped table an extra column of row numbers.
 - **Should unsorted rows be gathered?** They are, so that no group gets two partial subtotals. A running sum follows the rows as they're shown, and not as they were given.
-- **Is a number cut to fit if Excel rounds it?** We take it that it isn't. Every digit is passed on, though Excel keeps only 15 of those that are typed in, and takes a number below about 2.2e-308 in size for 0. Refusing those would refuse ordinary results such as 0.1 + 0.2.
+- **Is a number cut to fit if Excel rounds it?** We take it that it isn't. Every digit is passed on, though Excel keeps only 15 of those that are typed in, and takes a number below about 2.2e-308 in size for 0. Refusing those would refuse ordinary results such as 0.1 + 0.2. But a 16-digit id that's given as a number loses its last digit, and Excel may reject a formula that has `1e-400` in it. Those two could be refused on their own.
+- **Should a number be refused where a column has it for a name?** It isn't, so with columns 2024 and 2025, `2025 - 2024` is 1 in every row, without warning. Refusing it would also refuse `1 + rate` in a table whose columns are the months 1 to 12.
+- **Should Excel's lesser limits be checked?** A formula's stored size (16,384 bytes), a cell's line breaks (253) and the `'` that `entry()` adds to a text of the greatest length aren't counted. A formula with some 2,000 references may be too large, though it's accepted. These figures are from memory, and need trying in Excel before anything is refused for them.
+- **Who escapes `_x0022_` in an .xlsx file?** The format reads that as a `"`, so in a formula's string it could end the string early. We leave it to the caller's writer, with the rest of the file's escaping, since doing it twice would change the text. `:xlsx` could do it instead.
 
 ## What must always hold
 1. Every name in a formula leads to the cell that holds it, on whichever sheet that is.

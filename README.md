@@ -65,13 +65,15 @@ Numbers, `"strings"`, `true`, `false` and the operators `+ - * / ^ % & = <> < <=
 | `previous(balance, opening)` | The data row above, or the second value in the first row, which is 0 if it's left out. |
 | `if(a > b, round(a, 2), max(a, b))` | A function of single values. core/functions.stet lists them. |
 
+A name needs brackets unless it's only letters, digits and `_`, and doesn't begin with a digit. So `[2025] - [2024]` subtracts two columns, but `2025 - 2024` is 1.
+
 Formulas are code. To put outside text in one, pass it through `formulas.quote_string` or `formulas.quote_name`. There are no raw addresses, lookups between tables or conditional sums.
 
 ## Writing the result out
 `build` returns a Workbook, or fails with a Refusal that names the place and the reason: an unknown name, a mistake in a formula, a circular reference, no sheets at all, or something beyond Excel's limits.
 
 Each sheet has `rows`, and each row has `cells` and a `kind` to style it by. `book.areas` says where each named cell and column ended up.
-- **For an .xlsx file,** call `formulas.build(sheets, :xlsx)`, and match on each cell. Store `:text` as a string, and only `:formula` as a formula.
+- **For an .xlsx file,** call `formulas.build(sheets, :xlsx)`, and match on each cell. Store `:text` as a string, and only `:formula` as a formula. Nothing is escaped for the file, so your writer has to deal with XML, control characters and text such as `_x0022_`, in formulas too.
 - **For an API that reads typed input,** send `cell.entry()`. It puts a `'` before any text that could be taken for a formula, a number or a date.
 
 ## What's proved
