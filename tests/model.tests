@@ -4,7 +4,7 @@
 import formulas {
   Address, Aggregate, Block, Column, NamedCell, Place, Refusal, Sheet, Table, Value, Workbook,
 }
-import ./spreadsheet { Circular, Reading, Spreadsheet, aggregate, arithmetic, copy_down }
+import ./spreadsheet { Circular, Reading, Spreadsheet, aggregate, copy_down, operate }
 
 // There are two tables, t0 and t1, and two named cells, x0 and x1. Each table has two columns of
 // keys, then c0 with values, and then c1 to c3 with formulas.
@@ -138,7 +138,7 @@ fn Model.value(edit self, spot: Spot) -> Reading {
       table = @design.tables[which]
       match table.records[table.order()[position]].amount {
         :blank => :blank
-        :word => :text
+        :word => :text("=A1")
         :small(number) => :number(F64(number))
         :positive(number) => :number(F64(number))
       }
@@ -152,7 +152,7 @@ fn Model.value(edit self, spot: Spot) -> Reading {
 
 fn Model.difference(edit self, difference: Difference, spot: Spot) -> Reading {
   left = @operand(difference.left, spot)
-  arithmetic(left, '-', @operand(difference.right, spot))
+  operate(left, "-", @operand(difference.right, spot))
 }
 
 fn Model.operand(edit self, operand: Operand, spot: Spot) -> Reading {
