@@ -6,8 +6,9 @@ import ./address { ColumnNumber }
 import ./formula { Formula, Piece, Range, Reference, close, comma }
 import ./functions { Aggregate, Dialect, on_numbered_rows }
 import ./layout { Layout, PlacedTable, is_grouped, margin_column }
+import ./matching { Test, on_matching_rows }
 import ./refusal { Place, Reason, Refusal }
-import ./syntax { ColumnName, Term }
+import ./syntax { ColumnName, Selection, Term }
 
 // A column's formula is the one for its first row.
 pub type Resolved {
@@ -104,6 +105,7 @@ fn Scope.add_terms(self, edit out: Resolved, terms: [Term]) {
       :previous(column, start) => @add_previous(edit out, column, start)
       :running(aggregate, column) =>
         @add_aggregate(edit out, aggregate, ColumnName { table: none, column }, :rows_so_far)
+      :matching(selection) => @add_selection(edit out, selection)
     }
   }
 }
@@ -226,6 +228,61 @@ fn Scope.add_aggregate(
 
   // Naming what was added keeps the proof short.
   prove out.added_to(old out) == call
+}
+
+fn Scope.add_selection(self, edit out: Resolved, selection: Selection) {
+  span = Span.all_rows
+  table = @find_table(selection.column)
+  values = @use_from_heading(edit out, table, selection.column.column, span)
+
+  var tests = List<Test>()
+  for condition in selection.conditions {
+    if @find_table(condition.column).table.name != table.table.name {
+      message = "a condition has to test a column of {table.table.name}"
+      fail @refusal(:bad_formula(condition.offset, message))
+    }
+
+    cells = Piece.range(@use_from_heading(edit out, table, condition.column.column, span))
+    var value = Resolved {}
+    @add_terms(edit value, condition.value)
+    out.reads.extend(value.reads)
+    tests.push(Test { cells, comparison: condition.comparison, value: value.formula.pieces })
+  }
+
+  is_data = @data_rows(table, values, span)
+  out.formula.add(on_matching_rows(selection.form, :range(values), is_data, tests))
+}
+
+// Returns an array that's true or 1 for just the data rows among some cells of a column, which
+// start at its heading. Any column needs this, since the blank in a subtotal row can match too.
+fn Scope.data_rows(self, table: PlacedTable, cells: Range, span: Span) -> List<Piece> {
+  if table.lines.is_empty() { return [:number("0")] }
+  if is_grouped(table.table) {
+    return [:call("ISNUMBER"), :range(@range_from_heading(table, margin_column, span)), close]
+  }
+
+  heading = Range { ..cells, last: none }
+  [Piece.symbol('('), :call("ROW"), :range(cells), close, :symbol('>')]
+    + [Piece.call("ROW"), :range(heading), close, close]
+}
+
+// Returns a column's range, and records that the formula reads it.
+fn Scope.use_from_heading(
+  self,
+  edit out: Resolved,
+  table: PlacedTable,
+  name: Str,
+  span: Span,
+) -> Range {
+  index = @use_column(edit out, table, name, span.reach)
+  @range_from_heading(table, table.column_number(index), span)
+}
+
+// With the heading, a range always has two cells or more. Excel takes just one for a single value
+// and not an array, and SUMPRODUCT then fails on text or a blank.
+fn Scope.range_from_heading(self, table: PlacedTable, column: ColumnNumber, span: Span) -> Range {
+  range = @range(table, column, span)
+  Range { ..range, first: Reference { ..range.first, row: table.heading_row } }
 }
 
 fn Scope.range(self, table: PlacedTable, column: ColumnNumber, span: Span) -> Range {

@@ -4,9 +4,12 @@
 //     operand    = { "+" | "-" } primary { "%" }
 //     primary    = number | string | "true" | "false" | name | call | "(" expression ")"
 //     call       = word "(" [ expression { "," expression } ] ")"
-//                | aggregate "(" [ name "." ] name ")"
+//                | aggregate "(" column ")"
 //                | "running_" aggregate "(" name ")"
 //                | "previous" "(" name [ "," expression ] ")"
+//                | form "(" column "," condition { "," condition } ")"
+//     condition  = column comparison operand { operator operand }, with no other comparison
+//     column     = [ name "." ] name
 //     name       = word | "[" any text, with ] doubled "]"
 //
 // The result is flat. Operators and parentheses are kept as they were written, and a name is only
@@ -17,6 +20,7 @@ import unicode
 import ./formula { Numeral, Piece, Symbol, close }
 import ./functions { Aggregate }
 import ./limits
+import ./matching { Comparison, Form }
 
 pub type Term =
   | verbatim(Verbatim)
@@ -25,6 +29,7 @@ pub type Term =
   | aggregate(Aggregate, ColumnName)
   | running(Aggregate, Text)
   | previous(Text, List<Term>)  // A column, and what to use in the first row.
+  | matching(Selection)
 
 // A formula's author can't write a range, or call a function that isn't listed.
 pub type Verbatim = Piece
@@ -37,10 +42,16 @@ pub type Verbatim = Piece
 // With no table, it's a column of the table that the formula is in.
 pub data ColumnName { table: Text?, column: Text }
 
+// A call such as sum_if(amount, region = "East").
+pub data Selection { form: Form, column: ColumnName, conditions: List<Condition> }
+
+// The offset is where it starts in the formula.
+pub data Condition { offset: Size, column: ColumnName, comparison: Comparison, value: List<Term> }
+
 const digits = ascii_set("0123456789")
 
-// The longer ones come first, so that <= isn't read as <.
-const operators: List<Text> = ["<=", ">=", "<>", "<", ">", "=", "+", "-", "*", "/", "^", "&"]
+// These all bind more tightly than a comparison.
+const calculations: List<Symbol> = ['+', '-', '*', '/', '^', '&']
 
 pub fn parse(source: Str) -> List<Term> fails scan.ParseError {
   var input = scan.new(source), terms = List<Term>()
@@ -54,16 +65,24 @@ pub fn parse(source: Str) -> List<Term> fails scan.ParseError {
 }
 
 fn read_expression(edit input: Scanner, edit terms: List<Term>) {
+  read_calculation(edit input, edit terms)
+  while eat_comparison(edit input) is some(comparison) {
+    for symbol in comparison.operator.bytes { terms.push(:verbatim(:symbol(symbol))) }
+    read_calculation(edit input, edit terms)
+  }
+}
+
+// Reads an expression as far as its first comparison that's outside parentheses.
+fn read_calculation(edit input: Scanner, edit terms: List<Term>) {
   read_operand(edit input, edit terms)
-  while eat_operator(edit input) is some(operator) {
-    for symbol in operator.bytes { terms.push(:verbatim(:symbol(symbol))) }
+  while calculations.any(symbol => keep(edit input, edit terms, symbol)) {
     read_operand(edit input, edit terms)
   }
 }
 
-fn eat_operator(edit input: Scanner) -> Text? {
-  for operator in operators {
-    if input.eat_token(operator) { return operator }
+fn eat_comparison(edit input: Scanner) -> Comparison? {
+  for comparison in Comparison.all {
+    if input.eat_token(comparison.operator) { return comparison }
   }
 
   none
@@ -171,6 +190,8 @@ fn read_parentheses(edit input: Scanner, edit terms: List<Term>, function: Str, 
     terms.push(:verbatim(close))
   } else if function == "PREVIOUS" {
     terms.push(read_previous(edit input))
+  } else if Form.from_name(function.lower_ascii()) is some(form) {
+    terms.push(:matching(read_selection(edit input, form)))
   } else if read_column_call(edit input, function.lower_ascii()) is some(term) {
     terms.push(term)
   } else {
@@ -194,6 +215,38 @@ fn eat_name(edit input: Scanner) -> Text? {
 
 fn read_column_name(edit input: Scanner) -> Text {
   eat_name(edit input) else fail input.error("expected the name of a column")
+}
+
+// Reads the rest of a column's name, which may have begun with its table's.
+fn finish_column(edit input: Scanner, take first: Text) -> ColumnName {
+  if not input.eat_token(".") { return ColumnName { table: none, column: first } }
+  ColumnName { table: first, column: read_column_name(edit input) }
+}
+
+fn read_selection(edit input: Scanner, form: Form) -> Selection {
+  column = finish_column(edit input, read_column_name(edit input))
+
+  var conditions = List<Condition>()
+  while input.eat_token(",") { conditions.push(read_condition(edit input)) }
+  if conditions.is_empty() { fail input.error("expected a comma, and then a condition") }
+
+  input.expect_token(")")
+  Selection { form, column, conditions }
+}
+
+fn read_condition(edit input: Scanner) -> Condition {
+  _ = input.skip_to_token()
+  offset = input.offset()
+  column = finish_column(edit input, read_column_name(edit input))
+  comparison = eat_comparison(edit input) else fail input.error("expected =, <>, <, <=, > or >=")
+
+  var value = List<Term>()
+  read_calculation(edit input, edit value)
+  if input.skip_to_token() is some('=' | '<' | '>') {
+    fail input.error("a comparison in a condition's value needs parentheses")
+  }
+
+  Condition { offset, column, comparison, value }
 }
 
 fn read_previous(edit input: Scanner) -> Term {
@@ -222,11 +275,7 @@ fn read_column_call(edit input: Scanner, function: Str) -> Term? {
 
   aggregate = try Aggregate.from_name(function)
   var ahead = input
-  var name = ColumnName { table: none, column: try eat_name(edit ahead) }
-  if ahead.eat_token(".") {
-    name = ColumnName { table: name.column, column: read_column_name(edit ahead) }
-  }
-
+  name = finish_column(edit ahead, try eat_name(edit ahead))
   if not ahead.eat_token(")") { return none }
   input = ahead
   :aggregate(aggregate, name)

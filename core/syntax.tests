@@ -17,6 +17,7 @@ fn parsed(source: Str) -> Text {
       :aggregate(aggregate, name) => "<{aggregate.name} of {name.column} in {name.table else "it"}>"
       :running(aggregate, column) => "<running {aggregate.name} of {column}>"
       :previous(column, start) => "<previous {column} or {start.size} terms>"
+      :matching(selection) => "<{selection.form.name} with {selection.conditions.size} conditions>"
     })
     .join("")
 }
@@ -72,6 +73,30 @@ test "a mistake is reported where it is" {
   expect complaint("1e") == "1: expected a number"
   expect complaint(".") == "1: expected a number"
   expect complaint("1e308") == "1: the number is too large"
+}
+
+expect parsed("1 + Sum_If(t.a, t . b<=-c & 1, [d e] <> (f = g))") == "1+<sum_if with 2 conditions>"
+
+test "a condition is a column, a comparison and a value, and nothing else" {
+  expect complaint("sum_if(a)") == "9: expected a comma, and then a condition"
+  expect complaint("sum_if(a * 2, b = 1)") == "10: expected a comma, and then a condition"
+  expect complaint("sum_if(1, b = 1)") == "8: expected the name of a column"
+  expect complaint("sum_if(a, 1 = b)") == "11: expected the name of a column"
+  expect complaint("sum_if(a, (b = 1))") == "11: expected the name of a column"
+  expect complaint("sum_if(a, b = 1,)") == "17: expected the name of a column"
+  expect complaint("sum_if(a, b)") == "12: expected =, <>, <, <=, > or >="
+  expect complaint("sum_if(a, b + 1 > 2)") == "13: expected =, <>, <, <=, > or >="
+  expect complaint("sum_if(a, len(b) > 2)") == "14: expected =, <>, <, <=, > or >="
+  expect complaint("sum_if(a, b => 1)") == "14: expected a value"
+  expect complaint("sum_if(a, b = t.c)").starts_with("16: a whole column can only be used")
+  expect complaint("sum_if(a, b = 1").starts_with("16: expected")
+  expect complaint("sum_if(a, b > 1 {each(Comparison.all).operator} c)")
+    == "17: a comparison in a condition's value needs parentheses"
+}
+
+test "min and max take no conditions" {
+  name = each("MIN_IF", "MAX_IF")
+  expect complaint("{name}(a, b = 1)") == "1: {name} isn't a function that can be used here"
 }
 
 test "strings and nesting stop at a spreadsheet's limits" {
