@@ -231,8 +231,12 @@ fn Scope.add_aggregate(
 }
 
 fn Scope.add_selection(self, edit out: Resolved, selection: Selection) {
-  span = Span.all_rows
+  span: Span = if selection.is_running { :rows_so_far } else { :all_rows }
   table = @find_table(selection.column)
+  if selection.is_running and not (@table is some(own) and own.table.name == table.table.name) {
+    fail @refusal(:bad_formula(selection.offset, "a running form can only read its own table"))
+  }
+
   values = @use_from_heading(edit out, table, selection.column.column, span)
 
   var tests = List<Test>()

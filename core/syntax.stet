@@ -7,7 +7,7 @@
 //                | aggregate "(" column ")"
 //                | "running_" aggregate "(" name ")"
 //                | "previous" "(" name [ "," expression ] ")"
-//                | form "(" column "," condition { "," condition } ")"
+//                | [ "running_" ] form "(" column "," condition { "," condition } ")"
 //     condition  = column comparison operand { operator operand }, with no other comparison
 //     column     = [ name "." ] name
 //     name       = word | "[" any text, with ] doubled "]"
@@ -42,10 +42,16 @@ pub type Verbatim = Piece
 // With no table, it's a column of the table that the formula is in.
 pub data ColumnName { table: Text?, column: Text }
 
-// A call such as sum_if(amount, region = "East").
-pub data Selection { form: Form, column: ColumnName, conditions: List<Condition> }
+// A call such as sum_if(amount, region = "East"). Here and below, the offset is where it starts in
+// the formula.
+pub data Selection {
+  offset: Size,
+  form: Form,
+  is_running: Bool,
+  column: ColumnName,
+  conditions: List<Condition>,
+}
 
-// The offset is where it starts in the formula.
 pub data Condition { offset: Size, column: ColumnName, comparison: Comparison, value: List<Term> }
 
 const digits = ascii_set("0123456789")
@@ -190,8 +196,8 @@ fn read_parentheses(edit input: Scanner, edit terms: List<Term>, function: Str, 
     terms.push(:verbatim(close))
   } else if function == "PREVIOUS" {
     terms.push(read_previous(edit input))
-  } else if Form.from_name(function.lower_ascii()) is some(form) {
-    terms.push(:matching(read_selection(edit input, form)))
+  } else if read_selection(edit input, function.lower_ascii(), start) is some(selection) {
+    terms.push(:matching(selection))
   } else if read_column_call(edit input, function.lower_ascii()) is some(term) {
     terms.push(term)
   } else {
@@ -223,7 +229,11 @@ fn finish_column(edit input: Scanner, take first: Text) -> ColumnName {
   ColumnName { table: first, column: read_column_name(edit input) }
 }
 
-fn read_selection(edit input: Scanner, form: Form) -> Selection {
+// Reads the rest of a call that takes conditions, whose name began at `start`, from just after its
+// opening parenthesis. It returns none, and reads nothing, if this is some other function.
+fn read_selection(edit input: Scanner, function: Str, start: Size) -> Selection? {
+  is_running = function.starts_with("running_")
+  form = try Form.from_name(function.trim_prefix("running_"))
   column = finish_column(edit input, read_column_name(edit input))
 
   var conditions = List<Condition>()
@@ -231,7 +241,7 @@ fn read_selection(edit input: Scanner, form: Form) -> Selection {
   if conditions.is_empty() { fail input.error("expected a comma, and then a condition") }
 
   input.expect_token(")")
-  Selection { form, column, conditions }
+  Selection { offset: start, form, is_running, column, conditions }
 }
 
 fn read_condition(edit input: Scanner) -> Condition {

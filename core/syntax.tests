@@ -95,7 +95,7 @@ test "a condition is a column, a comparison and a value, and nothing else" {
 }
 
 test "min and max take no conditions" {
-  name = each("MIN_IF", "MAX_IF")
+  name = each("MIN_IF", "MAX_IF", "RUNNING_MIN_IF", "RUNNING_MAX_IF")
   expect complaint("{name}(a, b = 1)") == "1: {name} isn't a function that can be used here"
 }
 

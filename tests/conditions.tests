@@ -63,24 +63,55 @@ test "a heading isn't counted, even if it's changed to a number" {
   expect shown(edit sheet, "summary") == [:text("7148")]
 }
 
-test "a column can be a share of its group, and counts once in its own totals" {
-  ledger = Table {
+fn ledger(formula: Str, group_by: [Text]) -> Spreadsheet {
+  open(Table {
     name: "ledger",
     columns: [
       Column { name: "account" },
       Column { name: "amount" },
-      Column { name: "x", formula: "amount / sum_if(amount, account = account)", total: :sum },
+      Column { name: "x", formula, total: :sum },
     ],
     rows: [
       [:text("Cash"), :number(5.0)],
       [:text("Bank"), :number(100.0)],
       [:text("Cash"), :number(7.0)],
     ],
-    group_by: ["account"],
+    group_by,
+  })
+}
+
+test "a column can be a share of its group, and counts once in its own totals" {
+  var sheet = ledger("amount / sum_if(amount, account = account)", ["account"])
+  expect totals(edit sheet, "ledger") == numbers([1, 1, 2])
+}
+
+test "a running form takes the rows down to this one, as they're shown" {
+  (form, plain, grouped) = each(
+    ("running_sum_if", [5, 100, 12], [5, 12, 100]),
+    ("running_average_if", [5, 100, 6], [5, 6, 100]),
+    ("running_count_if", [1, 1, 2], [1, 2, 1]),
+    ("running_counta_if", [1, 1, 2], [1, 2, 1]),
+  )
+
+  formula = "{form}({each("amount", "ledger.amount")}, account = account)"
+  var sheet = ledger(formula, [])
+  expect shown(edit sheet, "ledger") == numbers(plain)
+
+  sheet = ledger(formula, ["account"])
+  expect shown(edit sheet, "ledger") == numbers(grouped)
+}
+
+test "a running form reads only its own table" {
+  source = "1 + running_sum_if(orders.amount, orders.amount > 0)"
+  expect answer(source) fails Refusal {
+    place: :cell("x"),
+    reason: :bad_formula(4, "a running form can only read its own table"),
   }
 
-  var sheet = open(ledger)
-  expect totals(edit sheet, "ledger") == numbers([1, 1, 2])
+  expect open(orders(), [:table(beside("amount", [], source))]) fails Refusal {
+    place: :column("summary", "x"),
+    reason: :bad_formula(4, _),
+  }
 }
 
 // An average is written as a division.
@@ -150,3 +181,15 @@ test "a cycle through the totaled column, a tested column or a value is refused"
 
 // A value is read in this row alone.
 expect open(orders("sum_if(amount, amount > previous(x))")) succeeds
+
+test "a running form reads this row and those above, and no others" {
+  formula = each("running_sum_if(x, amount > 0)", "running_count_if(amount, x > 0)")
+  expect open(orders(formula)) fails Refusal { reason: :circular([:column("orders", "x")]), .. }
+
+  var table = orders("previous(y)")
+  table.columns.push(Column { name: "y", formula })
+  expect open(table) succeeds
+
+  table.columns[5].formula = formula.trim_prefix("running_")
+  expect open(table) fails Refusal { reason: :circular(_), .. }
+}
