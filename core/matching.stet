@@ -1,13 +1,20 @@
-// Writes the formulas that total the rows that meet some conditions.
+// Writes the formulas that total or look up the rows that meet some conditions.
 //
 // SUMIFS and the like would be shorter, but they ignore case, take "7" for 7, and find wildcards
 // and operators in text. So each condition becomes an array with a 1 or a 0 for each row, and those
-// are multiplied. SUMPRODUCT works through arrays with no array entry, but an IF or an IFERROR
-// inside it doesn't, so neither may be given a range here.
+// are multiplied. SUMPRODUCT and INDEX work through arrays with no array entry, but an IF or an
+// IFERROR inside them doesn't, so neither may be given a range here.
 
-import ./formula { Piece, close, comma }
+import ./formula { Numeral, Piece, close, comma }
 
-pub type Form = sum_if | average_if | count_if | counta_if
+pub table Form | can_run: Bool {
+  sum_if       | true
+  average_if   | true
+  count_if     | true
+  counta_if    | true
+  lookup       | false
+  lookup_last  | false
+}
 
 // The longer ones come first, so that <= isn't read as <.
 pub table Comparison | operator: Str {
@@ -25,6 +32,7 @@ pub data Test { cells: Piece, comparison: Comparison, value: List<Piece> }
 
 const open: Piece = :symbol('(')
 const times: Piece = :symbol('*')
+const zero: Piece = :number("0")
 const one_minus: List<Piece> = [open, :number("1"), :symbol('-')]
 
 // Returns a single operand. `is_data` is an array that tells the data rows from the others, and has
@@ -41,7 +49,32 @@ pub fn on_matching_rows(form: Form, values: Piece, is_data: [Piece], tests: [Tes
     :count_if => count
     :counta_if =>
       call("SUMPRODUCT", matches + [times] + one_minus + call("ISBLANK", [values]) + [close])
+    :lookup => cell_at(values, "1", matches + unless_in_doubt(is_data, tests), "0")
+
+    // Division turns the other rows into errors. A search that isn't exact passes over those, and
+    // ends at the last number when they're all below the 2 that it wants.
+    :lookup_last => {
+      ones = [Piece.number("1"), :symbol('/'), open] + matches + unless_in_doubt(is_data, tests)
+      cell_at(values, "2", ones + [close], "1")
+    }
   }
+}
+
+// As in INDEX(values,MATCH(wanted,INDEX(array,0),mode)), which is #N/A if nothing is found.
+fn cell_at(values: Piece, wanted: Numeral, array: [Piece], mode: Numeral) -> List<Piece> {
+  worked_out = call("INDEX", array + [comma, zero])
+  position = call("MATCH", [Piece.number(wanted), comma] + worked_out + [comma, :number(mode)])
+  call("INDEX", [values, comma] + position)
+}
+
+// MATCH passes over a row whose test is an error. That's right for the other comparisons, which an
+// error doesn't meet, but it might be the row that <> should find. These factors then leave no
+// match at all, and so no wrong one.
+fn unless_in_doubt(is_data: [Piece], tests: [Test]) -> List<Piece> {
+  tests.filter(test => test.comparison is :unequal).flat_map(test => {
+    errors = call("SUMPRODUCT", is_data + [times] + call("ISERROR", [test.cells]))
+    [times, open] + errors + [Piece.symbol('='), zero, close]
+  })
 }
 
 fn Test.holds(self) -> List<Piece> {

@@ -234,6 +234,8 @@ fn finish_column(edit input: Scanner, take first: Text) -> ColumnName {
 fn read_selection(edit input: Scanner, function: Str, start: Size) -> Selection? {
   is_running = function.starts_with("running_")
   form = try Form.from_name(function.trim_prefix("running_"))
+  if is_running and not form.can_run { return none }
+
   column = finish_column(edit input, read_column_name(edit input))
 
   var conditions = List<Condition>()

@@ -94,8 +94,15 @@ test "a condition is a column, a comparison and a value, and nothing else" {
     == "17: a comparison in a condition's value needs parentheses"
 }
 
-test "min and max take no conditions" {
-  name = each("MIN_IF", "MAX_IF", "RUNNING_MIN_IF", "RUNNING_MAX_IF")
+test "min and max take no conditions, and a lookup has no running form" {
+  name = each(
+    "MIN_IF",
+    "MAX_IF",
+    "RUNNING_MIN_IF",
+    "RUNNING_MAX_IF",
+    "RUNNING_LOOKUP",
+    "RUNNING_LOOKUP_LAST",
+  )
   expect complaint("{name}(a, b = 1)") == "1: {name} isn't a function that can be used here"
 }
 

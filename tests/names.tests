@@ -130,7 +130,8 @@ test "True is refused in a named cell's formula if a cell has that name, but not
 // Words that mean something else to the parser, to a spreadsheet or to a reader of numbers.
 const loaded_words: List<Text> = [
   "true", "false", "sum", "count", "running_sum", "previous", "if", "and", "not", "pi", "today",
-  "na", "n", "log10", "a1", "r1c1", "e", "e5", "inf", "nan", "null", "blank", "_",
+  "na", "n", "log10", "a1", "r1c1", "e", "e5", "inf", "nan", "null", "blank", "_", "sum_if",
+  "lookup",
 ]
 
 // Returns what the source becomes, or none if it's refused, where a column or a cell has the name.
