@@ -76,6 +76,22 @@ fn would_merge(first: Piece, second: Piece) -> Bool {
   first is not :symbol(_) | :call(_) and not (second is :symbol(symbol) and symbol != '(')
 }
 
+// Returns how deep its calls go. Parentheses that only group don't count.
+pub fn Formula.call_depth(self) -> Int {
+  var outer_depths = List<Int>(), depth = 0, deepest = 0
+  for piece in @pieces {
+    if piece is :call(_) | :symbol('(') { outer_depths.push(depth) }
+    if piece is :call(_) { depth += 1 }
+    if piece is :symbol(')') {
+      depth = outer_depths.pop() else panic("parentheses come in pairs")
+    }
+
+    deepest = max(deepest, depth)
+  }
+
+  deepest
+}
+
 // Returns the text of this formula after it has been copied down by some rows. A column's formula
 // is only ever resolved for its first row, and every other row gets a copy from here.
 pub fn Formula.text(self, rows_down: Size = 0) -> Text {

@@ -11,8 +11,11 @@ pub const max_formula_length = 8_192
 // This is for a string that's written in a formula.
 pub const max_string_length = 255
 
-// This counts every pair of parentheses in a formula as it's written. Excel nests calls 64 deep,
-// and the innermost may become two, as previous(a) and count(a) can.
+// This counts only calls, once a formula's names are resolved.
+pub const max_call_depth = 64
+
+// This counts every pair of parentheses in a formula as it's written. The innermost may become two
+// calls, as previous(a) and count(a) can. Only a call that takes conditions becomes more.
 pub const max_nesting = 63
 
 // Says why a spreadsheet couldn't hold a cell, if it couldn't.

@@ -6,6 +6,7 @@ import ./address { ColumnNumber }
 import ./formula { Formula, Piece, Range, Reference, close, comma }
 import ./functions { Aggregate, Dialect, on_numbered_rows }
 import ./layout { Layout, PlacedTable, is_grouped, margin_column }
+import ./limits { is_longer, max_call_depth, max_formula_length }
 import ./matching { Test, on_matching_rows }
 import ./refusal { Place, Reason, Refusal }
 import ./syntax { ColumnName, Selection, Term }
@@ -78,6 +79,11 @@ fn Scope.resolve(self, source: Str) -> Resolved {
 
   var resolved = Resolved {}
   @add_terms(edit resolved, terms)
+  if resolved.formula.call_depth() > max_call_depth {
+    message = "calls can be at most {max_call_depth} deep once conditions are written out"
+    fail @refusal(:bad_formula(0, message))
+  }
+
   resolved
 }
 
@@ -239,7 +245,7 @@ fn Scope.add_selection(self, edit out: Resolved, selection: Selection) {
 
   values = @use_from_heading(edit out, table, selection.column.column, span)
 
-  var tests = List<Test>()
+  var tests = List<Test>(), all_values = ""
   for condition in selection.conditions {
     if @find_table(condition.column).table.name != table.table.name {
       message = "a condition has to test a column of {table.table.name}"
@@ -249,12 +255,22 @@ fn Scope.add_selection(self, edit out: Resolved, selection: Selection) {
     cells = Piece.range(@use_from_heading(edit out, table, condition.column.column, span))
     var value = Resolved {}
     @add_terms(edit value, condition.value)
+    all_values.add(value.formula.text())
+    @check_length(all_values)
+
     out.reads.extend(value.reads)
     tests.push(Test { cells, comparison: condition.comparison, value: value.formula.pieces })
   }
 
   is_data = @data_rows(table, values, span)
   out.formula.add(on_matching_rows(selection.form, :range(values), is_data, tests))
+  @check_length(out.formula.text())
+}
+
+// Every cell is measured when it's filled in, but that would be too late. A condition's value is
+// written more than once, so nested calls can make a short formula too large for memory.
+fn Scope.check_length(self, part: Str) {
+  if is_longer(part, max_formula_length) { fail @refusal(:formula_too_long) }
 }
 
 // Returns an array that's true or 1 for just the data rows among some cells of a column, which

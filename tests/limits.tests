@@ -143,3 +143,57 @@ test "parentheses go 63 deep, so that calls go at most 64 deep once names are re
     ..,
   }
 }
+
+// A table whose column b has this formula.
+fn testing(formula: Str, group_by: [Text] = []) -> Block {
+  columns: List<Column> = [Column { name: "a" }, Column { name: "b", formula }]
+  :table(Table { name: "t", columns, rows: [[:blank]], group_by })
+}
+
+test "calls go 64 deep once conditions are written out" {
+  // Each comes with how many calls deep it's written.
+  (operand, depth) = each(
+    ("sum_if(a, a = 1)", 2),
+    ("running_average_if(a, a <> 1)", 2),
+    ("counta_if(a, a < abs(abs(1)))", 4),
+    ("lookup(a, a = 1)", 4),
+    ("lookup_last(a, a <> 1)", 5),
+    ("lookup(a, a = lookup(a, a > previous(a)))", 10),
+  )
+
+  group_by: List<Text> = each([], ["a"])
+  deepest = "abs(".repeat(64 - depth) + operand + ")".repeat(64 - depth)
+  expect build_blocks([testing(deepest, group_by)]) succeeds
+  expect build_blocks([testing("abs({deepest})", group_by)]) fails Refusal {
+    place: :column("t", "b"),
+    reason: :bad_formula(_, _),
+  }
+}
+
+test "parentheses that only group don't count as calls" {
+  expect build_blocks([testing("(".repeat(62) + "lookup(a, a = 1)" + ")".repeat(62))]) succeeds
+}
+
+test "a formula's length is measured once its conditions are written out" {
+  call = "sum_if(a, a = 1)"
+  room = 8_192 - build_blocks([testing(call)]).sheets[0].rows[1].cells[1].entry().size
+  expect build_blocks([testing("-".repeat(room) + call)]) succeeds
+
+  longer = each("-".repeat(room + 1) + call, call + "%".repeat(room + 1))
+  expect build_blocks([testing(longer)]) fails Refusal { reason: :formula_too_long, .. }
+}
+
+test "a formula that multiplies as it's written out is refused before it fills memory" {
+  nested = "average_if(a, a = ".repeat(3) + "1" + ")".repeat(3)
+  formula = each(
+    "average_if(a, a = ".repeat(63) + "1" + ")".repeat(63),
+    "average_if(a" + ", a = {nested}".repeat(20_000) + ")",
+    "1" + " + {nested}".repeat(20_000),
+  )
+
+  expect build_blocks([testing(nested)]) succeeds
+  expect build_blocks([testing(formula)]) fails Refusal {
+    place: :column("t", "b"),
+    reason: :formula_too_long,
+  }
+}
