@@ -19,6 +19,12 @@ type Operand =
   | column(ColumnIndex)
   | running(Aggregate, ColumnIndex)
   | previous(ColumnIndex, ColumnIndex)
+  | matching(Selection, Which)
+  | running_matching(Selection)
+
+// Sums or counts a column where another is at most some value. That's this row's cell in a third,
+// or in a named cell it's 1. tests/matching_model.tests has the other forms and comparisons.
+data Selection { is_sum: Bool, column: ColumnIndex, tested: ColumnIndex, value: ColumnIndex }
 
 data Difference { left: Operand, right: Operand }
 
@@ -45,11 +51,18 @@ fn source(operand: Operand, is_in_table: Bool) -> Text {
     :constant(number) => "{number}"
     :cell(which) => "x{which}"
     :whole(function, which, column) => "{function.name}(t{which}.c{column})"
-    :column(_) | :running(_, _) | :previous(_, _) if not is_in_table => "1"
+    :matching(selection, which) => selection.source("t{which}.", is_in_table)
+    :column(_) | :running(_, _) | :previous(_, _) | :running_matching(_) if not is_in_table => "1"
     :column(column) => "c{column}"
     :running(function, column) => "running_{function.name}(c{column})"
     :previous(column, start) => "previous(c{column}, c{start})"
+    :running_matching(selection) => "running_" + selection.source("", true)
   }
+}
+
+fn Selection.source(self, prefix: Str, is_in_table: Bool) -> Text {
+  form = if @is_sum { "sum_if" } else { "count_if" }
+  "{form}({prefix}c{@column}, {prefix}c{@tested} <= {source(:column(@value), is_in_table)})"
 }
 
 fn Difference.source(self, is_in_table: Bool) -> Text {
@@ -161,10 +174,12 @@ fn Model.operand(edit self, operand: Operand, spot: Spot) -> Reading {
     (:cell(which), _) => @value(:cell(which))
     (:whole(function, which, column), _) =>
       @over(function, which, column, positions(@design.tables[which].records.size))
+    (:matching(selection, which), _) => @select(selection, spot, which, none)
     (_, :cell(_)) => :number(1.0)
     (:column(column), :row(which, _, at)) => @value(:row(which, column, at))
     (:running(function, column), :row(which, _, at)) =>
       @over(function, which, column, positions(at + 1))
+    (:running_matching(selection), :row(which, _, at)) => @select(selection, spot, which, at)
     (:previous(_, start), :row(which, _, 0)) => @value(:row(which, start, 0))
     (:previous(column, start), :row(which, _, at)) => {
       _ = @value(:row(which, start, at))  // Every row's formula names it, so it can close a cycle.
@@ -177,6 +192,42 @@ fn positions(count: Size) -> List<Int> { List.filled_by(count, at => Int(at)) }
 
 fn Model.over(edit self, function: Aggregate, which: Int, column: Int, rows: [Int]) -> Reading {
   aggregate(function.name.upper_ascii(), rows.map(at => @value(:row(which, column, at))))
+}
+
+// A running form stops at the position `last`.
+fn Model.select(edit self, selection: Selection, spot: Spot, which: Int, last: Int?) -> Reading {
+  count = if last is some(at) { at + 1 } else { @design.tables[which].records.size }
+  value = @operand(:column(selection.value), spot)
+  tested = positions(count).map(at => @value(:row(which, selection.tested, at)))
+  cells = positions(count).map(at => @value(:row(which, selection.column, at)))
+
+  // README.md says which errors are passed on.
+  var read = [value].map(first => first) + tested + @subtotals(which, selection.tested, last)
+  if selection.is_sum { read += cells + @subtotals(which, selection.column, last) }
+  if read.first_where(each => each is :error(_)) is some(error) { return error }
+
+  found = positions(count).filter(at => (tested[at], value) is (:number(a), :number(b)) and a <= b)
+
+  aggregate(if selection.is_sum { "SUM" } else { "COUNT" }, found.map(at => cells[at]))
+}
+
+// Returns a column's innermost subtotals, or just those above the position `last`. An outer one is
+// only an error if one of those inside it is.
+fn Model.subtotals(edit self, which: Int, column: Int, last: Int?) -> List<Reading> {
+  table = @design.tables[which]
+  function = table.totals[column] else return []
+  if table.levels == 0 { return [] }
+
+  order = table.order()
+  var subtotals = List<Reading>()
+  for at in 0..(last else order.size) {
+    group =
+      positions(order.size).filter(other => table.same_group(order[at], order[other], table.levels))
+
+    if group.last() == at { subtotals.push(@over(function, which, column, group)) }
+  }
+
+  subtotals
 }
 
 // Whether some cell would depend on itself if the tables had five rows, which is enough for any
@@ -230,6 +281,11 @@ fn area_of(book: Workbook, place: Place) -> formulas.Area {
   book.areas.get(place) else panic("every name has an area")
 }
 
+// Where a formula reads several errors, nothing says which of them it gives.
+fn agree(shown: Reading, meant: Reading) -> Bool {
+  shown == meant or (shown is :error(_) and meant is :error(_))
+}
+
 fn check_column(edit sheet: Spreadsheet, edit model: Model, which: Int, column: Int) {
   table = model.design.tables[which]
   order = table.order()
@@ -242,7 +298,7 @@ fn check_column(edit sheet: Spreadsheet, edit model: Model, which: Int, column: 
     rows = match grid.rows[row - 1].kind {
       :data(index) => {
         expect index == order[position]
-        expect sheet.value(area.sheet, address) == model.value(:row(which, column, position))
+        expect agree(sheet.value(area.sheet, address), model.value(:row(which, column, position)))
         position += 1
         continue
       }
@@ -258,10 +314,12 @@ fn check_column(edit sheet: Spreadsheet, edit model: Model, which: Int, column: 
       else => continue
     }
 
-    expect sheet.value(area.sheet, address) == match table.totals[column] {
+    total: Reading = match table.totals[column] {
       some(function) => model.over(function, which, column, rows)
       none => :blank
     }
+
+    expect agree(sheet.value(area.sheet, address), total)
   }
 
   outer_groups = Set.of(table.records.map(record => record.outer)).size
@@ -278,7 +336,7 @@ test "a design is refused only if it's circular, and otherwise every cell has th
   var model = Model { design }
   for which in 0..2 {
     area = area_of(sheet.book, :cell("x{which}"))
-    expect sheet.value(area.sheet, area.first) == model.value(:cell(which))
+    expect agree(sheet.value(area.sheet, area.first), model.value(:cell(which)))
     for column in 0..4 { check_column(edit sheet, edit model, which, column) }
   }
 }
