@@ -38,6 +38,13 @@ const one_minus: List<Piece> = [open, :number("1"), :symbol('-')]
 // Returns a single operand. `is_data` is an array that tells the data rows from the others, and has
 // an item for each cell of `values` and of each test's range.
 pub fn on_matching_rows(form: Form, values: Piece, is_data: [Piece], tests: [Test]) -> List<Piece> {
+  claim every piece in result {
+    is_fixed(piece)
+      or piece == values
+      or is_data.has(piece)
+      or any test in tests { test.has(piece) }
+  }
+
   matches = is_data + tests.flat_map(test => [times] + test.holds())
 
   // SUMPRODUCT skips the text in a range of its own, where * would fail on it.
@@ -62,6 +69,8 @@ pub fn on_matching_rows(form: Form, values: Piece, is_data: [Piece], tests: [Tes
 
 // As in INDEX(values,MATCH(wanted,INDEX(array,0),mode)), which is #N/A if nothing is found.
 fn cell_at(values: Piece, wanted: Numeral, array: [Piece], mode: Numeral) -> List<Piece> {
+  claim every piece in result { is_fixed(piece) or piece == values or array.has(piece) }
+
   worked_out = call("INDEX", array + [comma, zero])
   position = call("MATCH", [Piece.number(wanted), comma] + worked_out + [comma, :number(mode)])
   call("INDEX", [values, comma] + position)
@@ -71,6 +80,10 @@ fn cell_at(values: Piece, wanted: Numeral, array: [Piece], mode: Numeral) -> Lis
 // error doesn't meet, but it might be the row that <> should find. These factors then leave no
 // match at all, and so no wrong one.
 fn unless_in_doubt(is_data: [Piece], tests: [Test]) -> List<Piece> {
+  claim every piece in result {
+    is_fixed(piece) or is_data.has(piece) or any test in tests { test.has(piece) }
+  }
+
   tests.filter(test => test.comparison is :unequal).flat_map(test => {
     errors = call("SUMPRODUCT", is_data + [times] + call("ISERROR", [test.cells]))
     [times, open] + errors + [Piece.symbol('='), zero, close]
@@ -78,6 +91,8 @@ fn unless_in_doubt(is_data: [Piece], tests: [Test]) -> List<Piece> {
 }
 
 fn Test.holds(self) -> List<Piece> {
+  claim every piece in result { is_fixed(piece) or @has(piece) }
+
   match @comparison {
     :equal => @is_equal()
     :unequal => one_minus + @is_equal() + [close]
@@ -103,3 +118,8 @@ fn Test.compared(self, comparison: Comparison) -> List<Piece> {
 fn call(function: Str, arguments: [Piece]) -> List<Piece> {
   [Piece.call(function)] + arguments + [close]
 }
+
+// Whether a piece reads no cells, and can't hide its own from a total.
+pub spec fn is_fixed(piece: Piece) -> Bool { piece is not :range(_) and piece.is_harmless() }
+
+pub spec fn Test.has(self, piece: Piece) -> Bool { piece == @cells or @value.has(piece) }

@@ -237,6 +237,12 @@ fn Scope.add_aggregate(
 }
 
 fn Scope.add_selection(self, edit out: Resolved, selection: Selection) {
+  proved require @has_recorded(out)
+
+  claim if succeeds {
+    @has_recorded(out) and (old out).reads.is_prefix_of(out.reads)
+  }
+
   span: Span = if selection.is_running { :rows_so_far } else { :all_rows }
   table = @find_table(selection.column)
   if selection.is_running and not (@table is some(own) and own.table.name == table.table.name) {
@@ -247,6 +253,12 @@ fn Scope.add_selection(self, edit out: Resolved, selection: Selection) {
 
   var tests = List<Test>(), all_values = ""
   for condition in selection.conditions {
+    invariant @has_recorded(out) and (old out).reads.is_prefix_of(out.reads)
+    invariant out.reads.has((:column(table.table.name, selection.column.column), span.reach))
+    invariant every test in tests {
+      @may_add(out, test.cells) and every piece in test.value { @may_add(out, piece) }
+    }
+
     if @find_table(condition.column).table.name != table.table.name {
       message = "a condition has to test a column of {table.table.name}"
       fail @refusal(:bad_formula(condition.offset, message))

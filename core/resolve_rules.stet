@@ -167,3 +167,10 @@ spec fn Scope.is_span(self, piece: Piece, table: PlacedTable, column: Int, span:
       }
   }
 }
+
+// Whether a formula could have this piece too, and still read only what it's recorded to.
+spec fn Scope.may_add(self, resolved: Resolved, piece: Piece) -> Bool {
+  piece.is_harmless()
+    and (piece is not :range(_)
+      or any (place, reach) in resolved.reads { @is_read(piece, place, reach) })
+}
