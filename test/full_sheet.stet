@@ -16,6 +16,8 @@ fn sheets(row_count: Size) -> List<Sheet> {
       Column { name: "tax", formula: "price * rate", total: :sum },
       Column { name: "so_far", formula: "running_sum(price)" },
       Column { name: "balance", formula: "previous(balance) + tax" },
+      Column { name: "shop_so_far", formula: "running_sum_if(price, shop = shop)" },
+      Column { name: "latest", formula: "lookup_last(price, shop = shop)" },
     ],
     rows: List.filled_by(row_count, at => order(at)),
     group_by: ["shop"],
@@ -29,11 +31,15 @@ fn sheets(row_count: Size) -> List<Sheet> {
 
 fn order(at: Int) -> List<Value> { [:text("Shop {at % groups}"), :number(F64(at))] }
 
+const last_running_sum = "=SUMPRODUCT(ISNUMBER(A$1:A1048574)*(B$1:B1048574=B1048574)"
+  + "*EXACT(B$1:B1048574,B1048574),C$1:C1048574)"
+
 fn main() -> u8 {
   book = formulas.build(sheets(most_rows))
   rows = book.sheets[0].rows
   if rows.size != 1_048_576
       or rows[1_048_573].cells[3] != :formula("=C1048574*'Inputs'!$B$1")
+      or rows[1_048_573].cells[6] != :formula(last_running_sum)
       or rows[1_048_575].cells[2] != :formula("=SUBTOTAL(9,C2:C1048575)") {
     Log.line("the full sheet doesn't end as it should")
     return 1
