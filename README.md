@@ -63,11 +63,71 @@ Numbers, `"strings"`, `true`, `false` and the operators `+ - * / ^ % & = <> < <=
 | `sum(price)`, `sum(orders.price)` | All the data rows of a column, in this table or any other. The same goes for `average`, `min`, `max`, `count` and `counta`. |
 | `running_sum(price)` | The data rows down to this one, across groups. There's also `running_average`, and so on. |
 | `previous(balance, opening)` | The data row above, or the second value in the first row, which is 0 if it's left out. |
+| `sum_if(orders.amount, orders.region = region)` | The data rows that meet every condition, in any table. There's also `average_if`, `count_if` and `counta_if`. |
+| `running_sum_if(amount, account = account)` | Those of them down to this row, in this table. The other three have running forms too. |
+| `lookup(prices.price, prices.sku = sku)` | That column's cell in the first row that meets every condition. `lookup_last` takes the last. |
 | `if(a > b, round(a, 2), max(a, b))` | A function of single values. core/functions.stet lists them. |
 
 A name needs brackets unless it's only letters, digits and `_`, and doesn't begin with a digit. So `[2025] - [2024]` subtracts two columns, but `2025 - 2024` is 1.
 
-Formulas are code. To put outside text in one, pass it through `formulas.quote_string` or `formulas.quote_name`. There are no raw addresses, lookups between tables or conditional sums.
+Formulas are code. To put outside text in one, pass it through `formulas.quote_string` or `formulas.quote_name`. There are no raw addresses.
+
+## Totaling and looking up the rows that match
+Here the orders read a price list, and a summary shows each region's sales, which are 21 and 4.
+
+```stet
+prices = Table {
+  name: "prices",
+  columns: [Column { name: "sku" }, Column { name: "price" }],
+  rows: [[:text("bolt"), :number(2.0)], [:text("nut"), :number(0.5)]],
+}
+
+orders = Table {
+  name: "orders",
+  columns: [
+    Column { name: "region" },
+    Column { name: "sku" },
+    Column { name: "units" },
+    Column { name: "amount", formula: "units * lookup(prices.price, prices.sku = sku)" },
+  ],
+  rows: [
+    [:text("East"), :text("bolt"), :number(10.0)],
+    [:text("West"), :text("nut"), :number(8.0)],
+    [:text("East"), :text("nut"), :number(2.0)],
+  ],
+}
+
+summary = Table {
+  name: "summary",
+  columns: [
+    Column { name: "region" },
+    Column { name: "sales", formula: "sum_if(orders.amount, orders.region = region)" },
+  ],
+  rows: [[:text("East")], [:text("West")]],
+}
+
+book = formulas.build([
+  Sheet { name: "Summary", blocks: [:table(summary)] },
+  Sheet { name: "Orders", blocks: [:table(orders), :table(prices)] },
+])
+```
+
+First comes a column, and then one or more conditions. Each is a column of the same table, a comparison and a value. The value is any formula, and means what it would outside the call, so `account = account` picks the rows that have this row's account. A comparison inside the value needs parentheses.
+- `=` is exact. "east" isn't "East", 7 isn't "7", and there are no wildcards. A date is its number. A blank equals a blank or the empty text, and never 0 or false.
+- `<>` holds where `=` doesn't. `<`, `<=`, `>` and `>=` hold only between two numbers.
+- With no match, sums and counts are 0, an average is #DIV/0!, and a lookup is #N/A, which `iferror` can replace.
+- For circular references, each column that's named counts as read in every row that's tested, whether or not it matches.
+
+**Errors.** An error in a condition's value always gives an error, which for a lookup is #N/A. Errors in the rows that are tested have these effects.
+
+| The error is in | A sum or an average | A count | A lookup |
+|-|-|-|-|
+| A condition's column | Gives an error. | Gives an error. | Passes over that row, but is #N/A if that condition is `<>`. |
+| The first column | Gives an error, even if that row doesn't match. | `count_if` skips it, and `counta_if` counts it if its row matches. | Gives it only if that's the row that's found. |
+
+A subtotal among those rows is never counted, but an error in it reaches sums, averages and counts in the same way. An `average` subtotal is #DIV/0! if its group has no numbers, or if a filter hides them all, so avoid that total on a column that they read. Filtering changes nothing else, and lookups ignore subtotals altogether.
+
+These become SUMPRODUCT, or INDEX and MATCH, which need no array entry in Excel 2019. Each such cell tests every row, so a spreadsheet will be slow with many of them over a long table. A condition's value is written more than once, so nested calls grow quickly, and a formula that comes out too long or too deep for Excel is refused.
 
 ## Writing the result out
 `build` returns a Workbook, or fails with a Refusal that names the place and the reason: an unknown name, a mistake in a formula, a circular reference, no sheets at all, or something beyond Excel's limits.
@@ -77,7 +137,7 @@ Each sheet has `rows`, and each row has `cells` and a `kind` to style it by. `bo
 - **For an API that reads typed input,** send `cell.entry()`. It puts a `'` before any text that could be taken for a formula, a number or a date.
 
 ## What's proved
-These hold for every workbook that `build` returns, and core/promises.stet states them exactly. They're about the text of its formulas, as core/reading.stet says a spreadsheet reads it.
+These hold for every workbook that `build` returns, with or without conditions, and core/promises.stet states them exactly. They're about the text of its formulas, as core/reading.stet says a spreadsheet reads it.
 - **Plain text never becomes a formula.** The only formulas are in computed cells, in the data rows of columns that have a formula, and in totals.
 - **Nothing is lost or cut.** Each note, label, heading and value is on its sheet as it was given, and each of a table's rows is there once. The wording of a total's label, and that a note given twice is there twice, are only tested.
 - **Copying a column's formula** from any data row to any other gives the formula that's there.
@@ -94,6 +154,6 @@ These are proved of one step, and that the steps are joined up rightly is only t
 
 **Checked on every call:** that the formulas can be put in an order, which the proof about cycles rests on, and that a formula's operators are known ones and none of its operands run together, which the proofs about its text rest on. A bug there would panic, and not return a wrong workbook.
 
-**Only tested:** that a valid design is accepted, and that only circular ones are refused as circular; that a formula is parsed as it was written; that `previous` finds the row above; the order of blocks, groups and rows; and the limits on sheets' names, strings, nesting and a function's values. The tests generate workbooks, work out their text in a small spreadsheet of their own, and compare each cell with a model that has no layout. A script builds a full sheet of 1,048,576 rows, which takes about a second.
+**Only tested:** that a valid design is accepted, and that only circular ones are refused as circular; that a formula is parsed as it was written; that `previous` finds the row above; which rows `sum_if`, `lookup` and the like take, and what they give; the order of blocks, groups and rows; and the limits on sheets' names, strings, nesting and a function's values. The tests generate workbooks, work out their text in a small spreadsheet of their own, and compare each cell with a model that has no layout. A script builds a full sheet of 1,048,576 rows, which takes a few seconds.
 
 That spreadsheet and core/reading.stet follow Excel's documented behavior, but no output has been opened in a real one.

@@ -193,3 +193,13 @@ test "a running form reads this row and those above, and no others" {
   table.columns[5].formula = formula.trim_prefix("running_")
   expect open(table) fails Refusal { reason: :circular(_), .. }
 }
+
+test "an error in a row that's tested spoils a sum, but a count only if a condition reads it" {
+  table = orders("100 / (amount - 10)")
+  form = each("sum_if", "average_if", "count_if", "counta_if")
+  expect answer("{form}(orders.amount, orders.x < 0)", table) is :error(_)
+  expect answer(`sum_if(orders.x, orders.sku = "7")`, table) is :error(_)
+  expect answer(`average_if(orders.x, orders.sku = "7")`, table) is :error(_)
+  expect answer(`count_if(orders.x, orders.region = "East")`, table) == :number(1.0)
+  expect answer(`counta_if(orders.x, orders.region = "East")`, table) == :number(3.0)
+}
