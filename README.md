@@ -147,7 +147,7 @@ These hold for every workbook that `build` returns, with or without conditions, 
 
 These are proved of one step, and that the steps are joined up rightly is only tested.
 - A name becomes a reference to its own cell, on its own sheet, in every copy of the formula. Telling which words are names is only tested.
-- `sum(price)`, `running_sum(price)` and the like read exactly the rows that they should. Where the column has subtotals they read the margin too, in which only data rows have numbers. That they call the right function, and that it then skips the subtotals, is only tested.
+- `sum(price)`, `running_sum(price)` and the other aggregates that take no conditions read exactly the rows that they should. Where the column has subtotals they read the margin too, in which only data rows have numbers. That they call the right function, and that it then skips the subtotals, is only tested.
 - No group gets a second subtotal.
 - A quoted string, sheet name or name reads back as the same text, and ends at its last quote or bracket and no sooner. That includes `quote_string` and `quote_name`. That the package's own parser reads them that way is only tested.
 - The entry for a text never begins with `=`, `+`, `-`, `@`, a space, a tab or a line break, and is the same text once a leading `'` is dropped.
