@@ -41,7 +41,13 @@ pub data Column {
   formula: Text? = none,
   total: Aggregate? = none,  // What the table's total rows show for this column.
   heading: Text? = none,     // The default is the column's name.
+
+  // What the total rows show, in place of a `total`. In it, a column's name stands for that
+  // column's total in the same row.
+  total_formula: Text? = none,
 }
+
+pub fn Column.has_total(self) -> Bool { @total is not none or @total_formula is not none }
 
 // Returns, for each column, where its value is in a row, or none if it has a formula.
 pub fn value_indexes(columns: [Column]) -> List<Size?> {

@@ -164,7 +164,7 @@ fn fill_table(edit grid: Grid, placed: PlacedTable, formulas: Map<Place, Resolve
         level = subtotal.path.size - 1
         label = "{subtotal.path[level].label()} {placed.table.total_label}"
         first = placed.first_row() + subtotal.first_line
-        total_row(placed, :subtotal(level), label, first, number - 1)
+        total_row(placed, formulas, :subtotal(level), label, first, number - 1)
       }
     }
 
@@ -177,7 +177,8 @@ fn fill_table(edit grid: Grid, placed: PlacedTable, formulas: Map<Place, Resolve
 
   if placed.lines.is_empty() { put_row(edit grid, placed.last_row, empty_row, place) }
   if placed.total_row is some(number) {
-    row = total_row(placed, :total, placed.table.total_label, placed.first_row(), placed.last_row)
+    label = placed.table.total_label
+    row = total_row(placed, formulas, :total, label, placed.first_row(), placed.last_row)
     put_row(edit grid, number, row, place)
   }
 }
@@ -193,8 +194,10 @@ fn table_row(placed: PlacedTable, kind: RowKind, take margin: Cell, take cells: 
   Row { kind, cells: if has_margin(placed.table) { [margin] + cells } else { cells } }
 }
 
+// Returns the row that goes just below those from `first` to `last`, and totals them.
 fn total_row(
   placed: PlacedTable,
+  formulas: Map<Place, Resolved>,
   kind: RowKind,
   label: Str,
   first: RowNumber,
@@ -215,8 +218,13 @@ fn total_row(
       }
     }
 
-    aggregate = column.total else continue
     number = placed.column_number(index)
+    if column.total_formula is not none {
+      formula = formula_at(formulas, :total(placed.table.name, column.name))
+      cells[number - 1] = :formula(formula.text(last + 1 - placed.first_row()))
+    }
+
+    aggregate = column.total else continue
     top = Reference { column: number, row: first, anchor: :relative }
     range = Range { first: top, last: Reference { ..top, row: last } }
     var formula = Formula()

@@ -40,8 +40,9 @@ pub type PlacedTable {
   claim @last_row == @heading_row + max(@lines.size, 1)
   claim match @total_row {
     some(row) => row == @last_row + 1
-    none => not is_grouped(@table) and every column in @table.columns { column.total is none }
+    none => not is_grouped(@table) and every column in @table.columns { not column.has_total() }
   }
+  claim every column in @table.columns { column.total is none or column.total_formula is none }
   claim indexes_columns(@column_indexes, @table.columns)
   claim is_arranged(@lines, @table.paths())
 
@@ -171,12 +172,13 @@ fn place_table(table: Table, sheet: Size, edit placed: PlacedSheet) -> PlacedTab
   }
 
   column_indexes = index_columns(table)
+  check_totals(table)
   check_row_sizes(table)
   lines = arrange(group_keys(table, column_indexes), table.group_by.size)
 
   // A table with no rows gets an empty one, since a range has to cover something.
   body_height = max(lines.size, 1)
-  has_total_row = is_grouped(table) or table.columns.any(column => column.total is not none)
+  has_total_row = is_grouped(table) or table.columns.any(column => column.has_total())
   heading_row = placed.add_block(1 + body_height + Int(has_total_row))
   last_row = heading_row + body_height
   total_row: RowNumber? = if has_total_row { last_row + 1 } else { none }
@@ -187,7 +189,7 @@ fn place_table(table: Table, sheet: Size, edit placed: PlacedSheet) -> PlacedTab
 // table has one if its first column has no room for a label, or if it's grouped, since formulas
 // then use those numbers to tell data rows from subtotals.
 pub fn has_margin(table: Table) -> Bool {
-  is_grouped(table) or table.columns.first()?.total is not none
+  is_grouped(table) or (table.columns.first() is some(first) and first.has_total())
 }
 
 pub fn is_grouped(table: Table) -> Bool { not table.group_by.is_empty() }
@@ -232,6 +234,14 @@ fn index_columns(table: Table) -> Map<Text, Size> {
   indexes
 }
 
+fn check_totals(table: Table) {
+  for column in table.columns {
+    if column.total is not none and column.total_formula is not none {
+      fail Refusal { place: :total(table.name, column.name), reason: :two_totals }
+    }
+  }
+}
+
 fn check_row_sizes(table: Table) {
   size = table.columns.count(column => column.formula is none)
   if table.rows.find_where(row => row.size != size) is some(index) {
@@ -248,5 +258,5 @@ pub fn PlacedTable.column_number(self, index: Size) -> ColumnNumber {
 // Whether a range down this column could take in a subtotal. In other columns, those rows are
 // blank.
 pub fn PlacedTable.has_subtotals_in(self, index: Size) -> Bool {
-  is_grouped(@table) and @table.columns[index].total is not none
+  is_grouped(@table) and @table.columns[index].has_total()
 }

@@ -11,6 +11,7 @@ pub type Place =
   | cell(Text)
   | table(Text)
   | column(Text, Text)  // The table's name, and then the column's.
+  | total(Text, Text)   // That column's total, as opposed to its formula.
   | row(Text, Size)     // The table's name, and an index into the rows that it was given.
 
 pub type Reason =
@@ -21,12 +22,15 @@ pub type Reason =
   | wrong_row_size(Size)  // How many values the row should have.
   | bad_group(Text)
   | repeated_group(Text)
+  | two_totals
   | bad_formula(Size, Text)  // A byte offset into the formula, and what's wrong there.
   | unknown_name(Text)
   | unknown_table(Text)
   | unknown_column(Text)
   | ambiguous_name(Text)
   | ambiguous_truth(Text)
+  | no_total(Text)
+  | needs_data_row
   | circular(List<Place>)  // Each reads the next, and the last reads the first.
   | bad_number
   | bad_date
@@ -47,6 +51,7 @@ pub Place is Shown {
       :cell(name) => "cell {name}"
       :table(name) => "table {name}"
       :column(table, name) => "column {table}.{name}"
+      :total(table, name) => "the total of column {table}.{name}"
       :row(table, index) => "rows[{index}] of table {table}"
     }
   }
@@ -64,6 +69,7 @@ pub Reason is Shown {
       :wrong_row_size(size) => "it should have {size.with_noun("value", "values")}"
       :bad_group(name) => "it can't be grouped by {name}, which isn't a column of its values"
       :repeated_group(name) => "it's grouped by {name} twice"
+      :two_totals => "it can have a total or a total_formula, but not both"
       :bad_formula(offset, message) => "at offset {offset} of its formula, {message}"
       :unknown_name(name) => "nothing that its formula can see is named {name}"
       :unknown_table(name) => "there's no table named {name}"
@@ -72,6 +78,8 @@ pub Reason is Shown {
       :ambiguous_truth(word) =>
         "{word} is both a name and a truth value, so write [{word}] for the name, or change its "
           + "case for the value"
+      :no_total(name) => "{name} stands for that column's total here, and it has none"
+      :needs_data_row => "previous and the running forms can only be used in a data row"
       :circular(cycle) =>
         "it's circular: " + (cycle + cycle.first_items(1)).map(place => "{place}").join(" -> ")
       :bad_number => "a number has to be finite, and between -1e308 and 1e308"

@@ -11,7 +11,7 @@ import ./matching { Test, on_matching_rows }
 import ./refusal { Place, Reason, Refusal }
 import ./syntax { ColumnName, Selection, Term }
 
-// A column's formula is the one for its first row.
+// A column's formula, or its total's, is written for the table's first row, and copied from there.
 pub type Resolved {
   pub readonly formula: Formula = Formula(),
   pub readonly reads: List<(Place, Reach)> = [],
@@ -22,7 +22,7 @@ pub type Resolved {
 // there are no rows to compare, so that's always `any_row`.
 pub type Reach = rows_above | this_row_and_above | any_row
 
-// Returns the formula of every named cell and column that has one.
+// Returns the formula of every named cell, column and total that has one.
 pub fn resolve_all(layout: Layout, dialect: Dialect) -> Map<Place, Resolved> fails Refusal {
   proved require layout.has_tables_by_name()
 
@@ -37,16 +37,15 @@ pub fn resolve_all(layout: Layout, dialect: Dialect) -> Map<Place, Resolved> fai
 
   for name, placed in layout.tables {
     for column in placed.table.columns {
-      source = column.formula else continue
-      scope = Scope {
-        layout,
-        dialect,
-        place: :column(name, column.name),
-        sheet: placed.sheet,
-        table: placed,
+      if column.formula is some(source) {
+        scope = Scope.in_table(layout, dialect, :column(name, column.name), placed)
+        all[scope.place] = scope.resolve(source)
       }
 
-      all[scope.place] = scope.resolve(source)
+      if column.total_formula is some(source) {
+        scope = Scope.in_table(layout, dialect, :total(name, column.name), placed)
+        all[scope.place] = scope.resolve(source)
+      }
     }
   }
 
@@ -67,6 +66,17 @@ type Scope {
     and if @table is some(table) {
       home == home_in(table) and identical(@layout.tables.get(table.table.name), some(table))
     }
+
+fn Scope.in_table(
+  layout: Layout,
+  dialect: Dialect,
+  take place: Place,
+  table: PlacedTable,
+) -> Scope {
+  Scope { layout, dialect, place, sheet: table.sheet, table }
+}
+
+fn Scope.is_total(self) -> Bool { @place is :total(_, _) }
 
 fn Scope.refusal(self, take reason: Reason) -> Refusal { Refusal { place: @place, reason } }
 
@@ -95,6 +105,8 @@ fn Scope.add_terms(self, edit out: Resolved, terms: [Term]) {
   }
 
   for term in terms {
+    if @is_total() and term.needs_data_row() { fail @refusal(:needs_data_row) }
+
     match term {
       :verbatim(piece) => {
         // The parser only lets listed functions through.
@@ -137,7 +149,13 @@ fn Scope.add_name(self, edit out: Resolved, name: Str) {
     // Choosing either one could silently give the wrong figures.
     if @layout.cells.has(name) { fail @refusal(:ambiguous_name(name)) }
 
-    column = table.column_number(@use_column(edit out, table, name, :this_row_and_above))
+    index = if @is_total() {
+      @use_total(edit out, table, name)
+    } else {
+      @use_column(edit out, table, name, :this_row_and_above)
+    }
+
+    column = table.column_number(index)
     first = Reference { column, row: table.first_row(), anchor: :relative }
     prove @is_read(:range(Range { first }), :column(table.table.name, name), :this_row_and_above)
     out.formula.add([:range(Range { first })])
@@ -341,6 +359,23 @@ fn Scope.find_table(self, name: ColumnName) -> read PlacedTable {
 fn Scope.use_column(self, edit out: Resolved, table: PlacedTable, name: Str, reach: Reach) -> Size {
   index = table.column_indexes.get(name) else fail @refusal(:unknown_column(name))
   out.reads.push((:column(table.table.name, name), reach))
+  index
+}
+
+// Returns a column's index, and records that the formula reads its total in the same row. A total
+// that's an aggregate only reads its own column, so the two count as one.
+fn Scope.use_total(self, edit out: Resolved, table: PlacedTable, name: Str) -> Size {
+  index = table.column_indexes[name]
+  column = table.table.columns[index]
+  if not column.has_total() { fail @refusal(:no_total(name)) }
+
+  place: Place = if column.total_formula is none {
+    :column(table.table.name, name)
+  } else {
+    :total(table.table.name, name)
+  }
+
+  out.reads.push((place, :this_row_and_above))
   index
 }
 

@@ -31,6 +31,12 @@ pub type Term =
   | previous(Text, List<Term>)  // A column, and what to use in the first row.
   | matching(Selection)
 
+// Whether this means something only in a data row, since it depends on the rows above that one.
+pub fn Term.needs_data_row(self) -> Bool {
+  self is :previous(_, _) | :running(_, _)
+    or (self is :matching(selection) and selection.is_running)
+}
+
 // A formula's author can't write a range, or call a function that isn't listed.
 pub type Verbatim = Piece
   where match it {

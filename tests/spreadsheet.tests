@@ -270,6 +270,11 @@ fn single_value(function: Str, arguments: [List<Item>]) -> Reading {
     "IF" if first[0].value is :error(_) => first[0].value
     "IF" => arguments[if as_number(first[0].value) == 0.0 { 2 } else { 1 }][0].value
     "IFERROR" => arguments[Int(first[0].value is :error(_))][0].value
+    "ROUND" => {
+      scale = 10.0.pow(as_number(arguments[1][0].value) else panic("no number of digits"))
+      scaled = operate(first[0].value, "*", :number(scale))
+      if scaled is :number(number) { :number(number.round() / scale) } else { scaled }
+    }
     "DATE" => {
       parts = arguments.map(items => (as_number(items[0].value) else 0.0).to_int_clamped())
       reading_of(:date(time.Date.of(parts[0], parts[1], parts[2]) else panic("no such date")))

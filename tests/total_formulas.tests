@@ -1,0 +1,196 @@
+import formulas { Address, Block, Column, NamedCell, Reason, Refusal, Sheet, Table }
+import ./helpers { build_blocks, lines }
+import ./orders { answer, open, type_over }
+import ./spreadsheet { Spreadsheet }
+
+const true_margin = "round((revenue - cost) / revenue, 3)"
+
+fn sales(total_formula: Str = true_margin) -> Table {
+  Table {
+    name: "sales",
+    columns: [
+      Column { name: "region" },
+      Column { name: "revenue", total: :sum },
+      Column { name: "cost", total: :sum },
+      Column { name: "margin", formula: "(revenue - cost) / revenue", total_formula },
+    ],
+    rows: [
+      [:text("East"), :number(1000.0), :number(900.0)],
+      [:text("West"), :number(200.0), :number(100.0)],
+      [:text("East"), :number(10.0), :number(1.0)],
+    ],
+    group_by: ["region"],
+  }
+}
+
+// Returns what a column shows, from its first row to its total. Numbers have the 15 digits that a
+// spreadsheet shows, if they're below 1000.
+fn column(edit sheet: Spreadsheet, table: Str, name: Str) -> Text {
+  area = sheet.book.areas[:column(table, name)]
+  var shown = List<Text>()
+  for row in area.first.row..=area.last.row + 1 {
+    shown.push(match sheet.value(area.sheet, Address { ..area.first, row }) {
+      :number(number) => "{(number * 1e12).round() / 1e12}"
+      :text(text) | :error(text) => text
+      :bool(is_true) => "{is_true}"
+      :blank => "-"
+    })
+  }
+
+  shown.join(" ")
+}
+
+test "each group and the whole table get their true margin, which follows an edit" {
+  var sheet = open(sales())
+  expect column(edit sheet, "sales", "margin") == "0.1 0.9 0.108 0.5 0.5 0.173"
+
+  type_over(edit sheet, :column("sales", "cost"), 0, :number(496.0))
+  expect column(edit sheet, "sales", "margin") == "0.504 0.9 0.508 0.5 0.5 0.507"
+
+  sheet = open(Table { ..sales(), group_by: [] })
+  expect column(edit sheet, "sales", "margin") == "0.1 0.5 0.9 0.173"
+}
+
+test "a total may name another that's a formula, even one to its right" {
+  var table = sales()
+  formula = "margin * 100"
+  table.columns.insert(3, Column { name: "percent", formula, total_formula: formula })
+  var sheet = open(table)
+  expect column(edit sheet, "sales", "percent") == "10 90 10.8 50 50 17.3"
+}
+
+test "an aggregate in a total still covers every data row" {
+  var table = sales()
+  formula = "round(revenue / sum(revenue), 3)"
+  table.columns.push(Column { name: "share", formula, total_formula: formula })
+  var sheet = open(table)
+  expect column(edit sheet, "sales", "share") == "0.826 0.008 0.835 0.165 0.165 1"
+}
+
+fn buys() -> Table {
+  Table {
+    name: "buys",
+    columns: [
+      Column { name: "shop" },
+      Column { name: "item" },
+      Column { name: "price", total_formula: "amount / units" },
+      Column { name: "units", total: :sum },
+      Column { name: "amount", formula: "price * units", total: :sum },
+    ],
+    rows: [
+      [:text("A"), :text("bolt"), :number(2.0), :number(30.0)],
+      [:text("A"), :text("bolt"), :number(6.0), :number(10.0)],
+      [:text("A"), :text("nut"), :number(1.0), :number(60.0)],
+      [:text("B"), :text("nut"), :number(5.0), :number(100.0)],
+    ],
+    group_by: ["shop", "item"],
+  }
+}
+
+test "a column of values has its total's formula at every level" {
+  var sheet = open(buys())
+  expect column(edit sheet, "buys", "price") == "2 6 3 1 1 1.8 5 5 5 3.4"
+}
+
+test "other formulas never count a subtotal that's a formula" {
+  (formula, value) = each(
+    ("sum(buys.price)", 14.0),
+    ("average(buys.price)", 3.5),
+    ("count(buys.price)", 4.0),
+    ("counta(buys.price)", 4.0),
+    ("sum_if(buys.price, buys.price < 4)", 3.0),
+    ("lookup_last(buys.units, buys.price < 4)", 60.0),
+  )
+
+  expect answer(formula, buys()) == :number(value)
+}
+
+test "a total's formula gives a table its total row, and room for the label" {
+  columns = [Column { name: "a", total_formula: "rate * 100" }]
+  table = Table { name: "t", columns, rows: [[:number(1.0)], [:number(2.0)]] }
+  book = formulas.build([
+    Sheet { name: "Main", blocks: [:table(table)] },
+    Sheet { name: "Ann's inputs", blocks: [:cells([NamedCell.input("rate", :number(0.2))])] },
+  ])
+
+  expect lines(book.sheets[0]) == ["|a", "1|1", "2|2", "Total|='Ann''s inputs'!$B$1*100"]
+  var sheet = Spreadsheet { book }
+  expect column(edit sheet, "t", "a") == "1 2 20"
+}
+
+test "in a later column, it needs no extra one" {
+  columns: List<Column> = [Column { name: "a" }, Column { name: "b", total_formula: "=7" }]
+  table = Table { name: "t", columns, rows: [[:blank, :number(1.0)]] }
+  expect lines(build_blocks([:table(table)]).sheets[0]) == ["a|b", "|1", "Total|=7"]
+}
+
+test "a table with no rows still has its total's formula" {
+  (formula, shown) = each((true_margin, "- #DIV/0!"), ("iferror({true_margin}, 0)", "- 0"))
+  var sheet = open(Table { ..sales(formula), rows: [], group_by: each([], ["region"]) })
+  expect column(edit sheet, "sales", "margin") == shown
+}
+
+test "a condition tests the data rows, and a name in its value is a total" {
+  (formula, shown) = each(
+    ("count_if(revenue, revenue < cost)", "0.1 0.9 2 0.5 1 3"),
+    ("lookup_last(prices.price, prices.price < cost / 20)", "0.1 0.9 9 0.5 4 9"),
+    (`lookup(region, region <> "East")`, "0.1 0.9 West 0.5 West West"),
+  )
+
+  var sheet = open(sales(formula))
+  expect column(edit sheet, "sales", "margin") == shown
+}
+
+test "a mistake is refused, and the refusal names the total" {
+  (formula, reason) = each(
+    ("region", Reason.no_total("region")),
+    ("sum_if(cost, region = region)", Reason.no_total("region")),
+    ("revenu", Reason.unknown_name("revenu")),
+    ("revenue +", Reason.bad_formula(9, "expected a value")),
+    ("", Reason.bad_formula(0, "expected a value")),
+    ("previous(revenue)", Reason.needs_data_row),
+    ("running_sum(revenue)", Reason.needs_data_row),
+    ("running_sum_if(revenue, cost > 0)", Reason.needs_data_row),
+    ("sum_if(revenue, cost > previous(cost))", Reason.needs_data_row),
+  )
+
+  table = Table { ..sales(formula), group_by: each([], ["region"]) }
+  expect open(table) fails Refusal { place: :total("sales", "margin"), reason }
+}
+
+fn verdict(table: Table, others: [Block] = []) -> Text {
+  _ = open(table, others) catch refusal { return "{refusal}" }
+  "accepted"
+}
+
+expect verdict(sales("region"))
+  == "the total of column sales.margin: region stands for that column's total here, and it has none"
+
+test "a name that's also a named cell's is refused in a total too" {
+  name = each("cost", "region")
+  var table = sales(name)
+  table.columns[3].formula = "1"
+  expect open(table, [:cells([NamedCell.input(name, :blank)])]) fails Refusal {
+    place: :total("sales", "margin"),
+    reason: :ambiguous_name(name),
+  }
+}
+
+test "a column can't have both kinds of total" {
+  var table = sales()
+  table.columns[3].total = :average
+  expect open(table) fails Refusal { place: :total("sales", "margin"), reason: :two_totals }
+}
+
+test "totals that name themselves or each other are circular" {
+  margin = formulas.Place.total("sales", "margin")
+  var table = Table { ..sales("margin + 1"), group_by: each([], ["region"]) }
+  expect open(table) fails Refusal { place: margin, reason: :circular([margin]) }
+
+  table.columns[3].total_formula = "percent / 100"
+  table.columns.push(Column { name: "percent", formula: "1", total_formula: "margin * 100" })
+  expect open(table) fails Refusal {
+    place: margin,
+    reason: :circular([margin, :total("sales", "percent")]),
+  }
+}
