@@ -7,7 +7,7 @@ import graph { Graph }
 import ./refusal { Place, Refusal }
 import ./resolve { Reach, Resolved }
 
-// The formula of one column or named cell reads another. Each is known by its number.
+// The formula of one column, total or named cell reads another. Each is known by its number.
 data Dependency { reader: Size, source: Size, reach: Reach }
 
 pub fn refuse_cycles(formulas: Map<Place, Resolved>) fails Refusal {
@@ -61,7 +61,7 @@ fn find_cycle(count: Size, dependencies: [Dependency]) -> List<Int>? {
     }
   }
 
-  within_a_row = dependencies.filter(each => each.reach is :this_row_and_above)
+  within_a_row = dependencies.filter(each => each.reach is :this_row | :this_row_and_above)
   order = graph_of(count, within_a_row).reverse_toposort() catch cycle {
     return cycle.nodes.map(node => Int(node))
   }
@@ -106,7 +106,7 @@ fn is_in_order(dependency: Dependency, ranks: [Rank]) -> Bool {
 
   match dependency.reach {
     :rows_above => true
-    :this_row_and_above => source.step < reader.step
+    :this_row | :this_row_and_above => source.step < reader.step
     :any_row => false
   }
 }
@@ -130,7 +130,8 @@ pub spec fn comes_first(source: Rank?, reader: Rank?, reach: Reach) -> Bool {
   second = reader else return false
   first.stage < second.stage
     or (first.stage == second.stage
-      and (reach is :rows_above or (reach is :this_row_and_above and first.step < second.step)))
+      and (reach is :rows_above
+        or (reach is :this_row | :this_row_and_above and first.step < second.step)))
 }
 
 spec fn has_reads(

@@ -260,3 +260,7 @@ pub fn PlacedTable.column_number(self, index: Size) -> ColumnNumber {
 pub fn PlacedTable.has_subtotals_in(self, index: Size) -> Bool {
   is_grouped(@table) and @table.columns[index].has_total()
 }
+
+pub fn PlacedTable.has_formula_subtotals_in(self, index: Size) -> Bool {
+  is_grouped(@table) and @table.columns[index].total_formula is not none
+}

@@ -20,7 +20,7 @@ pub type Resolved {
 
 // Which cells of a column one cell of a formula may read. Between a named cell and anything else,
 // there are no rows to compare, so that's always `any_row`.
-pub type Reach = rows_above | this_row_and_above | any_row
+pub type Reach = this_row | rows_above | this_row_and_above | any_row
 
 // Returns the formula of every named cell, column and total that has one.
 pub fn resolve_all(layout: Layout, dialect: Dialect) -> Map<Place, Resolved> fails Refusal {
@@ -152,7 +152,7 @@ fn Scope.add_name(self, edit out: Resolved, name: Str) {
     index = if @is_total() {
       @use_total(edit out, table, name)
     } else {
-      @use_column(edit out, table, name, :this_row_and_above)
+      @use_column(edit out, table, name, :this_row)
     }
 
     column = table.column_number(index)
@@ -359,6 +359,15 @@ fn Scope.find_table(self, name: ColumnName) -> read PlacedTable {
 fn Scope.use_column(self, edit out: Resolved, table: PlacedTable, name: Str, reach: Reach) -> Size {
   index = table.column_indexes.get(name) else fail @refusal(:unknown_column(name))
   out.reads.push((:column(table.table.name, name), reach))
+
+  // To a spreadsheet, a range reads the subtotals in it, even though they aren't counted. Those
+  // that are formulas may read anything. None is in a data row's own row.
+  if reach is not :this_row and table.has_formula_subtotals_in(index) {
+    out.reads.push(
+      (:total(table.table.name, name), if reach is :any_row { reach } else { :rows_above })
+    )
+  }
+
   index
 }
 
@@ -375,7 +384,7 @@ fn Scope.use_total(self, edit out: Resolved, table: PlacedTable, name: Str) -> S
     :total(table.table.name, name)
   }
 
-  out.reads.push((place, :this_row_and_above))
+  out.reads.push((place, :this_row))
   index
 }
 

@@ -102,7 +102,7 @@ pub spec fn keeps_to(home: Home, range: Range, reach: Reach) -> Bool {
   lowest = max(range.first.row, (range.last else range.first).row)
   match reach {
     :rows_above => lowest < home.row
-    :this_row_and_above => lowest <= home.row
+    :this_row | :this_row_and_above => lowest <= home.row
     :any_row => true
   }
 }

@@ -144,6 +144,7 @@ proof fn formula_or_total(build: Build, place: Place, reader: Location, source: 
 spec fn allows(reach: Reach, reader: Location, source: Location) -> Bool {
   match reach {
     :rows_above => source.row < reader.row
+    :this_row => source.row == reader.row
     :this_row_and_above => source.row <= reader.row
     :any_row => true
   }

@@ -194,3 +194,44 @@ test "totals that name themselves or each other are circular" {
     reason: :circular([margin, :total("sales", "percent")]),
   }
 }
+
+test "a subtotal can't read a range that it's in, but the last total is outside that range" {
+  formula = each("max(margin)", "sum_if(cost, margin > 0)", "lookup(margin, cost > 0)")
+  expect open(sales(formula)) fails Refusal { reason: :circular([:total("sales", "margin")]), .. }
+
+  expect open(Table { ..sales(formula), group_by: [] }) succeeds
+}
+
+test "nor can it lead back to such a range through a named cell" {
+  best = Block.cells([NamedCell.computed("best", "max(sales.margin)")])
+  expect verdict(sales("best"), [best])
+    == "cell best: it's circular: cell best -> the total of column sales.margin -> cell best"
+
+  var sheet = open(Table { ..sales("best"), group_by: [] }, [best])
+  expect column(edit sheet, "sales", "margin") == "0.1 0.5 0.9 0.9"
+}
+
+test "a data row reads the subtotals in its ranges, and no others" {
+  // Every subtotal of price reads all the amounts, or else just those of its own group.
+  (amount, reads_all, reads_group) = each(
+    ("price * units", true, true),
+    ("previous(price)", false, true),
+    ("running_sum(price)", false, true),
+    ("running_sum_if(units, price > 0)", false, true),
+    ("sum(price)", false, false),
+  )
+
+  (total, is_accepted) = each(("sum(amount)", reads_all), ("amount / units", reads_group))
+  var table = buys()
+  table.columns[2].total_formula = total
+  table.columns[4].formula = amount
+  if is_accepted {
+    var sheet = open(table)
+    expect column(edit sheet, "buys", "price") succeeds
+  } else {
+    expect open(table) fails Refusal { reason: :circular(cycle), .. }
+      and cycle.has(:total("buys", "price"))
+  }
+
+  expect open(Table { ..table, group_by: [] }) succeeds
+}
