@@ -203,7 +203,9 @@ fn total_row(
   first: RowNumber,
   last: RowNumber,
 ) -> Row {
-  claim result.kind == kind and spans(result, placed) and is_total_row(result, placed, first, last)
+  claim if succeeds {
+    result.kind == kind and spans(result, placed) and is_total_row(result, placed, first, last)
+  }
 
   var cells = List.filled(placed.column_number(placed.table.columns.size - 1), Cell.blank)
   cells[0] = :text(label)
@@ -220,8 +222,12 @@ fn total_row(
 
     number = placed.column_number(index)
     if column.total_formula is not none {
-      formula = formula_at(formulas, :total(placed.table.name, column.name))
-      cells[number - 1] = :formula(formula.text(last + 1 - placed.first_row()))
+      place = Place.total(placed.table.name, column.name)
+      cell = Cell.formula(formula_at(formulas, place).text(last + 1 - placed.first_row()))
+
+      // put_row would refuse it too, but could only name the table.
+      if limits.defect(cell) is some(reason) { fail Refusal { place, reason } }
+      cells[number - 1] = cell
     }
 
     aggregate = column.total else continue

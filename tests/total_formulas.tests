@@ -1,7 +1,7 @@
 import formulas { Address, Block, Column, NamedCell, Reason, Refusal, Sheet, Table }
 import ./helpers { build_blocks, lines }
 import ./orders { answer, open, type_over }
-import ./spreadsheet { Spreadsheet }
+import ./spreadsheet { Spreadsheet, divided_by_zero }
 
 const true_margin = "round((revenue - cost) / revenue, 3)"
 
@@ -234,4 +234,35 @@ test "a data row reads the subtotals in its ranges, and no others" {
   }
 
   expect open(Table { ..table, group_by: [] }) succeeds
+}
+
+test "a total's formula is measured in its own row, and named if it's too long" {
+  // The data ends in row 9 or above, so only a total's reference has two digits, as in =D10.
+  table = Table { ..sales(), rows: List.filled(8, sales().rows[0]), group_by: each([], ["region"]) }
+  longest = "-".repeat(8_192 - 4) + "cost"
+  expect open(Table { ..table, columns: sales(longest).columns }) succeeds
+  expect open(Table { ..table, columns: sales("-" + longest).columns }) fails Refusal {
+    place: :total("sales", "margin"),
+    reason: :formula_too_long,
+  }
+}
+
+test "in an .xlsx file, a total's formula has the prefixes too" {
+  book =
+    formulas.build([Sheet { name: "Main", blocks: [:table(sales("cost / max(cost)"))] }], :xlsx)
+  expect book.sheets[0].rows[3].cells[4] == :formula(`=D4/_xlfn.MAXIFS($D$2:$D$6,$A$2:$A$6,">0")`)
+}
+
+test "a filter changes the totals that a formula names, and not its aggregates" {
+  var sheet = open(sales("revenue & sum(revenue)"))
+  sheet.filtered_out.add((0, 2))
+  expect column(edit sheet, "sales", "margin") == "0.1 0.9 101210 0.5 2001210 2101210"
+}
+
+test "an error in a subtotal's formula spoils a conditional sum, but no aggregate or lookup" {
+  var table = buys()
+  table.rows[3][3] = :number(0.0)
+  expect answer(`sum_if(buys.price, buys.shop = "A")`, table) == divided_by_zero
+  expect answer("sum(buys.price)", table) == :number(14.0)
+  expect answer("lookup_last(buys.units, buys.price <> 5)", table) == :number(60.0)
 }
