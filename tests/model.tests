@@ -7,7 +7,7 @@ import formulas {
 import ./spreadsheet { Circular, Reading, Spreadsheet, aggregate, copy_down, operate }
 
 // There are two tables, t0 and t1, and two named cells, x0 and x1. Each table has two columns of
-// keys, then c0 with values, and then c1 to c3 with formulas.
+// keys, then c0 with values, and then c1 to c3 with formulas. Any of those four may have a total.
 type Which = Int where 0 <= it <= 1
 type ColumnIndex = Int where 0 <= it <= 3
 type UpToTwo = Int where 0 <= it <= 2
@@ -28,6 +28,8 @@ data Selection { is_sum: Bool, column: ColumnIndex, tested: ColumnIndex, value: 
 
 data Difference { left: Operand, right: Operand }
 
+type Total = aggregate(Aggregate) | formula(Difference)
+
 type Amount = blank | word | small(i8) | positive(u8)
 
 data Record { outer: UpToTwo, inner: Which, amount: Amount }
@@ -36,7 +38,7 @@ data TableDesign {
   sheet: Which,
   levels: UpToTwo,
   differences: [Difference; 3],
-  totals: [Aggregate?; 4],
+  totals: [Total?; 4],
   counts_keys: Bool,
   records: List<Record>,
 }
@@ -45,28 +47,34 @@ data Design { tables: [TableDesign; 2], cells: [Difference; 2], cell_sheets: [Wh
 
 // Writing a design for the package.
 
-// A named cell has no row, so there the operands that need one stand for 1.
-fn source(operand: Operand, is_in_table: Bool) -> Text {
+// Where a formula goes. For a total, it says which of the table's columns have one.
+type Setting = cell | row | total(List<Bool>)
+
+// An operand stands for 1 where it would be refused: in a named cell if it needs a row, and in a
+// total if it needs a data row or a total that isn't there.
+fn source(operand: Operand, setting: Setting) -> Text {
   match operand {
     :constant(number) => "{number}"
     :cell(which) => "x{which}"
     :whole(function, which, column) => "{function.name}(t{which}.c{column})"
-    :matching(selection, which) => selection.source("t{which}.", is_in_table)
-    :column(_) | :running(_, _) | :previous(_, _) | :running_matching(_) if not is_in_table => "1"
+    :matching(selection, which) => selection.source("t{which}.", setting)
+    :column(column) if setting is :total(has_total) and has_total[column] => "c{column}"
+    :column(_) | :running(_, _) | :previous(_, _) | :running_matching(_) if setting is not :row =>
+      "1"
     :column(column) => "c{column}"
     :running(function, column) => "running_{function.name}(c{column})"
     :previous(column, start) => "previous(c{column}, c{start})"
-    :running_matching(selection) => "running_" + selection.source("", true)
+    :running_matching(selection) => "running_" + selection.source("", :row)
   }
 }
 
-fn Selection.source(self, prefix: Str, is_in_table: Bool) -> Text {
+fn Selection.source(self, prefix: Str, setting: Setting) -> Text {
   form = if @is_sum { "sum_if" } else { "count_if" }
-  "{form}({prefix}c{@column}, {prefix}c{@tested} <= {source(:column(@value), is_in_table)})"
+  "{form}({prefix}c{@column}, {prefix}c{@tested} <= {source(:column(@value), setting)})"
 }
 
-fn Difference.source(self, is_in_table: Bool) -> Text {
-  "{source(@left, is_in_table)} - {source(@right, is_in_table)}"
+fn Difference.source(self, setting: Setting) -> Text {
+  "{source(@left, setting)} - {source(@right, setting)}"
 }
 
 fn Record.values(self) -> List<Value> {
@@ -80,20 +88,26 @@ fn Record.values(self) -> List<Value> {
   [:text("Shop {@outer}"), :number(F64(@inner)), amount]
 }
 
+fn TableDesign.column(self, index: Int, take formula: Text?) -> Column {
+  var column = Column { name: "c{index}", formula }
+  match @totals[index] {
+    some(:aggregate(function)) => column.total = function
+    some(:formula(difference)) =>
+      column.total_formula = difference.source(:total(@totals.map(total => total is not none)))
+    none => {}
+  }
+
+  column
+}
+
 fn TableDesign.block(self, name: Str) -> Block {
   var columns: List<Column> = [
     Column { name: "outer", total: if @counts_keys { :counta } else { none } },
     Column { name: "inner" },
-    Column { name: "c0", total: @totals[0] },
+    @column(0, none),
   ]
 
-  for at, difference in @differences {
-    columns.push(Column {
-      name: "c{at + 1}",
-      formula: difference.source(true),
-      total: @totals[at + 1],
-    })
-  }
+  for at, difference in @differences { columns.push(@column(at + 1, difference.source(:row))) }
 
   keys: List<Text> = ["outer", "inner"]
   :table(Table {
@@ -111,7 +125,7 @@ fn Design.build(self) -> Workbook {
   ]
   for which in 0..2 {
     sheets[@tables[which].sheet].blocks.push(@tables[which].block("t{which}"))
-    cell = NamedCell.computed("x{which}", @cells[which].source(false))
+    cell = NamedCell.computed("x{which}", @cells[which].source(:cell))
     sheets[@cell_sheets[which]].blocks.push(:cells([cell]))
   }
 
@@ -121,7 +135,10 @@ fn Design.build(self) -> Workbook {
 // What a design means.
 
 // A position counts a table's data rows, in the order that they're shown.
-type Spot = cell(Int) | row(Int, Int, Int)  // A table, a column and a position.
+type Spot =
+  | cell(Int)
+  | row(Int, Int, Int)          // A table, a column and a position.
+  | total(Int, Int, List<Int>)  // A table, a column and the positions of a group's rows.
 
 data Model { design: Design, known: Map<Spot, Reading?> = Map() }
 
@@ -157,6 +174,11 @@ fn Model.value(edit self, spot: Spot) -> Reading {
       }
     }
     :row(which, column, _) => @difference(@design.tables[which].differences[column - 1], spot)
+    :total(which, column, rows) => match @design.tables[which].totals[column] {
+      some(:aggregate(function)) => @over(function, which, column, rows)
+      some(:formula(difference)) => @difference(difference, spot)
+      none => :blank
+    }
   }
 
   @known[spot] = value
@@ -172,17 +194,24 @@ fn Model.operand(edit self, operand: Operand, spot: Spot) -> Reading {
   match (operand, spot) {
     (:constant(number), _) => :number(F64(number))
     (:cell(which), _) => @value(:cell(which))
-    (:whole(function, which, column), _) =>
+    (:whole(function, which, column), _) => {
+      @pass_over_subtotals(which, column, none)
       @over(function, which, column, positions(@design.tables[which].records.size))
+    }
     (:matching(selection, which), _) => @select(selection, spot, which, none)
-    (_, :cell(_)) => :number(1.0)
+    (:column(column), :total(which, _, rows)) if @design.tables[which].totals[column] is not none =>
+      @value(:total(which, column, rows))
+    (_, :cell(_) | :total(_, _, _)) => :number(1.0)
     (:column(column), :row(which, _, at)) => @value(:row(which, column, at))
-    (:running(function, column), :row(which, _, at)) =>
+    (:running(function, column), :row(which, _, at)) => {
+      @pass_over_subtotals(which, column, at)
       @over(function, which, column, positions(at + 1))
+    }
     (:running_matching(selection), :row(which, _, at)) => @select(selection, spot, which, at)
     (:previous(_, start), :row(which, _, 0)) => @value(:row(which, start, 0))
     (:previous(column, start), :row(which, _, at)) => {
       _ = @value(:row(which, start, at))  // Every row's formula names it, so it can close a cycle.
+      @pass_over_subtotals(which, column, at)
       @value(:row(which, column, at - 1))
     }
   }
@@ -201,6 +230,8 @@ fn Model.select(edit self, selection: Selection, spot: Spot, which: Int, last: I
   tested = positions(count).map(at => @value(:row(which, selection.tested, at)))
   cells = positions(count).map(at => @value(:row(which, selection.column, at)))
 
+  @pass_over_subtotals(which, selection.column, last)
+
   // README.md says which errors are passed on.
   var read = [value].map(first => first) + tested + @subtotals(which, selection.tested, last)
   if selection.is_sum { read += cells + @subtotals(which, selection.column, last) }
@@ -211,37 +242,46 @@ fn Model.select(edit self, selection: Selection, spot: Spot, which: Int, last: I
   aggregate(if selection.is_sum { "SUM" } else { "COUNT" }, found.map(at => cells[at]))
 }
 
-// Returns a column's innermost subtotals, or just those above the position `last`. An outer one is
-// only an error if one of those inside it is.
+// A subtotal that's a formula can close a cycle, even where it isn't counted.
+fn Model.pass_over_subtotals(edit self, which: Int, column: Int, last: Int?) {
+  if @design.tables[which].totals[column] is some(:formula(_)) {
+    _ = @subtotals(which, column, last)
+  }
+}
+
+// Returns a column's subtotals, or just those above the position `last`.
 fn Model.subtotals(edit self, which: Int, column: Int, last: Int?) -> List<Reading> {
   table = @design.tables[which]
-  function = table.totals[column] else return []
-  if table.levels == 0 { return [] }
+  if table.totals[column] is none { return [] }
 
   order = table.order()
   var subtotals = List<Reading>()
-  for at in 0..(last else order.size) {
-    group =
-      positions(order.size).filter(other => table.same_group(order[at], order[other], table.levels))
-
-    if group.last() == at { subtotals.push(@over(function, which, column, group)) }
+  for levels in 1..=table.levels {
+    for at in 0..(last else order.size) {
+      group =
+        positions(order.size).filter(other => table.same_group(order[at], order[other], levels))
+      if group.last() == at { subtotals.push(@value(:total(which, column, group))) }
+    }
   }
 
   subtotals
 }
 
 // Whether some cell would depend on itself if the tables had five rows, which is enough for any
-// cycle among three formulas.
+// cycle among three formulas. In a grouped table, each row gets a subtotal of its own.
 fn is_circular(take design: Design) -> Bool {
   for edit table in design.tables {
-    table.records = List.filled(5, Record { outer: 0, inner: 0, amount: :blank })
+    table.records = List.filled_by(5, at => Record { outer: at / 2, inner: at % 2, amount: :blank })
+    if table.levels > 0 { table.levels = 2 }
   }
 
   var model = Model { design }
   for which in 0..2 {
     _ = model.value(:cell(which)) catch _ { return true }
-    for column in 1..4 {
+    for column in 0..4 {
       _ = model.over(:sum, which, column, positions(5)) catch _ { return true }
+      _ = model.subtotals(which, column, none) catch _ { return true }
+      _ = model.value(:total(which, column, positions(5))) catch _ { return true }
     }
   }
 
@@ -271,6 +311,10 @@ fn Design.formula_at(self, place: Place) -> edit Difference {
   match place {
     :cell(name) => @cells[number_in(name)]
     :column(table, name) => @tables[number_in(table)].differences[number_in(name) - 1]
+    :total(table, name) => match edit @tables[number_in(table)].totals[number_in(name)] {
+      some(:formula(difference)) => difference
+      else => panic("only a total that's a formula can be circular")
+    }
     else => panic("only a formula can be circular")
   }
 }
@@ -314,12 +358,7 @@ fn check_column(edit sheet: Spreadsheet, edit model: Model, which: Int, column: 
       else => continue
     }
 
-    total: Reading = match table.totals[column] {
-      some(function) => model.over(function, which, column, rows)
-      none => :blank
-    }
-
-    expect agree(sheet.value(area.sheet, address), total)
+    expect agree(sheet.value(area.sheet, address), model.value(:total(which, column, rows)))
   }
 
   outer_groups = Set.of(table.records.map(record => record.outer)).size
