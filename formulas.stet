@@ -63,6 +63,9 @@ pub fn build(sheets: [Sheet], dialect: Dialect = :typed) -> Workbook fails Refus
   // Copying a column's formula down gives the formula of each later row.
   claim if succeeds { promises.can_be_copied(result, sheets) }
 
+  // A total that's a formula is the same one in every subtotal row and in the total row.
+  claim if succeeds { promises.has_its_total_formulas(result, sheets) }
+
   // A total counts each of its rows once, and never a subtotal.
   claim if succeeds { promises.totals_are_right(result, sheets) }
 
@@ -79,6 +82,7 @@ pub fn build(sheets: [Sheet], dialect: Dialect = :typed) -> Workbook fails Refus
     contents.no_formula_strays(done)
     contents.everything_is_shown(done)
     copying.formulas_can_be_copied(done)
+    copying.total_formulas_are_copies(done)
     totals.totals_count_once(done)
     order.no_cell_reads_itself(done)
   }

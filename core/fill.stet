@@ -204,7 +204,9 @@ fn total_row(
   last: RowNumber,
 ) -> Row {
   claim if succeeds {
-    result.kind == kind and spans(result, placed) and is_total_row(result, placed, first, last)
+    result.kind == kind
+      and spans(result, placed)
+      and is_total_row(result, placed, formulas, first, last)
   }
 
   var cells = List.filled(placed.column_number(placed.table.columns.size - 1), Cell.blank)
@@ -214,7 +216,7 @@ fn total_row(
     invariant every at in 0..placed.table.columns.size {
       cell = cells[placed.margin_width() + at]
       if at < index {
-        is_total_cell(cell, placed, at, first, last)
+        is_total_cell(cell, placed, formulas, at, first, last)
       } else {
         cell is :blank or placed.margin_width() + at == 0
       }

@@ -98,7 +98,7 @@ pub spec fn is_table_row(
   top = placed.heading_row + 1
   if number < top { return is_heading_row(row, placed) }
   if number > placed.last_row {
-    return row.kind is :total and is_total_row(row, placed, top, placed.last_row)
+    return row.kind is :total and is_total_row(row, placed, formulas, top, placed.last_row)
   }
 
   match placed.lines.get(number - top) {
@@ -107,7 +107,7 @@ pub spec fn is_table_row(
       and is_numbered(row, placed, number - top)
     some(:subtotal(subtotal)) => row.kind is :subtotal(level)
       and level == subtotal.path.size - 1
-      and is_total_row(row, placed, top + subtotal.first_line, number - 1)
+      and is_total_row(row, placed, formulas, top + subtotal.first_line, number - 1)
   }
 }
 
@@ -149,22 +149,34 @@ pub spec fn is_numbered(row: Row, placed: PlacedTable, rows_down: Int) -> Bool {
       and identical(number, F64(placed.lines[..=rows_down].count(line => line is :data(_)))))
 }
 
-// Whether each column that has a total has one of these rows. The rest are blank, but for the
-// label.
-pub spec fn is_total_row(row: Row, placed: PlacedTable, first: Int, last: Int) -> Bool {
+// Whether each column that has a total has one of these rows, or its formula for the row below
+// them. The rest are blank, but for the label.
+pub spec fn is_total_row(
+  row: Row,
+  placed: PlacedTable,
+  formulas: Map<Place, Resolved>,
+  first: Int,
+  last: Int,
+) -> Bool {
   opaque
   spans(row, placed) and row.cells[0] is :text(_) and every index in 0..placed.table.columns.size {
-    is_total_cell(row.cells[placed.margin_width() + index], placed, index, first, last)
+    is_total_cell(row.cells[placed.margin_width() + index], placed, formulas, index, first, last)
   }
 }
 
 pub spec fn is_total_cell(
   cell: Cell,
   placed: PlacedTable,
+  formulas: Map<Place, Resolved>,
   index: Int,
   first: Int,
   last: Int,
 ) -> Bool {
+  if placed.table.columns.get(index) is some(column) and column.total_formula is not none {
+    resolved = formulas.get(:total(placed.table.name, column.name))
+    return is_copy_of(cell, resolved, last - placed.heading_row)
+  }
+
   aggregate = placed.table.columns.get(index)?.total
     else return cell is :blank or (cell is :text(_) and placed.margin_width() + index == 0)
   top = Corner {

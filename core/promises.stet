@@ -3,7 +3,7 @@
 
 import ./address { max_columns, max_rows }
 import ./cell { Cell }
-import ./design { Block, NamedCell, Sheet, Table }
+import ./design { Block, Column, NamedCell, Sheet, Table }
 import ./functions { Aggregate }
 import ./grid { Area, RowKind, Workbook }
 import ./key { Key }
@@ -57,12 +57,16 @@ pub spec fn asks_for_formula(book: Workbook, block: Block, at: Location) -> Bool
         and at == in_column(area, at.row)
         and match kind_at(book, at.sheet, at.row) {
           :data(_) => column.formula is not none and area.first.row <= at.row <= area.last.row
-          :subtotal(_) => column.total is not none and area.first.row <= at.row <= area.last.row
-          :total => column.total is not none and at.row == area.last.row + 1
+          :subtotal(_) => asks_for_total(column) and area.first.row <= at.row <= area.last.row
+          :total => asks_for_total(column) and at.row == area.last.row + 1
           else => false
         }
     }
   }
+}
+
+pub spec fn asks_for_total(column: Column) -> Bool {
+  column.total is not none or column.total_formula is not none
 }
 
 // Nothing is lost or cut: each note, label, heading and value is on its sheet, as it was given.
@@ -159,6 +163,39 @@ pub spec fn is_one_formula(book: Workbook, area: Area) -> Bool {
       }
     }
   }
+}
+
+// A total that's a formula is in the total row and in every subtotal row, and each is a copy of the
+// last. So a name in it leads to the same column in each, and to that copy's own row.
+
+pub spec fn has_its_total_formulas(book: Workbook, sheets: [Sheet]) -> Bool {
+  every sheet in sheets {
+    every block in sheet.blocks {
+      if block is :table(table) { table_has_its_total_formulas(book, table) }
+    }
+  }
+}
+
+pub spec fn table_has_its_total_formulas(book: Workbook, table: Table) -> Bool {
+  every column in table.columns {
+    column.total_formula is none
+      or (book.areas.get(:column(table.name, column.name)) is some(area)
+        and is_one_total_formula(book, area))
+  }
+}
+
+pub spec fn is_one_total_formula(book: Workbook, area: Area) -> Bool {
+  last = area.last.row + 1
+  parts = parts_at(book, in_column(area, last))
+  kind_at(book, area.sheet, last) is :total
+    and not parts.has(:unknown)
+    and every row in area.first.row..=last {
+      if kind_at(book, area.sheet, row) is :subtotal(_) | :total {
+        cell_at(book, in_column(area, row)) is :formula(_)
+          and parts_at(book, in_column(area, row))
+            == parts.map(part => part.copied_down(row - last))
+      }
+    }
 }
 
 // A total counts each of its rows once, and never a subtotal.

@@ -64,7 +64,8 @@ type Scope {
   claim home_of(@layout, @place) is some(home)
     and home.sheet == @sheet
     and if @table is some(table) {
-      home == home_in(table) and identical(@layout.tables.get(table.table.name), some(table))
+      home == home_in(table, @place is :total(_, _))
+        and identical(@layout.tables.get(table.table.name), some(table))
     }
 
 fn Scope.in_table(
@@ -73,6 +74,10 @@ fn Scope.in_table(
   take place: Place,
   table: PlacedTable,
 ) -> Scope {
+  proved require layout.has_tables_by_name()
+  proved require place is :column(name, _) | :total(name, _)
+    and identical(layout.tables.get(name), some(table))
+
   Scope { layout, dialect, place, sheet: table.sheet, table }
 }
 
@@ -140,7 +145,8 @@ fn Scope.add_name(self, edit out: Resolved, name: Str) {
     @has_recorded(out) and (old out).reads.is_prefix_of(out.reads)
   }
 
-  // Every copy of the formula leads to the cell that has this name.
+  // Every copy of the formula leads to the cell that has this name. In a total, that's the column's
+  // total in the same row.
   claim if succeeds {
     out.added_to(old out) is [:range(range)] and @leads_to(range, name)
   }
@@ -157,7 +163,8 @@ fn Scope.add_name(self, edit out: Resolved, name: Str) {
 
     column = table.column_number(index)
     first = Reference { column, row: table.first_row(), anchor: :relative }
-    prove @is_read(:range(Range { first }), :column(table.table.name, name), :this_row_and_above)
+    prove out.reads.last() is some((place, reach))
+      and @is_read(:range(Range { first }), place, reach)
     out.formula.add([:range(Range { first })])
     return
   }
@@ -172,7 +179,7 @@ fn Scope.add_name(self, edit out: Resolved, name: Str) {
 // The first row, and a row below a subtotal, can't just read the cell above. They can't have
 // formulas of their own either, or copying down would go wrong, so every row allows for both.
 fn Scope.add_previous(self, edit out: Resolved, name: Str, start: [Term]) {
-  proved require @has_recorded(out)
+  proved require @has_recorded(out) and not @is_total()
 
   claim if succeeds {
     @has_recorded(out) and (old out).reads.is_prefix_of(out.reads)
@@ -226,7 +233,7 @@ fn Scope.add_aggregate(
   span: Span,
 ) {
   proved require @has_recorded(out)
-  proved require span is :all_rows or name.table is none
+  proved require span is :all_rows or (name.table is none and not @is_total())
 
   claim if succeeds {
     @has_recorded(out) and (old out).reads.is_prefix_of(out.reads)
@@ -255,7 +262,7 @@ fn Scope.add_aggregate(
 }
 
 fn Scope.add_selection(self, edit out: Resolved, selection: Selection) {
-  proved require @has_recorded(out)
+  proved require @has_recorded(out) and not (selection.is_running and @is_total())
 
   claim if succeeds {
     @has_recorded(out) and (old out).reads.is_prefix_of(out.reads)

@@ -9,23 +9,26 @@ pub spec fn are_recorded(layout: Layout, formulas: Map<Place, Resolved>) -> Bool
   }
 }
 
-// Where a formula is first written, and how many rows it's copied down from there.
-pub spec data Home { sheet: Int, row: Int, copies: Int }
+// Where a formula is first written, and how many rows it's copied down from there. A total's
+// copies are in the subtotal and total rows among those, and a column's are in the data rows.
+pub spec data Home { sheet: Int, row: Int, copies: Int, is_total: Bool }
 
 pub spec fn home_of(layout: Layout, place: Place) -> Home? {
   match place {
     :cell(name) => {
       placed = try layout.cells.get(name)
-      Home { sheet: placed.sheet, row: placed.address.row, copies: 0 }
+      Home { sheet: placed.sheet, row: placed.address.row, copies: 0, is_total: false }
     }
-    :column(table, _) => home_in(try layout.tables.get(table))
+    :column(table, _) => home_in(try layout.tables.get(table), false)
+    :total(table, _) => home_in(try layout.tables.get(table), true)
     else => none
   }
 }
 
-pub spec fn home_in(placed: PlacedTable) -> Home {
+pub spec fn home_in(placed: PlacedTable, is_total: Bool) -> Home {
   row = placed.heading_row + 1
-  Home { sheet: placed.sheet, row, copies: placed.last_row - row }
+  bottom = if is_total { placed.bottom() } else { placed.last_row }
+  Home { sheet: placed.sheet, row, copies: bottom - row, is_total }
 }
 
 pub spec fn Resolved.is_recorded(self, layout: Layout, home: Home) -> Bool {
@@ -33,7 +36,31 @@ pub spec fn Resolved.is_recorded(self, layout: Layout, home: Home) -> Bool {
     if piece is :range(range) {
       any (place, reach) in @reads { is_read_of(layout, home, range, place, reach) }
     }
+  } and has_subtotals_too(layout, @reads)
+}
+
+// Whether each range that may take in subtotals that are formulas is recorded to read those too.
+pub spec fn has_subtotals_too(layout: Layout, reads: [(Place, Reach)]) -> Bool {
+  every (place, reach) in reads {
+    if subtotals_read(layout, place, reach) is some(subtotals) { reads.has(subtotals) }
   }
+}
+
+pub spec fn subtotals_read(layout: Layout, place: Place, reach: Reach) -> (Place, Reach)? {
+  :column(table, name) = place else return none
+  if reach is :this_row
+      or not has_total_formula(layout, table, name)
+      or layout.tables[table].table.group_by.size == 0 {
+    return none
+  }
+
+  (:total(table, name), if reach is :any_row { :any_row } else { :rows_above })
+}
+
+pub spec fn has_total_formula(layout: Layout, table: Text, name: Text) -> Bool {
+  layout.tables.get(table) is some(placed)
+    and placed.column_indexes.get(name) is some(index)
+    and placed.table.columns[index].total_formula is not none
 }
 
 pub spec fn is_read_of(
@@ -44,10 +71,27 @@ pub spec fn is_read_of(
   reach: Reach,
 ) -> Bool {
   opaque
+  if reach is :this_row { return is_beside(layout, home, range, place) }
+
   (strip_of(layout, place) is some(strip)
       and is_inside(layout, home, range, strip)
       and keeps_to(home, range, reach))
     or (margin_of(layout, place) is some(margin) and is_inside(layout, home, range, margin))
+}
+
+// Whether a range is just the cell in the formula's own row, of a column of its own table. `place`
+// has to be the column's total if that's the formula that the cell has.
+pub spec fn is_beside(layout: Layout, home: Home, range: Range, place: Place) -> Bool {
+  place is :column(table, name) | :total(table, name)
+    and layout.tables.get(table) is some(placed)
+    and placed.column_indexes.get(name) is some(index)
+    and home == home_in(placed, home.is_total)
+    and range.sheet is none
+    and range.last is none
+    and range.first.column == placed.margin_width() + index + 1
+    and range.first.row == home.row
+    and range.first.anchor is :relative
+    and (place is :total(_, _)) == (home.is_total and has_total_formula(layout, table, name))
 }
 
 // Some rows of one column.
@@ -102,7 +146,8 @@ pub spec fn keeps_to(home: Home, range: Range, reach: Reach) -> Bool {
   lowest = max(range.first.row, (range.last else range.first).row)
   match reach {
     :rows_above => lowest < home.row
-    :this_row | :this_row_and_above => lowest <= home.row
+    :this_row => false  // That's for is_beside to say.
+    :this_row_and_above => lowest <= home.row and range.sheet is none and not home.is_total
     :any_row => true
   }
 }
@@ -128,8 +173,11 @@ spec fn Resolved.added_to(self, earlier: Resolved) -> [Piece] {
 spec fn Scope.leads_to(self, range: Range, name: Text) -> Bool {
   home = home_of(@layout, @place) else return false
   if @table is some(table) and strip_of(@layout, :column(table.table.name, name)) is some(strip) {
+    column = table.table.columns[table.column_indexes[name]]
+    bottom = if home.is_total { table.bottom() } else { strip.bottom }
     return range.last is none
-      and is_inside(@layout, home, range, strip)
+      and (not home.is_total or column.total is not none or column.total_formula is not none)
+      and is_inside(@layout, home, range, Strip { ..strip, bottom })
       and every rows_down in 0..=home.copies {
         range.first.corner(rows_down).row == home.row + rows_down
       }
@@ -145,7 +193,10 @@ spec fn Scope.takes_in(self, pieces: [Piece], name: ColumnName, span: Span) -> B
     (if name.table is some(other) { @layout.tables.get(other) } else { @table }) else return false
   index = table.column_indexes.get(name.column) else return false
   column = table.margin_width() + index + 1
-  has_subtotals = table.table.group_by.size > 0 and table.table.columns[index].total is not none
+  described = table.table.columns[index]
+  has_subtotals = table.table.group_by.size > 0
+    and (described.total is not none or described.total_formula is not none)
+
   every piece in pieces {
     piece is not :range(_)
       or @is_span(piece, table, column, span)

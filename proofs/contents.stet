@@ -9,8 +9,8 @@ import ../core/grid { Area, RowKind, Workbook }
 import ../core/grouping { times_in }
 import ../core/layout { Layout, Owner, PlacedTable }
 import ../core/promises {
-  Location, asks_for_formula, cell_at, has_no_stray_formula, is_within_limits, kind_at, shows_block,
-  shows_cell, shows_column, shows_everything, times_shown,
+  Location, asks_for_formula, asks_for_total, cell_at, has_no_stray_formula, is_within_limits,
+  kind_at, shows_block, shows_cell, shows_column, shows_everything, times_shown,
 }
 import ../core/refusal { Place }
 import ../core/resolve { Resolved }
@@ -87,8 +87,8 @@ pub proof fn formula_is_in_a_column(build: Build, placed: PlacedTable, at: Locat
   claim placed.table.columns.get(at.column - 1 - placed.margin_width()) is some(column)
     and match kind_at(build.book, at.sheet, at.row) {
       :data(_) => column.formula is not none and placed.heading_row < at.row <= placed.last_row
-      :subtotal(_) => column.total is not none and placed.heading_row < at.row <= placed.last_row
-      :total => column.total is not none and at.row == placed.last_row + 1
+      :subtotal(_) => asks_for_total(column) and placed.heading_row < at.row <= placed.last_row
+      :total => asks_for_total(column) and at.row == placed.last_row + 1
       else => false
     }
 
@@ -278,9 +278,9 @@ pub proof fn total_cell_is_there(build: Build, placed: PlacedTable, index: Int, 
   claim match placed.lines.get(row - top) {
     some(:data(_)) => true
     some(:subtotal(subtotal)) =>
-      is_total_cell(cell, placed, index, top + subtotal.first_line, row - 1)
+      is_total_cell(cell, placed, build.formulas, index, top + subtotal.first_line, row - 1)
     none => if row > placed.last_row {
-      is_total_cell(cell, placed, index, top, row - 1)
+      is_total_cell(cell, placed, build.formulas, index, top, row - 1)
     } else {
       cell is :blank
     }

@@ -135,6 +135,7 @@ proof fn total_is_of_its_lines(
   require is_total_cell(
     cell_at(build.book, in_column(column.area, row)),
     placed,
+    build.formulas,
     index,
     first,
     row - 1,
