@@ -71,6 +71,7 @@ fn areas(layout: Layout) -> Map<Place, Area> {
   }
 
   for name, placed in layout.tables {
+    // A table leaves the named cells' areas alone.
     invariant has_cell_areas(all, layout)
     invariant every key, table in layout.tables {
       _rest.has(key) or has_column_areas(all, key, table)

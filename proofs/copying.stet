@@ -115,8 +115,6 @@ proof fn column_totals_are_copies(build: Build, placed: PlacedTable, index: Int,
 
   last = area.last.row + 1
   resolved = build.formulas.get(:total(placed.table.name, placed.table.columns[index].name))
-  kinds_follow_lines(build, placed)
-  prove kind_at(build.book, area.sheet, last) is :total
   prove every row in area.first.row..=last {
     if kind_at(build.book, area.sheet, row) is :subtotal(_) | :total {
       is_copy_of(cell_at(build.book, in_column(area, row)), resolved, row - area.first.row)

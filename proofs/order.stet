@@ -4,7 +4,6 @@
 import ../core/cycles { Rank, comes_first, is_order_of, rank_of }
 import ../core/fill { is_copy_of, is_total_cell, is_written }
 import ../core/formula { Range }
-import ../core/grouping { subtotals_of }
 import ../core/layout { Owner, PlacedTable }
 import ../core/promises {
   Chain, Location, cell_at, covers, has_no_cycle, is_chain, kind_at, parts_at, reads,
@@ -233,9 +232,6 @@ proof fn subtotal_has_a_group(build: Build, placed: PlacedTable, at: Location) {
   claim if is_in_total_row(build, at) { placed.table.group_by.size > 0 }
 
   kinds_follow_lines(build, placed)
-  if placed.lines.get(at.row - placed.heading_row - 1) is some(:subtotal(subtotal)) {
-    prove subtotals_of(placed.lines, subtotal.path) > 0
-  }
 }
 
 spec fn is_copy_at(build: Build, home: Home, at: Location) -> Bool {

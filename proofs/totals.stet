@@ -151,6 +151,8 @@ proof fn total_is_of_its_lines(
   claim is_total_of(build.book, column, row, group)
 
   skips_subtotals = is_grouped(placed.table)
+
+  // A spreadsheet reads the cell as this aggregate of just these rows.
   prove read_total(parts_at(build.book, in_column(column.area, row)), column.aggregate)
     == some(Total { column: column.area.first.column, first, last: row - 1, skips_subtotals })
   kinds_follow_lines(build, placed)
@@ -193,6 +195,8 @@ proof fn only_data_is_counted(
   if placed.lines.get(row - placed.heading_row - 1) is some(:subtotal(subtotal)) {
     prove subtotals_of(placed.lines, subtotal.path) > 0
     prove is_grouped(placed.table)
+
+    // It calls SUBTOTAL, so the totals around it skip it.
     prove parts_at(build.book, in_column(column.area, row))[0].is_subtotal()
   }
 }
