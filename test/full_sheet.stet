@@ -17,7 +17,11 @@ fn sheets(row_count: Size) -> List<Sheet> {
       Column { name: "so_far", formula: "running_sum(price)" },
       Column { name: "balance", formula: "previous(balance) + tax" },
       Column { name: "shop_so_far", formula: "running_sum_if(price, shop = shop)" },
-      Column { name: "latest", formula: "lookup_last(price, shop = shop)" },
+      Column {
+        name: "latest",
+        formula: "lookup_last(price, shop = shop)",
+        total_formula: "tax / price",
+      },
     ],
     rows: List.filled_by(row_count, at => order(at)),
     group_by: ["shop"],
@@ -40,7 +44,9 @@ fn main() -> u8 {
   if rows.size != 1_048_576
       or rows[1_048_573].cells[3] != :formula("=C1048574*'Inputs'!$B$1")
       or rows[1_048_573].cells[6] != :formula(last_running_sum)
-      or rows[1_048_575].cells[2] != :formula("=SUBTOTAL(9,C2:C1048575)") {
+      or rows[1_048_575].cells[2] != :formula("=SUBTOTAL(9,C2:C1048575)")
+      or rows[1_048_574].cells[7] != :formula("=D1048575/C1048575")
+      or rows[1_048_575].cells[7] != :formula("=D1048576/C1048576") {
     Log.line("the full sheet doesn't end as it should")
     return 1
   }
