@@ -50,7 +50,7 @@ A sheet's blocks go one below another, with an empty row between them.
 | `:cells([…])` | Named cells, each with a label to its left. Make them with `NamedCell.input(name, value)` or `NamedCell.computed(name, formula)`, and an optional `label:`. |
 | `:table(Table { … })` | Headings, rows and totals. Each row has a value for each column that has no formula: `:number(x)`, `:text(s)`, `:bool(b)`, `:date(d)` or `:blank`. |
 
-A column can have a `formula`, a `heading`, and a `total`, which is `:sum`, `:average`, `:min`, `:max`, `:count` (of numbers) or `:counta` (of cells that aren't blank).
+A column can have a `formula`, a `heading`, and a `total`, which is `:sum`, `:average`, `:min`, `:max`, `:count` (of numbers) or `:counta` (of cells that aren't blank). In place of a `total`, it can have a `total_formula`.
 
 `group_by` names columns of values, outermost first. Rows with equal values are gathered, in the order that they first appear, and each group is followed by a subtotal row. A grouped table gets an extra column on its left that labels the totals and numbers the data rows. Formulas use those numbers to skip subtotals, so keep that column, though you may hide it.
 
@@ -71,6 +71,36 @@ Numbers, `"strings"`, `true`, `false` and the operators `+ - * / ^ % & = <> < <=
 A name needs brackets unless it's only letters, digits and `_`, and doesn't begin with a digit. So `[2025] - [2024]` subtracts two columns, but `2025 - 2024` is 1.
 
 Formulas are code. To put outside text in one, pass it through `formulas.quote_string` or `formulas.quote_name`. There are no raw addresses.
+
+## A total that's a formula
+The average of some margins isn't the margin of the whole. A `total_formula` goes in each subtotal row and in the total row, and in it a column's name stands for that column's total in the same row. Here the margins are 10% and 90%, and the total shows the true 10.8%, where `:average` would show 50%.
+
+```stet
+margin = "(revenue - cost) / revenue"
+sales = Table {
+  name: "sales",
+  columns: [
+    Column { name: "item" },
+    Column { name: "revenue", total: :sum },
+    Column { name: "cost", total: :sum },
+    Column { name: "margin", formula: margin, total_formula: margin },
+  ],
+  rows: [
+    [:text("Bolts"), :number(1000.0), :number(900.0)],
+    [:text("Nuts"), :number(10.0), :number(1.0)],
+  ],
+}
+```
+```text
+item|revenue|cost|margin
+Bolts|1000|900|=(B2-C2)/B2
+Nuts|10|1|=(B3-C3)/B3
+Total|=SUM(B2:B3)|=SUM(C2:C3)|=(B4-C4)/B4
+```
+- Any column can have one, even a column of values, and it may name a total that's a formula too. Naming the total of a column that has none is refused.
+- All else means what it does in a data row, so `sum(revenue)` covers every data row, and not just the group's. `previous` and the running forms are refused.
+- A refusal's place is `:total(table, column)`, where that of the column's own formula is `:column(table, column)`.
+- In a grouped table, a range down a column spans its subtotals, and a spreadsheet takes it to read them, though they aren't counted. So there the total of `price` is refused as circular if it uses `max(price)` or the like, or anything that depends on that. To get round this, give a second column the formula `price`, and use `max` of that one.
 
 ## Totaling and looking up the rows that match
 Here the orders read a price list, and a summary shows each region's sales, which are 21 and 4.
@@ -125,7 +155,7 @@ First comes a column, and then one or more conditions. Each is a column of the s
 | A condition's column | Gives an error. | Gives an error. | Passes over that row, but is #N/A if that condition is `<>`. |
 | The first column | Gives an error, even if that row doesn't match. | `count_if` skips it, and `counta_if` counts it if its row matches. | Gives it only if that's the row that's found. |
 
-A subtotal among those rows is never counted, but an error in it reaches sums, averages and counts in the same way. An `average` subtotal is #DIV/0! if its group has no numbers, or if a filter hides them all, so avoid that total on a column that they read. Filtering changes nothing else, and lookups ignore subtotals altogether.
+A subtotal among those rows is never counted, but an error in it reaches sums, averages and counts in the same way. An `average` subtotal is #DIV/0! if its group has no numbers, or if a filter hides them all, so avoid that total on a column that they read, and put `iferror` around a `total_formula` that could fail there. Filtering changes their answers in no other way, and lookups ignore subtotals altogether.
 
 These become SUMPRODUCT, or INDEX and MATCH, which need no array entry in Excel 2019. Each such cell tests every row, so a spreadsheet will be slow with many of them over a long table. A condition's value is written more than once, so nested calls grow quickly, and a formula that comes out too long or too deep for Excel is refused.
 
@@ -141,12 +171,13 @@ These hold for every workbook that `build` returns, with or without conditions, 
 - **Plain text never becomes a formula.** The only formulas are in computed cells, in the data rows of columns that have a formula, and in totals.
 - **Nothing is lost or cut.** Each note, label, heading and value is on its sheet as it was given, and each of a table's rows is there once. The wording of a total's label, and that a note given twice is there twice, are only tested.
 - **Copying a column's formula** from any data row to any other gives the formula that's there.
-- **A total counts each of its rows once, and never a subtotal.** The last total covers every row. Each group has a subtotal, which covers that group's rows and no others, and rows share a group exactly when their values are equal.
+- **A `total_formula` is in the total row and in every subtotal row,** and each is what copying the last one there would give.
+- **A total counts each of its rows once, and never a subtotal.** This is about a `total`, such as `:sum`. The last total covers every row. Each group has a subtotal, which covers that group's rows and no others, and rows share a group exactly when their values are equal.
 - **No cell depends on itself,** by any chain of the cells that formulas name, and none calls INDIRECT or OFFSET. Two things that this relies on are only tested: that no two sheets' names differ only in case, and that the LOOKUP in `previous` gets two ranges of one size, so that it reads no further.
 - **It has a sheet, and no sheet has too many rows or columns.** Every cell has passed the check of its number, date or length. That this check and these limits are Excel's is only tested.
 
 These are proved of one step, and that the steps are joined up rightly is only tested.
-- A name becomes a reference to its own cell, on its own sheet, in every copy of the formula. Telling which words are names is only tested.
+- A name becomes a reference to its own cell, on its own sheet, in every copy of the formula. In a `total_formula`, a column's name leads to that column's cell in the same row, and only if the column has a total. Telling which words are names is only tested.
 - `sum(price)`, `running_sum(price)` and the other aggregates that take no conditions read exactly the rows that they should. Where the column has subtotals they read the margin too, in which only data rows have numbers. That they call the right function, and that it then skips the subtotals, is only tested.
 - No group gets a second subtotal.
 - A quoted string, sheet name or name reads back as the same text, and ends at its last quote or bracket and no sooner. That includes `quote_string` and `quote_name`. That the package's own parser reads them that way is only tested.
