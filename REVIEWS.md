@@ -1,0 +1,21 @@
+# Reviews
+
+## 2027-01-07, at e779d42, after totals that are formulas
+I found one minor bug, in a refusal's place, and no wrong cell, panic or slow build.
+
+### Bug: a column's formula that's too long is blamed on a data row
+- **Input:** The sheet "Inputs" has 600 named cells, `c0` to `c599`. On another sheet, the table `t` has one row, a column of values `a`, and a column `x` whose formula is `c0+c1+…+c599`.
+- **Right answer:** It's refused at `:column("t", "x")`. README.md says that the place of a refusal of "the column's own formula is `:column(table, column)`", and nothing in the row is at fault.
+- **What it did:** It was refused at `:row("t", 0)`, with "rows[0] of table t: a formula has at most 8,192 characters", which doesn't say which column to mend. With `+sum_if(a,a=1)` on the end, the refusal does name the column, and as a `total_formula` it names the total. tests/limits.tests expects `:row` for a formula that only gets too long in a later row.
+
+### What I tried
+All of it went through a caller of my own. There's no real spreadsheet here, so a second evaluator, written for this review, worked out the values.
+- 40,000 generated workbooks with both kinds of total, up to two levels of groups, nested conditions, lookups, `previous`, running forms, empty tables, ties, mixed values and errors. In the 15,771 that were accepted, all 862,978 cells that I compared matched a model. The others named a total that doesn't exist, or had a cycle that a search of single cells found too.
+- 5,000 workbooks with no `total_formula`. Each came out, or was refused, just as before the ticket.
+- 200,000 random formulas, some 60 odd ones by hand, and text that looks like a formula, an error or a total's label.
+- A chain and a cycle of 200,000 cells, 200,000 groups, 30,000 sheets, 2,000 levels of groups, the widest table and one wider, and a 2 MB formula. Each took about a second or less.
+
+### Known gaps that could hurt a user, for the owner to decide
+- **A grouped table's total can't read a range of its own column.** This is the open question in NOTES.md. Besides `max(price)`, it refuses a closing balance such as `lookup_last(balance, amount <> "")` for the total of `balance`. README.md's way round it works for `max(price)`.
+- **README.md's own margin can spoil a `sum_if` when no data row has an error.** Group the (region, revenue, cost) rows ("E", 100, 60), ("E", -100, -60) and ("W", 200, 100) by region. The refund makes E's subtotal margin #DIV/0!, and `sum_if(sales.revenue, sales.margin > 0.45)` is then an error and not 200. With `iferror` around the total, it's 200. The limit is settled, but totals that are formulas make it easier to meet.
+- **The other settled limits that I tried are as NOTES.md says.** Two can do harm with no warning. With columns 2024 and 2025, `2025 - 2024` is 1. And `_x0022_` in a formula's string is passed on as it is, so outside text could end that string in an .xlsx file whose writer doesn't escape it.
