@@ -167,24 +167,33 @@ Each sheet has `rows`, and each row has `cells` and a `kind` to style it by. `bo
 - **For an API that reads typed input,** send `cell.entry()`. It puts a `'` before any text that could be taken for a formula, a number or a date.
 
 ## What's proved
-These hold for every workbook that `build` returns, with or without conditions, and core/promises.stet states them exactly. They're about the text of its formulas, as core/reading.stet says a spreadsheet reads it.
+The proofs are about where things go, and which cells a formula reads. **That a cell gets the very formula that you wrote for it, and so the right value, is only tested.**
+
+These hold for every workbook that `build` returns. core/promises.stet states them exactly, and core/reading.stet says how they take a spreadsheet to read a formula.
 - **Plain text never becomes a formula.** The only formulas are in computed cells, in the data rows of columns that have a formula, and in totals.
 - **Nothing is lost or cut.** Each note, label, heading and value is on its sheet as it was given, and each of a table's rows is there once. The wording of a total's label, and that a note given twice is there twice, are only tested.
 - **Copying a column's formula** from any data row to any other gives the formula that's there.
-- **A `total_formula` is in the total row and in every subtotal row,** and each is what copying the last one there would give.
-- **A total counts each of its rows once, and never a subtotal.** This is about a `total`, such as `:sum`. The last total covers every row. Each group has a subtotal, which covers that group's rows and no others, and rows share a group exactly when their values are equal.
-- **No cell depends on itself,** by any chain of the cells that formulas name, and none calls INDIRECT or OFFSET. Two things that this relies on are only tested: that no two sheets' names differ only in case, and that the LOOKUP in `previous` gets two ranges of one size, so that it reads no further.
-- **It has a sheet, and no sheet has too many rows or columns.** Every cell has passed the check of its number, date or length. That this check and these limits are Excel's is only tested.
+- **A column with a `total_formula` has a formula in the total row,** and a copy of that one in every subtotal row.
+- **A `total`, such as `:sum`, counts each of its rows once, and never a subtotal.** In the total row, it covers every row. Each group has a subtotal, which covers that group's rows and no others. Rows share a group exactly when the values that they're grouped by are equal.
+- **No cell depends on itself,** even through other cells, and none calls INDIRECT or OFFSET. This relies on two things that are only tested: no two sheets' names differ only in case, and the LOOKUP that `previous` becomes reads no further than its ranges.
+- **There's at least one sheet, and none has too many rows or columns.** Every cell has passed the check of its number, date or length. That this check and these limits are Excel's is only tested.
 
-These are proved of one step, and that the steps are joined up rightly is only tested.
-- A name becomes a reference to its own cell, on its own sheet, in every copy of the formula. In a `total_formula`, a column's name leads to that column's cell in the same row, and only if the column has a total. Telling which words are names is only tested.
-- `sum(price)`, `running_sum(price)` and the other aggregates that take no conditions read exactly the rows that they should. Where the column has subtotals they read the margin too, in which only data rows have numbers. That they call the right function, and that it then skips the subtotals, is only tested.
-- No group gets a second subtotal.
+Each of the next rules is proved of the function that does that job. That the package uses those functions rightly is only tested.
+- A name becomes a reference to its own cell, on its own sheet, in every row that the formula goes in. In a `total_formula`, a column's name leads to that column's total in the same row, and is refused if it has none. Telling which words are names is only tested.
+- `sum(price)`, `running_sum(price)` and the other aggregates that take no conditions span exactly the rows that they should. If there are subtotals among those, they also read the extra column on the left, in which only data rows have numbers. That they call the right function, and that it then skips the subtotals, is only tested.
+- Each group gets exactly one subtotal row.
 - A quoted string, sheet name or name reads back as the same text, and ends at its last quote or bracket and no sooner. That includes `quote_string` and `quote_name`. That the package's own parser reads them that way is only tested.
-- The entry for a text never begins with `=`, `+`, `-`, `@`, a space, a tab or a line break, and is the same text once a leading `'` is dropped.
+- For a text, `entry()` never begins with `=`, `+`, `-`, `@`, a space, a tab or a line break, and is the same text once a leading `'` is dropped. The rest of `entry()` is only tested: that a text such as "007" gets its `'`, and how other cells are written.
 
-**Checked on every call:** that the formulas can be put in an order, which the proof about cycles rests on, and that a formula's operators are known ones and none of its operands run together, which the proofs about its text rest on. A bug there would panic, and not return a wrong workbook.
+**Checked on every call:** that there's an order in which the formulas can be worked out, that their operators are known ones, and that no two of their values run together. The proofs rest on these checks, so a bug there would panic, and not return a wrong workbook.
 
-**Only tested:** that a valid design is accepted, and that only circular ones are refused as circular; that a formula is parsed as it was written; that `previous` finds the row above; which rows `sum_if`, `lookup` and the like take, and what they give; the order of blocks, groups and rows; and the limits on sheets' names, strings, nesting and a function's values. The tests generate workbooks, work out their text in a small spreadsheet of their own, and compare each cell with a model that has no layout. A script builds a full sheet of 1,048,576 rows, which takes a few seconds.
+**Also only tested:**
+- A valid design is accepted, and only a circular one is refused as circular.
+- `previous` finds the row above.
+- `sum_if`, `lookup` and the like take the right rows.
+- Blocks, groups and rows come in the right order.
+- The limits on sheets' names, strings, nesting and a function's values are kept.
+
+The tests generate workbooks, work out their text in a small spreadsheet of their own, and compare each cell with a model that has no layout. A script builds a full sheet of 1,048,576 rows, which takes a few seconds.
 
 That spreadsheet and core/reading.stet follow Excel's documented behavior, but no output has been opened in a real one.
