@@ -1,6 +1,7 @@
 // Follows README.md's advice as it's written, and checks the figures that it gives.
 
 import formulas { Address, Aggregate, Column, Refusal, Table, Value }
+import time
 import ./helpers { build_blocks }
 import ./spreadsheet { Reading, Spreadsheet }
 
@@ -10,6 +11,21 @@ const readme: [u8] = embed "../README.md"
 fn advised(formula: Str) -> Text {
   expect readme.contains("`{formula}`")
   formula
+}
+
+// Every kind of value that a column can hold, and the texts that are easily taken for another.
+type Price = blank | number(i8) | empty_text | word | digits | bool(Bool) | date
+
+fn Price.value(self) -> Value {
+  match self {
+    :blank => :blank
+    :number(number) => :number(F64(number))
+    :empty_text => :text("")
+    :word => :text("n/a")
+    :digits => :text("7")
+    :bool(is_true) => :bool(is_true)
+    :date => :date(time.Date { year: 2027, month: 1, day: 7 })
+  }
 }
 
 // A grouped total of its own column's rows.
@@ -62,6 +78,17 @@ test "the way round a circular total doesn't take a blank for 0" {
 
   table = by_advice(with_blank_and_text(sign * 6.0, sign * 3.0), aggregate)
   expect price_totals(table) == List.filled(3, Reading.number(figure))
+}
+
+test "it gives the figure of a table with no groups, whatever the column holds" (
+  records: List<(Bool, Price)>,
+) {
+  rows: List<List<Value>> = records.map(((region, price)) => [:bool(region), price.value()])
+  for aggregate in Aggregate.all {
+    ungrouped = Table { ..by_region(rows, "{aggregate.name}(price)"), group_by: [] }
+    figure = price_totals(ungrouped)[0]
+    for total in price_totals(by_advice(rows, aggregate)) { expect total == figure }
+  }
 }
 
 test "without it, an aggregate of the total's own column is circular" {
