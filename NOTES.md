@@ -1,7 +1,7 @@
 # Notes
 
 ## Open questions
-- **May a grouped table's total formula lead back to `sum` of its own column?** We refuse it as circular, as with `max(price)` for the total of `price`. The ticket has `max(price)` cover just the data rows, but its range spans the subtotals, so a spreadsheet would find a cell that reads itself, and rule 4 comes first. A range for each group would avoid that, but would stop fitting in a formula as the data grew. A table that isn't grouped has no such limit.
+None.
 
 ## What must always hold
 1. Every name in a formula leads to the cell that holds it, on whichever sheet that is.
@@ -38,6 +38,7 @@
 - Numbers are floats, as in a spreadsheet, and have to be finite and below 1e308 in size. Dates run from 1900 to 9999.
 
 These are the stated limits.
+- A grouped table's total that leads back to a range of its own column, as `max(price)` does in the total of `price`, is refused as circular, since that range spans the subtotals. README.md's way round it has to give the figure of a table with no groups, for all six aggregates.
 - An error in a subtotal spoils a conditional sum, average or count that reads its column, as one in a data row would. An `average` subtotal is #DIV/0! if its group has no numbers, or if a filter hides them all, and a total's formula may give any error. Excel 2019's usual way past an error, IF over a range, needs array entry. Lookups aren't affected.
 - Every digit of a number is passed on, though Excel keeps only 15 of those that are typed in, and takes a number below about 2.2e-308 in size for 0. So a 16-digit id that's given as a number loses its last digit, and Excel may reject a formula that has `1e-400` in it.
 - A formula's stored size (16,384 bytes), a cell's line breaks (253) and the `'` that `entry()` adds to a text of the greatest length aren't counted against Excel's limits. A formula with some 2,000 references may be too large, though it's accepted.

@@ -100,7 +100,16 @@ Total|=SUM(B2:B3)|=SUM(C2:C3)|=(B4-C4)/B4
 - Any column can have one, even a column of values, and it may name a total that's a formula too. Naming the total of a column that has none is refused.
 - All else means what it does in a data row, so `sum(revenue)` covers every data row, and not just the group's. `previous` and the running forms are refused.
 - A refusal's place is `:total(table, column)`, where that of the column's own formula is `:column(table, column)`.
-- In a grouped table, a range down a column spans its subtotals, and a spreadsheet takes it to read them, though they aren't counted. So there the total of `price` is refused as circular if it uses `max(price)` or the like, or anything that depends on that. To get round this, give a second column the formula `price`, and use `max` of that one.
+- In a grouped table, a range down a column spans its subtotals, and a spreadsheet takes it to read them, though they aren't counted. So there the total of `price` is refused as circular if it uses `max(price)` or the like, or anything that depends on that.
+
+To get round that limit, add a second column `p`, with no total of its own, and have the total of `price` read that.
+
+| In place of | Give `p` the formula | And use |
+|-|-|-|
+| `min(price)`, and likewise `max`, `sum`, `average` or `count` | `if(isblank(price), "", price)` | `min(p)`, and so on |
+| `counta(price)` | `if(isblank(price), 0, 1)` | `sum(p)` |
+
+These give the figure that a table with no groups would, even if `price` has blanks or text. Don't just copy the column, since a formula turns a blank into 0, and don't use `counta(p)`, which counts every row. Each subtotal shows the whole table's figure too, so if all you want is each group's own, use `total: :min` instead. If the column's own formula leads to a range of it, as `previous(price)` does, this is still circular.
 
 ## Totaling and looking up the rows that match
 Here the orders read a price list, and a summary shows each region's sales, which are 21 and 4.

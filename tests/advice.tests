@@ -37,8 +37,14 @@ fn by_region(rows: [List<Value>], total_formula: Str) -> Table {
 }
 
 fn by_advice(rows: [List<Value>], aggregate: Aggregate) -> Table {
-  var table = by_region(rows, "{aggregate.name}(p)")
-  table.columns.push(Column { name: "p", formula: advised("price") })
+  (formula, total_formula) = if aggregate is :counta {
+    (advised("if(isblank(price), 0, 1)"), advised("sum(p)"))
+  } else {
+    (advised(`if(isblank(price), "", price)`), "{aggregate.name}(p)")
+  }
+
+  var table = by_region(rows, total_formula)
+  table.columns.push(Column { name: "p", formula })
   table
 }
 
@@ -94,4 +100,10 @@ test "it gives the figure of a table with no groups, whatever the column holds" 
 test "without it, an aggregate of the total's own column is circular" {
   table = by_region(with_blank_and_text(6.0, 3.0), "{each(Aggregate.all).name}(price)")
   expect price_totals(table) fails Refusal { reason: :circular([:total("t", "price")]), .. }
+}
+
+test "it's still circular if the column's own formula reads a range of it" {
+  var table = by_advice([[:text("E")]], each(Aggregate.all))
+  table.columns[1].formula = "previous(price) + 1"
+  expect price_totals(table) fails Refusal { reason: :circular(_), .. }
 }

@@ -75,7 +75,7 @@ test "README.md's way for a grouped total to read its own column's rows" {
     name: "t",
     columns: [
       Column { name: "price", total_formula: "max(same)" },
-      Column { name: "same", formula: "price" },
+      Column { name: "same", formula: `if(isblank(price), "", price)` },
     ],
     rows: [[:number(2.0)], [:number(5.0)]],
     group_by: ["price"],
