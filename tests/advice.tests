@@ -3,7 +3,8 @@
 import formulas { Address, Aggregate, Column, Refusal, Table, Value }
 import time
 import ./helpers { build_blocks }
-import ./spreadsheet { Reading, Spreadsheet }
+import ./orders { beside, numbers, shown }
+import ./spreadsheet { Reading, Spreadsheet, not_available }
 
 const readme: [u8] = embed "../README.md"
 
@@ -106,4 +107,35 @@ test "it's still circular if the column's own formula reads a range of it" {
   var table = by_advice([[:text("E")]], each(Aggregate.all))
   table.columns[1].formula = "previous(price) + 1"
   expect price_totals(table) fails Refusal { reason: :circular(_), .. }
+}
+
+// A lookup that finds a blank.
+
+const plain_lookup = "lookup(prices.price, prices.sku = sku)"
+
+fn careful_lookup() -> Text { advised("if({plain_lookup} = \"\", na(), {plain_lookup})") }
+
+// Each row has a sku and a price.
+fn price_list(rows: [List<Value>]) -> Table {
+  Table { name: "prices", columns: [Column { name: "sku" }, Column { name: "price" }], rows }
+}
+
+// Returns what the formula gives for each sku.
+fn priced(skus: [Value], formula: Str, prices: Table) -> List<Reading> {
+  book = build_blocks([:table(beside("sku", skus, formula)), :table(prices)])
+  var sheet = Spreadsheet { book }
+  shown(edit sheet, "summary")
+}
+
+test "a plain lookup takes a blank price for 0, and a careful one gives #N/A" {
+  prices = price_list([
+    [:text("bolt"), :number(2.0)],
+    [:text("nut"), :blank],
+    [:text("sample"), :number(0.0)],
+  ])
+
+  skus = prices.rows.map(row => row[0])
+  expect priced(skus, "5 * {plain_lookup}", prices) == numbers([10, 0, 0])
+  expect priced(skus, "5 * {careful_lookup()}", prices)
+    == [:number(10.0), not_available, :number(0.0)]
 }

@@ -233,6 +233,8 @@ fn read_address(edit input: Scanner) -> Address {
 }
 
 fn call(function: Str, arguments: [List<Item>], context: Context) -> List<Item> {
+  if function == "NA" { return [Item { value: not_available }] }
+
   first = arguments[0]
   match function {
     "" => first
