@@ -1,10 +1,10 @@
 // Follows README.md's advice as it's written, and checks the figures that it gives.
 
-import formulas { Address, Aggregate, Column, Refusal, Table, Value }
+import formulas { Address, Aggregate, Cell, Column, Refusal, Table, Value }
 import time
 import ./helpers { build_blocks }
 import ./orders { beside, numbers, shown }
-import ./spreadsheet { Reading, Spreadsheet, not_available }
+import ./spreadsheet { Reading, Spreadsheet, not_available, reading_of }
 
 const readme: [u8] = embed "../README.md"
 
@@ -138,4 +138,21 @@ test "a plain lookup takes a blank price for 0, and a careful one gives #N/A" {
   expect priced(skus, "5 * {plain_lookup}", prices) == numbers([10, 0, 0])
   expect priced(skus, "5 * {careful_lookup()}", prices)
     == [:number(10.0), not_available, :number(0.0)]
+}
+
+test "a careful lookup gives the price that's listed, or else #N/A" (
+  listed: List<Price>,
+  is_grouped: Bool,
+) {
+  // The last sku has no row.
+  skus = List.filled_by(listed.size + 1, at => Value.text("sku {at}"))
+  var prices = price_list(List.filled_by(listed.size, at => [skus[at], listed[at].value()]))
+  if is_grouped { prices.group_by = ["sku"] }
+
+  for at, found in priced(skus, careful_lookup(), prices) {
+    expect found == match listed.get(at) {
+      none | some(:blank | :empty_text) => not_available
+      some(price) => reading_of(Cell.of(price.value()))
+    }
+  }
 }
