@@ -157,6 +157,8 @@ First comes a column, and then one or more conditions. Each is a column of the s
 - With no match, sums and counts are 0, an average is #DIV/0!, and a lookup is #N/A, which `iferror` can replace.
 - For circular references, each column that's named counts as read in every row that's tested, whether or not it matches.
 
+**A blank that a lookup finds is taken for 0,** as it is by a spreadsheet's own lookups. So if "nut" is listed with a blank price, its orders above come to 0, with no warning. To get #N/A instead, as for a missing row, write `if(lookup(prices.price, prices.sku = sku) = "", na(), lookup(prices.price, prices.sku = sku))`. That catches the empty text too, and a price of 0 is still 0. The same goes for `lookup_last`.
+
 **Errors.** An error in a condition's value always gives an error, which for a lookup is #N/A. Errors in the rows that are tested have these effects.
 
 | The error is in | A sum or an average | A count | A lookup |

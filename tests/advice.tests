@@ -149,7 +149,8 @@ test "a careful lookup gives the price that's listed, or else #N/A" (
   var prices = price_list(List.filled_by(listed.size, at => [skus[at], listed[at].value()]))
   if is_grouped { prices.group_by = ["sku"] }
 
-  for at, found in priced(skus, careful_lookup(), prices) {
+  formula = careful_lookup().replace("lookup", each("lookup", "lookup_last"))
+  for at, found in priced(skus, formula, prices) {
     expect found == match listed.get(at) {
       none | some(:blank | :empty_text) => not_available
       some(price) => reading_of(Cell.of(price.value()))
