@@ -1,6 +1,7 @@
-import formulas { Column, NamedCell, Refusal, Sheet, Table, Value }
+import formulas { Address, Cell, Column, NamedCell, Refusal, Sheet, Table, Value }
 import time
 import ./helpers { build_blocks, lines }
+import ./spreadsheet { Reading, Spreadsheet }
 
 test "a total row follows the data, and no range takes it in" {
   book = build_blocks([
@@ -112,7 +113,7 @@ test "only equal values share a group, and its label is always text" {
   rows: List<List<Value>> = keys.map(key => [key, :blank])
   grid = build_blocks([:table(Table { ..by_region("1"), rows })]).sheets[0]
   expect grid.rows.filter(row => row.kind is :subtotal(_)).map(row => row.cells[0])
-    == ["1", "1", "(blank)", "=A1", "a", "A"].map(name => formulas.Cell.text("{name} Total"))
+    == ["1", "1", "(blank)", "=A1", "a", "A"].map(name => Cell.text("{name} Total"))
 }
 
 test "dates, truth values and numbers are grouped apart, and apart from text that looks like them" {
@@ -144,6 +145,37 @@ test "dates, truth values and numbers are grouped apart, and apart from text tha
     expect group.map(row => row.kind) == [:data(at), :data(keys.size + at), :subtotal(0)]
     expect group[2].cells[0] == :text("{name} Total")
   }
+}
+
+test "a group of empty text or spaces is labeled as a blank one is, and keeps its own rows" {
+  rows: List<List<Value>> = [
+    [:text(""), :number(1.0)],
+    [:blank, :number(2.0)],
+    [:text("A"), :number(4.0)],
+    [:text(" "), :number(8.0)],
+    [:text(""), :number(16.0)],
+    [:text(" B"), :number(32.0)],
+  ]
+
+  total_label = each("Total", "Sum")
+  book = build_blocks([:table(Table { ..by_region("1"), rows, total_label })])
+  var sheet = Spreadsheet { book }, regions = List<Cell>(), totals = List<(Cell, Reading)>()
+  for at, row in book.sheets[0].rows {
+    if row.kind is :data(_) { regions.push(row.cells[1]) }
+    if row.kind is :subtotal(_) | :total {
+      totals.push((row.cells[0], sheet.value(0, Address { row: at + 1, column: 3 })))
+    }
+  }
+
+  expect regions == [:text(""), :text(""), :blank, :text("A"), :text(" "), :text(" B")]
+  expect totals == [
+    (:text("(blank) {total_label}"), :number(17.0)),
+    (:text("(blank) {total_label}"), :number(2.0)),
+    (:text("A {total_label}"), :number(4.0)),
+    (:text("(blank) {total_label}"), :number(8.0)),
+    (:text(" B {total_label}"), :number(32.0)),
+    (:text(total_label), :number(63.0)),
+  ]
 }
 
 test "groups nest in the order of group_by, and each subtotal is named for its own group" {
