@@ -26,6 +26,9 @@ pub proof fn keys_are_exact(a: Value, b: Value) {
 
 // Returns what a subtotal's label calls the group.
 pub fn Key.label(self) -> Text {
+  // With only spacing before its "Total", a subtotal would pass for the whole table's.
+  claim any byte in result.bytes { byte is not ' ' | '\t' | '\n' | '\r' }
+
   match self {
     :blank => "(blank)"
     :number(bits) => Cell.number(F64.from_bits(bits)).entry()

@@ -178,6 +178,31 @@ test "a group of empty text or spaces is labeled as a blank one is, and keeps it
   ]
 }
 
+table Spacing     | character: Str {
+  space           | " "
+  tab             | "\t"
+  line_feed       | "\n"
+  carriage_return | "\r"
+}
+
+test "at every level, a label calls mere spacing blank, and keeps any other text whole" (
+  spacing: List<Spacing>,
+) {
+  padding = spacing.map(kind => kind.character).join("")
+  middle = each("", "x", "\u{c}", "\u{a0}")
+  text = padding + middle + padding
+  table = Table {
+    ..by_region("1"),
+    rows: [[:text(text), :text(text)]],
+    group_by: ["region", "amount"],
+  }
+
+  rows = build_blocks([:table(table)]).sheets[0].rows
+  label = Cell.text(if middle.is_empty() { "(blank) Total" } else { "{text} Total" })
+  expect rows[1].cells[1] == :text(text)
+  expect rows[2..].map(row => row.cells[0]) == [label, label, :text("Total")]
+}
+
 test "groups nest in the order of group_by, and each subtotal is named for its own group" {
   columns: List<Column> = [
     Column { name: "one", formula: "1", total: :sum },
