@@ -1,7 +1,7 @@
 # Notes
 
 ## Open questions
-None.
+- **Should a group of other invisible characters be labeled "(blank)" too?** We take "spaces, tabs and line breaks" to be U+0020, tab, line feed and carriage return. So a group whose value is just a no-break space, a form feed or U+2028 keeps that in its label, which can still look like "Total".
 
 ## What must always hold
 1. Every name in a formula leads to the cell that holds it, on whichever sheet that is.
@@ -12,6 +12,7 @@ None.
 6. A workbook that a spreadsheet couldn't hold is refused, and nothing is cut to fit, apart from the stated limits below.
 7. `sum_if`, `lookup` and the like take a row exactly when it's a data row that meets every condition, whatever characters its text has. They never take a heading, a subtotal or a total.
 8. A column's name in a total's formula leads to that column's total in the same row, at every level of grouping.
+9. A subtotal's label has something other than spaces, tabs and line breaks before the table's `total_label`.
 
 ## Other rules
 - Formulas are written in Excel's English syntax, with A1 references and commas, and Excel's limits apply. They work in Excel 2019, with no array entry.
@@ -31,7 +32,6 @@ None.
 - A reference to another sheet always quotes that sheet's name.
 - Unsorted rows are gathered, so that no group gets two partial subtotals. Running forms and lookups follow the rows as they're shown, and not as they were given.
 - Grouping compares values exactly, so "a" and "A" are different groups, as are 1 and "1", but 0 and -0 are one. `group_by` can't name a column twice.
-- A subtotal is labeled with its group's value, or "(blank)", and then the table's `total_label`, which is "Total" by default and also labels the last row.
 - A grouped table always has subtotal rows and a total row. Any other has a total row if some column has a total, and gets the extra column on its left if the first one does.
 - Filtering rows in the spreadsheet changes a grouped table's total rows, where they use SUBTOTAL or name a total that does, and no other formula, unless it makes a subtotal an error (see the stated limits).
 - A table with no rows keeps one empty row, so its sums are 0 and its averages are the spreadsheet's #DIV/0!. That isn't a data row, so it never meets a condition, even if someone types in it.

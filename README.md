@@ -54,6 +54,8 @@ A column can have a `formula`, a `heading`, and a `total`, which is `:sum`, `:av
 
 `group_by` names columns of values, outermost first. Rows with equal values are gathered, in the order that they first appear, and each group is followed by a subtotal row. A grouped table gets an extra column on its left that labels the totals and numbers the data rows. Formulas use those numbers to skip subtotals, so keep that column, though you may hide it.
 
+A subtotal is labeled with its group's value and then the table's `total_label`, which is "Total" by default and also labels the last row. A blank, the empty text and a text of only spaces, tabs and line breaks all give "(blank) Total", though they're different groups, and their cells stay as they were given.
+
 ## Writing formulas
 Numbers, `"strings"`, `true`, `false` and the operators `+ - * / ^ % & = <> < <= > >=` are the spreadsheet's own, with its precedence, so in Excel `-2^2` is 4.
 
@@ -193,6 +195,7 @@ Each of the next rules is proved of the function that does that job. That the pa
 - A name becomes a reference to its own cell, on its own sheet, in every row that the formula goes in. In a `total_formula`, a column's name leads to that column's total in the same row, and is refused if it has none. Telling which words are names is only tested.
 - `sum(price)`, `running_sum(price)` and the other aggregates that take no conditions span exactly the rows that they should. If there are subtotals among those, they also read the extra column on the left, in which only data rows have numbers. That they call the right function, and that it then skips the subtotals, is only tested.
 - Each group gets exactly one subtotal row.
+- What a subtotal's label calls its group always has something other than spaces, tabs, line feeds and carriage returns.
 - A quoted string, sheet name or name reads back as the same text, and ends at its last quote or bracket and no sooner. That includes `quote_string` and `quote_name`. That the package's own parser reads them that way is only tested.
 - For a text, `entry()` never begins with `=`, `+`, `-`, `@`, a space, a tab or a line break, and is the same text once a leading `'` is dropped. The rest of `entry()` is only tested: that a text such as "007" gets its `'`, and how other cells are written.
 

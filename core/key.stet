@@ -31,6 +31,7 @@ pub fn Key.label(self) -> Text {
 
   match self {
     :blank => "(blank)"
+    :text(text) if text.bytes.all(byte => byte is ' ' | '\t' | '\n' | '\r') => "(blank)"
     :number(bits) => Cell.number(F64.from_bits(bits)).entry()
     :text(text) => text
     :bool(is_true) => Cell.bool(is_true).entry()

@@ -3,6 +3,8 @@
 import formulas { Cell, Column, NamedCell, Table }
 import ./helpers { build_blocks }
 
+const spacing = ascii_set(" \t\n\r")
+
 // Puts the text everywhere but in a formula, and expects to find it unchanged.
 fn check_stays_text(text: Str) {
   book = build_blocks([
@@ -18,6 +20,7 @@ fn check_stays_text(text: Str) {
   ])
 
   same = Cell.text(text)
+  group: Str = if text.trim_chars(spacing).is_empty() { "(blank)" } else { text }
   expected: List<List<Cell>> = [
     [same],
     [],
@@ -26,7 +29,7 @@ fn check_stays_text(text: Str) {
     [],
     [:blank, same, same],
     [:number(1.0), same, :formula("=2")],
-    [:text("{text} {text}"), :blank, :blank],
+    [:text("{group} {text}"), :blank, :blank],
     [same, :blank, :blank],
   ]
 

@@ -134,7 +134,7 @@ test "dates, truth values and numbers are grouped apart, and apart from text tha
 
   names = [
     "2027-01-07", "2027-01-08", "2027-01-07", "TRUE", "FALSE", "TRUE", "0", "0.30000000000000004",
-    "0.3", "(blank)", "", "(blank)",
+    "0.3", "(blank)", "(blank)", "(blank)",
   ]
 
   var rows: List<List<Value>> = (keys + keys).map(key => [key, :blank])
