@@ -86,7 +86,7 @@ test "a formula's length is measured once its names are addresses" {
   _ = build_blocks([:table(table)])
   expect build_blocks([
     :table(Table { ..table, rows: List.filled(9, [Value.blank]) }),
-  ]) fails Refusal { place: :row("t", 8), reason: :formula_too_long }
+  ]) fails Refusal { place: :column("t", "b"), reason: :formula_too_long }
 }
 
 test "a table can reach column XFD, and its margin counts" {
