@@ -144,6 +144,13 @@ fn fill_table(edit grid: Grid, placed: PlacedTable, formulas: Map<Place, Resolve
 
   claim if succeeds { has_rows_of(grid, placed, formulas, placed.bottom()) }
 
+  // A row is only blamed for a value that it was given.
+  claim if fails Refusal { place: :row(name, index), reason } {
+    name == placed.table.name
+      and placed.table.rows.get(index) is some(values)
+      and any value in values { limits.defect(Cell.of(value)) == reason }
+  }
+
   place = Place.table(placed.table.name)
   put_row(edit grid, placed.heading_row, heading_row(placed), place)
 

@@ -1,6 +1,7 @@
 // A refusal names the part of a table that has to be mended.
 
-import formulas { Column, NamedCell, Refusal, Sheet, Table, Value }
+import formulas { Column, NamedCell, Place, Refusal, Sheet, Table, Value }
+import time
 import ./helpers { build_blocks }
 
 const too_long = Refusal { place: :column("t", "x"), reason: :formula_too_long }
@@ -31,4 +32,72 @@ test "so is one that only gets too long in a later row, but a bad value is refus
 
   table.rows[2][0] = :text("a".repeat(32_768))
   expect build_blocks([:table(table)]) fails Refusal { place: :row("t", 2), reason: :text_too_long }
+}
+
+// Each comes with where it's put.
+type Fault = formula(BadFormula, Index) | total_formula(BadFormula, Index) | value(BadValue, Index)
+
+type BadFormula = unfinished | unknown_name | long | long_from_row_10 | long_condition
+type BadValue = number | date | text
+type Index = Int where 0 <= it < 9
+
+fn BadFormula.source(self) -> Text {
+  match self {
+    :unfinished => "a +"
+    :unknown_name => "nothing"
+    :long => "-".repeat(8_192) + "a"
+    :long_from_row_10 => "-".repeat(8_192 - "=K9".size) + "a"
+    :long_condition => "sum_if(a, a = {"-".repeat(4_096)}1)"
+  }
+}
+
+fn BadValue.value(self) -> Value {
+  match self {
+    :number => :number(F64.nan())
+    :date => :date(time.Date { year: 1899, month: 12, day: 31 })
+    :text => :text("a".repeat(32_768))
+  }
+}
+
+// Returns a table with nine rows, and nine columns before the column a. Grouping reorders the rows.
+fn sound_table(has_formula: [Bool; 9], is_grouped: Bool) -> Table {
+  var columns = List.filled_by(9, at => Column {
+    name: "c{at}",
+    formula: if has_formula[at] { "a" } else { none },
+  })
+
+  columns.push(Column { name: "a", total: :sum })
+  width = columns.count(column => column.formula is none)
+  rows = List.filled_by(9, at => List.filled(width, Value.number(F64(at % 2))))
+  Table { name: "t", columns, rows, group_by: if is_grouped { ["a"] } else { [] } }
+}
+
+test "a fault is refused just where it was put" (
+  has_formula: [Bool; 9],
+  is_grouped: Bool,
+  fault: Fault,
+) {
+  var table = sound_table(has_formula, is_grouped)
+  expect build_blocks([:table(table)]) succeeds
+
+  place: Place = match fault {
+    :formula(bad, at) => {
+      if not has_formula[at] {
+        for edit row in table.rows { _ = row.pop() }
+      }
+
+      table.columns[at].formula = bad.source()
+      :column("t", "c{at}")
+    }
+    :total_formula(bad, at) => {
+      table.columns[at].total_formula = bad.source()
+      :total("t", "c{at}")
+    }
+    :value(bad, at) => {
+      table.rows[at][each(0..table.rows[at].size)] = bad.value()
+      :row("t", at)
+    }
+  }
+
+  expect build_blocks([:table(table)]) fails Refusal { place: blamed, .. } and blamed == place
 }
