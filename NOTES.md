@@ -13,6 +13,7 @@
 7. `sum_if`, `lookup` and the like take a row exactly when it's a data row that meets every condition, whatever characters its text has. They never take a heading, a subtotal or a total.
 8. A column's name in a total's formula leads to that column's total in the same row, at every level of grouping.
 9. A subtotal's label has something other than spaces, tabs and line breaks before the table's `total_label`.
+10. A refusal of a column's formula names that column, unless it's for a cycle.
 
 ## Other rules
 - Formulas are written in Excel's English syntax, with A1 references and commas, and Excel's limits apply. They work in Excel 2019, with no array entry.

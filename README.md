@@ -173,7 +173,7 @@ A subtotal among those rows is never counted, but an error in it reaches sums, a
 These become SUMPRODUCT, or INDEX and MATCH, which need no array entry in Excel 2019. Each such cell tests every row, so a spreadsheet will be slow with many of them over a long table. A condition's value is written more than once, so nested calls grow quickly, and a formula that comes out too long or too deep for Excel is refused.
 
 ## Writing the result out
-`build` returns a Workbook, or fails with a Refusal that names the place and the reason: an unknown name, a mistake in a formula, a circular reference, no sheets at all, or something beyond Excel's limits.
+`build` returns a Workbook, or fails with a Refusal that names the place and the reason: an unknown name, a mistake in a formula, a circular reference, no sheets at all, or something beyond Excel's limits. A bad value is refused at its row. A column's formula is refused at that column, even if it only gets too long in a later row, except that a cycle is refused at one of its members.
 
 Each sheet has `rows`, and each row has `cells` and a `kind` to style it by. `book.areas` says where each named cell and column ended up.
 - **For an .xlsx file,** call `formulas.build(sheets, :xlsx)`, and match on each cell. Store `:text` as a string, and only `:formula` as a formula. Nothing is escaped for the file, so your writer has to deal with XML, control characters and text such as `_x0022_`, in formulas too.

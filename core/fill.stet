@@ -106,12 +106,7 @@ fn put_row(edit grid: Grid, number: RowNumber, take row: Row, place: Place) {
   claim if succeeds { identical(grid.rows.get(number - 1), some(row)) }
 
   for cell in row.cells {
-    reason = limits.defect(cell) else continue
-    if place is :table(name) and row.kind is :data(index) {
-      fail Refusal { place: :row(name, index), reason }
-    }
-
-    fail Refusal { place, reason }
+    if limits.defect(cell) is some(reason) { fail Refusal { place, reason } }
   }
 
   grid.rows[number - 1] = row
@@ -166,6 +161,7 @@ fn fill_table(edit grid: Grid, placed: PlacedTable, formulas: Map<Place, Resolve
       :data(index) => {
         row_count += 1
         cells = sources.map(source => source.cell(placed.table.rows[index], rows_down))
+        check_data_cells(placed.table, index, cells)
         table_row(placed, :data(index), :number(F64(row_count)), cells)
       }
       :subtotal(subtotal) => {
@@ -188,6 +184,21 @@ fn fill_table(edit grid: Grid, placed: PlacedTable, formulas: Map<Place, Resolve
     label = placed.table.total_label
     row = total_row(placed, formulas, :total, label, placed.first_row(), placed.last_row)
     put_row(edit grid, number, row, place)
+  }
+}
+
+// put_row would refuse these too, but could only name the table. A value is its row's fault, and a
+// formula is its column's, even if it fits in the rows above.
+fn check_data_cells(table: Table, index: Size, cells: [Cell]) {
+  for at, cell in cells {
+    reason = limits.defect(cell) else continue
+    place: Place = if cell is :formula(_) {
+      :column(table.name, table.columns[at].name)
+    } else {
+      :row(table.name, index)
+    }
+
+    fail Refusal { place, reason }
   }
 }
 
