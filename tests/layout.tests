@@ -64,6 +64,18 @@ test "a sheet's name can't have any control character" {
   }
 }
 
+test "nor one from U+007F to U+009F, or one that XML can't hold, though it may have others" {
+  name = "a" + each("\u{7f}", "\u{85}", "\u{9f}", "\u{fffe}", "\u{ffff}")
+  expect formulas.build([empty_sheet(name)]) fails Refusal {
+    place: :sheet(name),
+    reason: :bad_sheet_name,
+  }
+
+  for other in ["~", "\u{a0}", "\u{c5}", "\u{fffd}", "\u{1f600}"] {
+    expect formulas.build([empty_sheet("a" + other)]) succeeds
+  }
+}
+
 test "a sheet's name has up to 31 characters, and an emoji counts as two" {
   expect formulas.build([empty_sheet("é".repeat(31))]).sheets.size == 1
   expect formulas.build([empty_sheet("é".repeat(30) + "🙂")]) fails Refusal {
