@@ -1,4 +1,5 @@
 import formulas { Address, Column, NamedCell, Refusal, Sheet, Table }
+import unicode
 import ./helpers { build_blocks, lines }
 
 fn stock() -> Table {
@@ -73,6 +74,26 @@ test "nor one from U+007F to U+009F, or one that XML can't hold, though it may h
 
   for other in ["~", "\u{a0}", "\u{c5}", "\u{fffd}", "\u{1f600}"] {
     expect formulas.build([empty_sheet("a" + other)]) succeeds
+  }
+}
+
+// This is the production Char of XML 1.0.
+fn is_in_xml(code: Int) -> Bool {
+  code is 0x9 | 0xa | 0xd | 0x20..=0xd7ff | 0xe000..=0xfffd | 0x10000..=0x10ffff
+}
+
+test "a sheet's name may have just the characters of XML that aren't controls or Excel's own" {
+  // The first two planes have characters of every size and kind.
+  for code in 0..0x20000 {
+    char = Char.of(u32(code)) else continue
+    sheets = [empty_sheet("a{char}b")]
+    if is_in_xml(code)
+        and unicode.category(char) is not :control
+        and not `\/?*[]:`.contains("{char}") {
+      expect formulas.build(sheets) succeeds
+    } else {
+      expect formulas.build(sheets) fails Refusal { reason: :bad_sheet_name, .. }
+    }
   }
 }
 
