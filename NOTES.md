@@ -30,6 +30,7 @@
 - A formula may begin with `=`. Its parentheses nest at most 63 deep, counting every pair, even those of `sum(price)` or `pi()`, and a string in it has at most 255 characters.
 - Once it's written out, a formula has at most 8,192 characters, and its calls nest at most 64 deep. A condition's value is written twice, or four times in an average, and each copy counts.
 - A workbook needs at least one sheet, though a sheet may be empty.
+- A sheet's name can't have a control character (U+0000 to U+001F, or U+007F to U+009F), U+FFFE or U+FFFF.
 - A reference to another sheet always quotes that sheet's name.
 - Unsorted rows are gathered, so that no group gets two partial subtotals. Running forms and lookups follow the rows as they're shown, and not as they were given.
 - Grouping compares values exactly, so "a" and "A" are different groups, as are 1 and "1", but 0 and -0 are one. `group_by` can't name a column twice.

@@ -35,7 +35,9 @@ pub fn is_valid_number(number: F64) -> Bool { number.abs() < 1e308 }
 pub fn is_valid_sheet_name(name: Str) -> Bool {
   not name.is_empty()
     and not is_longer(name, max_sheet_name_length)
-    and not name.bytes.any(byte => byte < ' ' or `\/?*[]:`.has(byte))
+    and not name.has_controls()
+    and not (name.contains("\u{fffe}") or name.contains("\u{ffff}"))  // XML can't hold these.
+    and not name.bytes.any(byte => `\/?*[]:`.has(byte))
     and not name.starts_with("'")
     and not name.ends_with("'")
     and not unicode.equals_no_case(name, "History")  // Excel keeps this name for itself.

@@ -62,8 +62,8 @@ pub Reason is Shown {
     match self {
       :no_sheets => "it has no sheets"
       :bad_sheet_name =>
-        "a sheet's name needs 1 to 31 characters, with no control character, none of "
-          + `\ / ? * [ ] : and no ' at either end, and can't be History`
+        "a sheet's name needs 1 to 31 characters, with no control character, U+FFFE or U+FFFF, "
+          + `none of \ / ? * [ ] : and no ' at either end, and can't be History`
       :duplicate_name => "its name is already in use"
       :no_columns => "it has no columns"
       :wrong_row_size(size) => "it should have {size.with_noun("value", "values")}"

@@ -77,6 +77,8 @@ test "nor one from U+007F to U+009F, or one that XML can't hold, though it may h
   }
 }
 
+expect "{formulas.Reason.bad_sheet_name}".contains("no control character, U+FFFE or U+FFFF")
+
 // This is the production Char of XML 1.0.
 fn is_in_xml(code: Int) -> Bool {
   code is 0x9 | 0xa | 0xd | 0x20..=0xd7ff | 0xe000..=0xfffd | 0x10000..=0x10ffff
