@@ -196,6 +196,7 @@ Each of the next rules is proved of the function that does that job. That the pa
 - `sum(price)`, `running_sum(price)` and the other aggregates that take no conditions span exactly the rows that they should. If there are subtotals among those, they also read the extra column on the left, in which only data rows have numbers. That they call the right function, and that it then skips the subtotals, is only tested.
 - Each group gets exactly one subtotal row.
 - What a subtotal's label calls its group always has something other than spaces, tabs, line feeds and carriage returns.
+- When a table's cells are filled in, a row is only blamed if one of its own values fails the check of its number, date or length. That a bad value is always blamed on its row, and a formula on its column, is only tested.
 - A quoted string, sheet name or name reads back as the same text, and ends at its last quote or bracket and no sooner. That includes `quote_string` and `quote_name`. That the package's own parser reads them that way is only tested.
 - For a text, `entry()` never begins with `=`, `+`, `-`, `@`, a space, a tab or a line break, and is the same text once a leading `'` is dropped. The rest of `entry()` is only tested: that a text such as "007" gets its `'`, and how other cells are written.
 
@@ -205,6 +206,7 @@ Each of the next rules is proved of the function that does that job. That the pa
 - A valid design is accepted, and only a circular one is refused as circular.
 - `previous` finds the row above.
 - `sum_if`, `lookup` and the like take the right rows.
+- The formulas above for a circular total and for a blank price give the right figures.
 - Blocks, groups and rows come in the right order.
 - The limits on sheets' names, strings, nesting and a function's values are kept.
 
