@@ -1,9 +1,9 @@
 // Follows README.md's advice as it's written, and checks the figures that it gives.
 
-import formulas { Address, Aggregate, Cell, Column, Refusal, Table, Value }
+import formulas { Aggregate, Cell, Column, Refusal, Table, Value }
 import time
-import ./helpers { build_blocks }
-import ./orders { beside, numbers, shown }
+import ./helpers { beside, build_blocks, figures, numbers, open }
+import ./orders { price_list }
 import ./spreadsheet { Reading, Spreadsheet, not_available, reading_of }
 
 const readme: [u8] = embed "../README.md"
@@ -32,7 +32,7 @@ fn Price.value(self) -> Value {
 // A grouped total of its own column's rows.
 
 // Each row has a region and a price.
-fn by_region(rows: [List<Value>], total_formula: Str) -> Table {
+fn grouped_prices(rows: [List<Value>], total_formula: Str) -> Table {
   columns: List<Column> = [Column { name: "region" }, Column { name: "price", total_formula }]
   Table { name: "t", columns, rows, group_by: ["region"] }
 }
@@ -44,23 +44,9 @@ fn by_advice(rows: [List<Value>], aggregate: Aggregate) -> Table {
     (advised(`if(isblank(price), "", price)`), "{aggregate.name}(p)")
   }
 
-  var table = by_region(rows, total_formula)
+  var table = grouped_prices(rows, total_formula)
   table.columns.push(Column { name: "p", formula })
   table
-}
-
-// Returns the subtotals of price, and then its total.
-fn price_totals(table: Table) -> List<Reading> {
-  book = build_blocks([:table(table)])
-  column = book.areas[:column("t", "price")].first.column
-  var sheet = Spreadsheet { book }, totals = List<Reading>()
-  for at, row in book.sheets[0].rows {
-    if row.kind is :subtotal(_) | :total {
-      totals.push(sheet.value(0, Address { row: at + 1, column }))
-    }
-  }
-
-  totals
 }
 
 fn with_blank_and_text(east: F64, west: F64) -> List<List<Value>> {
@@ -84,7 +70,7 @@ test "the way round a circular total doesn't take a blank for 0" {
   )
 
   table = by_advice(with_blank_and_text(sign * 6.0, sign * 3.0), aggregate)
-  expect price_totals(table) == List.filled(3, Reading.number(figure))
+  expect figures(open(table), "t", "price", :total_rows) == List.filled(3, Reading.number(figure))
 }
 
 test "it gives the figure of a table with no groups, whatever the column holds" (
@@ -92,21 +78,23 @@ test "it gives the figure of a table with no groups, whatever the column holds" 
 ) {
   rows: List<List<Value>> = records.map(((region, price)) => [:bool(region), price.value()])
   for aggregate in Aggregate.all {
-    ungrouped = Table { ..by_region(rows, "{aggregate.name}(price)"), group_by: [] }
-    figure = price_totals(ungrouped)[0]
-    for total in price_totals(by_advice(rows, aggregate)) { expect total == figure }
+    ungrouped = Table { ..grouped_prices(rows, "{aggregate.name}(price)"), group_by: [] }
+    figure = figures(open(ungrouped), "t", "price", :total_rows)[0]
+    for total in figures(open(by_advice(rows, aggregate)), "t", "price", :total_rows) {
+      expect total == figure
+    }
   }
 }
 
 test "without it, an aggregate of the total's own column is circular" {
-  table = by_region(with_blank_and_text(6.0, 3.0), "{each(Aggregate.all).name}(price)")
-  expect price_totals(table) fails Refusal { reason: :circular([:total("t", "price")]), .. }
+  table = grouped_prices(with_blank_and_text(6.0, 3.0), "{each(Aggregate.all).name}(price)")
+  expect open(table) fails Refusal { reason: :circular([:total("t", "price")]), .. }
 }
 
 test "it's still circular if the column's own formula reads a range of it" {
   var table = by_advice([[:text("E")]], each(Aggregate.all))
   table.columns[1].formula = "previous(price) + 1"
-  expect price_totals(table) fails Refusal { reason: :circular(_), .. }
+  expect open(table) fails Refusal { reason: :circular(_), .. }
 }
 
 // A lookup that finds a blank.
@@ -115,16 +103,10 @@ const plain_lookup = "lookup(prices.price, prices.sku = sku)"
 
 fn careful_lookup() -> Text { advised("if({plain_lookup} = \"\", na(), {plain_lookup})") }
 
-// Each row has a sku and a price.
-fn price_list(rows: [List<Value>]) -> Table {
-  Table { name: "prices", columns: [Column { name: "sku" }, Column { name: "price" }], rows }
-}
-
 // Returns what the formula gives for each sku.
 fn priced(skus: [Value], formula: Str, prices: Table) -> List<Reading> {
   book = build_blocks([:table(beside("sku", skus, formula)), :table(prices)])
-  var sheet = Spreadsheet { book }
-  shown(edit sheet, "summary")
+  figures(Spreadsheet { book }, "summary", "x")
 }
 
 test "a plain lookup takes a blank price for 0, and a careful one gives #N/A" {

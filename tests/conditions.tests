@@ -1,8 +1,9 @@
 import formulas { Block, Column, NamedCell, Refusal, Table, Value }
-import ./orders { answer, beside, numbers, open, orders, shown, totals, type_over }
+import ./helpers { answer, beside, figures, numbers, open, type_over }
+import ./orders { orders, prices }
 import ./spreadsheet { Reading, Spreadsheet, divided_by_zero }
 
-fn by_region(form: Str) -> Spreadsheet {
+fn regional_summary(form: Str) -> Spreadsheet {
   regions: List<Value> = [
     :text("East"),
     :text("east"),
@@ -16,9 +17,9 @@ fn by_region(form: Str) -> Spreadsheet {
 }
 
 test "a summary agrees with the subtotals" {
-  var sheet = by_region("sum_if")
-  expect shown(edit sheet, "summary") == numbers([16, 4, 100, 25, 3, 0])
-  expect totals(edit sheet, "summary") == numbers([148])
+  sheet = regional_summary("sum_if")
+  expect figures(sheet, "summary", "x") == numbers([16, 4, 100, 25, 3, 0])
+  expect figures(sheet, "summary", "x", :total_rows) == numbers([148])
 }
 
 test "the matching cells are treated as the plain form treats them" {
@@ -28,20 +29,20 @@ test "the matching cells are treated as the plain form treats them" {
     ("counta_if", numbers([3, 1, 1, 1, 1, 0])),
   )
 
-  var sheet = by_region(form)
-  expect shown(edit sheet, "summary") == expected
+  sheet = regional_summary(form)
+  expect figures(sheet, "summary", "x") == expected
 }
 
 test "editing a key or an amount changes the answers, and filtering doesn't" {
-  var sheet = by_region("sum_if")
+  var sheet = regional_summary("sum_if")
   for row in 2..=6 { sheet.filtered_out.add((0, row)) }
-  expect shown(edit sheet, "summary") == numbers([16, 4, 100, 25, 3, 0])
+  expect figures(sheet, "summary", "x") == numbers([16, 4, 100, 25, 3, 0])
 
   type_over(edit sheet, :column("orders", "region"), 4, :text("East"))
-  expect shown(edit sheet, "summary") == numbers([41, 4, 100, 0, 3, 0])
+  expect figures(sheet, "summary", "x") == numbers([41, 4, 100, 0, 3, 0])
 
   type_over(edit sheet, :column("orders", "amount"), 2, :number(1.0))
-  expect shown(edit sheet, "summary") == numbers([42, 4, 100, 0, 3, 0])
+  expect figures(sheet, "summary", "x") == numbers([42, 4, 100, 0, 3, 0])
 }
 
 test "no subtotal is counted, and only numbers are put in order" {
@@ -52,7 +53,7 @@ test "no subtotal is counted, and only numbers are put in order" {
     ("orders.sold < date(2027, 2, 1), orders.sold >= date(2027, 1, 20)", 28.0),
   )
 
-  expect answer("sum_if(orders.amount, {conditions})") == :number(sum)
+  expect answer("sum_if(orders.amount, {conditions})", orders()) == :number(sum)
 }
 
 test "a heading isn't counted, even if it's changed to a number" {
@@ -60,7 +61,7 @@ test "a heading isn't counted, even if it's changed to a number" {
   formula = "counta_if(orders.sku, orders.sku <> 0) & sum_if(orders.amount, orders.sku <> 0)"
   var sheet = open(table, [:table(beside("a", [:blank], formula))])
   type_over(edit sheet, :column("orders", "amount"), -1, :number(2027.0))
-  expect shown(edit sheet, "summary") == [:text("7148")]
+  expect figures(sheet, "summary", "x") == [:text("7148")]
 }
 
 fn ledger(formula: Str, group_by: [Text]) -> Spreadsheet {
@@ -81,8 +82,8 @@ fn ledger(formula: Str, group_by: [Text]) -> Spreadsheet {
 }
 
 test "a column can be a share of its group, and counts once in its own totals" {
-  var sheet = ledger("amount / sum_if(amount, account = account)", ["account"])
-  expect totals(edit sheet, "ledger") == numbers([1, 1, 2])
+  sheet = ledger("amount / sum_if(amount, account = account)", ["account"])
+  expect figures(sheet, "ledger", "x", :total_rows) == numbers([1, 1, 2])
 }
 
 test "a running form takes the rows down to this one, as they're shown" {
@@ -95,15 +96,15 @@ test "a running form takes the rows down to this one, as they're shown" {
 
   formula = "{form}({each("amount", "ledger.amount")}, account = account)"
   var sheet = ledger(formula, [])
-  expect shown(edit sheet, "ledger") == numbers(plain)
+  expect figures(sheet, "ledger", "x") == numbers(plain)
 
   sheet = ledger(formula, ["account"])
-  expect shown(edit sheet, "ledger") == numbers(grouped)
+  expect figures(sheet, "ledger", "x") == numbers(grouped)
 }
 
 test "a running form reads only its own table" {
   source = "1 + running_sum_if(orders.amount, orders.amount > 0)"
-  expect answer(source) fails Refusal {
+  expect answer(source, orders()) fails Refusal {
     place: :cell("x"),
     reason: :bad_formula(4, "a running form can only read its own table"),
   }
@@ -115,7 +116,7 @@ test "a running form reads only its own table" {
 }
 
 // An average is written as a division.
-expect answer(`16 / average_if(orders.amount, orders.region = "East")`) == :number(2.0)
+expect answer(`16 / average_if(orders.amount, orders.region = "East")`, orders()) == :number(2.0)
 
 test "a table with no rows, or just one that isn't a number, sums to 0" {
   rows: List<List<Value>> = each([], [[:blank, :blank, :blank, :text("n/a")]])
@@ -135,7 +136,8 @@ test "an error in a condition's value gives an error, even with no rows to test"
 }
 
 test "a condition has to test the table whose column is totaled" {
-  expect answer(`sum_if(orders.amount, prices.sku = "A-1")`) fails Refusal {
+  formula = `sum_if(orders.amount, prices.sku = "A-1")`
+  expect answer(formula, orders(), [:table(prices())]) fails Refusal {
     place: :cell("x"),
     reason: :bad_formula(22, "a condition has to test a column of orders"),
   }
@@ -143,7 +145,7 @@ test "a condition has to test the table whose column is totaled" {
   // A bare name is a column of the formula's own table.
   summary = beside("region", [], "sum_if(orders.amount, region = region)")
   expect open(orders(), [:table(summary)]) fails Refusal { reason: :bad_formula(22, _), .. }
-  expect answer("sum_if(orders.amount, sku = 1)") fails Refusal {
+  expect answer("sum_if(orders.amount, sku = 1)", orders()) fails Refusal {
     reason: :unknown_column("sku"),
     ..,
   }
@@ -158,7 +160,7 @@ test "any other shape is refused" {
     ("sum_if(orders.amount, orders.amount > 1 = true)", 40),
   )
 
-  expect answer(source) fails Refusal { place: :cell("x"), reason: :bad_formula(at, _) }
+  expect answer(source, orders()) fails Refusal { place: :cell("x"), reason: :bad_formula(at, _) }
     and at == offset
 }
 

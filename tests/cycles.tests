@@ -1,5 +1,5 @@
 import formulas { Block, Column, NamedCell, Refusal, Sheet, Table }
-import ./helpers { build_blocks }
+import ./helpers { build_blocks, verdict }
 
 // A table named t that has no rows, whose columns a, b and so on have these formulas.
 fn table_of(sources: [Str]) -> Block {
@@ -8,33 +8,33 @@ fn table_of(sources: [Str]) -> Block {
   :table(Table { name: "t", columns, rows: [] })
 }
 
-fn verdict(blocks: [Block]) -> Text {
-  _ = build_blocks(blocks) catch refusal { return "{refusal.reason}" }
-  "accepted"
-}
-
-expect verdict([table_of(["a + 1"])]) == "it's circular: column t.a -> column t.a"
+expect verdict([table_of(["a + 1"])]) == "column t.a: it's circular: column t.a -> column t.a"
 
 expect verdict([table_of(["b", "c", "b"])])
-  == "it's circular: column t.b -> column t.c -> column t.b"
+  == "column t.b: it's circular: column t.b -> column t.c -> column t.b"
 
 expect verdict([table_of(["b + c", "c * c", "1"])]) == "accepted"
 
-expect verdict([table_of(["running_sum(a)"])]) == "it's circular: column t.a -> column t.a"
+expect verdict([table_of(["running_sum(a)"])])
+  == "column t.a: it's circular: column t.a -> column t.a"
 
 expect verdict([table_of(["1 / x"]), :cells([NamedCell.computed("x", "sum(t.a)")])])
-  == "it's circular: cell x -> column t.a -> cell x"
+  == "cell x: it's circular: cell x -> column t.a -> cell x"
 
 // Reading the row above isn't circular, unless something leads back down again.
 expect verdict([table_of(["previous(b) + 1", "running_sum(a)", "sum(b)"])]) == "accepted"
-expect verdict([table_of(["previous(a, a)"])]) == "it's circular: column t.a -> column t.a"
-expect verdict([table_of(["sum(a)"])]) == "it's circular: column t.a -> column t.a"
+
+expect verdict([table_of(["previous(a, a)"])])
+  == "column t.a: it's circular: column t.a -> column t.a"
+
+expect verdict([table_of(["sum(a)"])]) == "column t.a: it's circular: column t.a -> column t.a"
 
 expect verdict([table_of(["previous(b)", "previous(c)", "sum(a)"])])
-  == "it's circular: column t.c -> column t.a -> column t.b -> column t.c"
+  == "column t.c: it's circular: column t.c -> column t.a -> column t.b -> column t.c"
 
 // A spreadsheet may only notice this one when the condition changes.
-expect verdict([table_of(["if(true, 1, a)"])]) == "it's circular: column t.a -> column t.a"
+expect verdict([table_of(["if(true, 1, a)"])])
+  == "column t.a: it's circular: column t.a -> column t.a"
 
 test "a cycle through several sheets is refused" {
   expect formulas.build([

@@ -1,17 +1,19 @@
 import formulas { Column, Refusal, Table, Value }
-import ./orders { answer, beside, numbers, open, orders, shown, type_over }
+import ./helpers { answer, beside, figures, numbers, open, type_over }
+import ./orders { orders, prices }
 import ./spreadsheet { Reading, divided_by_zero, not_available }
 
 test "an order reads the first price that matches, or the last" {
-  var sheet = open(orders("lookup(prices.price, prices.sku = sku)"))
-  expect shown(edit sheet, "orders")
+  var sheet = open(orders("lookup(prices.price, prices.sku = sku)"), [:table(prices())])
+  expect figures(sheet, "orders", "x")
     == numbers([2, 4]) + [not_available, :number(3.0), not_available] + numbers([2, 5])
 
-  sheet = open(orders("iferror(lookup_last(prices.price, prices.sku = sku), 0)"))
-  expect shown(edit sheet, "orders") == numbers([9, 4, 0, 3, 0, 9, 5])
+  sheet =
+    open(orders("iferror(lookup_last(prices.price, prices.sku = sku), 0)"), [:table(prices())])
+  expect figures(sheet, "orders", "x") == numbers([9, 4, 0, 3, 0, 9, 5])
 
   type_over(edit sheet, :column("prices", "sku"), 4, :text("B"))
-  expect shown(edit sheet, "orders") == numbers([2, 4, 9, 3, 0, 2, 5])
+  expect figures(sheet, "orders", "x") == numbers([2, 4, 9, 3, 0, 2, 5])
 }
 
 test "the last tier that a number has reached" {
@@ -27,27 +29,27 @@ test "the last tier that a number has reached" {
 
   spent: List<Value> = [:number(9.99), :number(10.0), :number(250.0), :number(-1.0), :text("250")]
   formula = "lookup_last(tiers.rate, tiers.from <= spent)"
-  var sheet = open(tiers, [:table(beside("spent", spent, formula))])
-  expect shown(edit sheet, "summary")
+  sheet = open(tiers, [:table(beside("spent", spent, formula))])
+  expect figures(sheet, "summary", "x")
     == [:number(0.0), :number(0.05), :number(0.1), not_available, not_available]
 }
 
 test "first and last are among the data rows, as they're shown" {
-  expect answer("lookup(orders.sku, orders.amount < 10)") == :text("7")
-  expect answer(`lookup(orders.amount, orders.region = "")`) == :number(3.0)
-  expect answer(`lookup(orders.sku, orders.sku <> "x")`) == :text("A-1")
-  expect answer(`lookup_last(orders.sku, orders.sku <> "x")`) == :number(7.0)
+  expect answer("lookup(orders.sku, orders.amount < 10)", orders()) == :text("7")
+  expect answer(`lookup(orders.amount, orders.region = "")`, orders()) == :number(3.0)
+  expect answer(`lookup(orders.sku, orders.sku <> "x")`, orders()) == :text("A-1")
+  expect answer(`lookup_last(orders.sku, orders.sku <> "x")`, orders()) == :number(7.0)
 }
 
 test "a lookup can be a condition's value" {
   formula = "sum_if(orders.amount, orders.amount > lookup(prices.price, prices.sku = @))"
-  expect answer(formula.replace("@", `"7"`)) == :number(141.0)
-  expect answer(formula.replace("@", `"B"`)) == not_available
+  expect answer(formula.replace("@", `"7"`), orders(), [:table(prices())]) == :number(141.0)
+  expect answer(formula.replace("@", `"B"`), orders(), [:table(prices())]) == not_available
 }
 
 test "a blank that's looked up is still a blank" {
   blank = each("lookup", "lookup_last") + "(orders.region, orders.sku = 7)"
-  expect answer("sum_if(orders.amount, orders.region = {blank})") == :number(3.0)
+  expect answer("sum_if(orders.amount, orders.region = {blank})", orders()) == :number(3.0)
 }
 
 test "nothing is found in a table with no rows" {
@@ -59,7 +61,7 @@ test "nothing is found in a table with no rows" {
 test "an error in a condition's value finds nothing" {
   form = each("lookup", "lookup_last")
   operator = each("=", "<>", "<", "<=", ">", ">=")
-  expect answer("{form}(orders.amount, orders.sku {operator} 1 / 0)") == not_available
+  expect answer("{form}(orders.amount, orders.sku {operator} 1 / 0)", orders()) == not_available
 }
 
 test "a lookup passes over an error, unless that might be the row that it should find" {

@@ -3,7 +3,7 @@
 
 import formulas { Cell, Column, Table, Value }
 import time
-import ./orders { beside, open, shown }
+import ./helpers { beside, figures, open }
 import ./spreadsheet { Reading, aggregate, as_shown, not_available, reading_of }
 
 // Many of these are alike to a spreadsheet's =, to EXACT or to SUMIFS.
@@ -109,7 +109,7 @@ test "each form takes just the data rows that meet every condition" (design: Des
     "sum_if", "average_if", "count_if", "counta_if", "lookup", "lookup_last", "running_sum_if",
     "running_average_if", "running_count_if", "running_counta_if",
   ] {
-    var sheet = open(design.table(form))
+    sheet = open(design.table(form))
     rows = sheet.book.sheets[0].rows.filter_map(row => if row.kind is :data(index) {
       some(design.records[index].map(read))
     } else {
@@ -127,7 +127,7 @@ test "each form takes just the data rows that meet every condition" (design: Des
       expected.push(outcome(form, found.map(row => row[Int(Field.amount)])))
     }
 
-    expect shown(edit sheet, "t") == expected
+    expect figures(sheet, "t", "x") == expected
   }
 }
 
@@ -143,8 +143,8 @@ test "every sample is compared rightly with every other" {
   }
 
   summary = beside("wanted", samples, "sum_if(t.bit, t.key {operator} wanted)")
-  var sheet = open(table, [:table(summary)])
-  for wanted, sum in shown(edit sheet, "summary") {
+  sheet = open(table, [:table(summary)])
+  for wanted, sum in figures(sheet, "summary", "x") {
     var bits = 0
     for at in 0..samples.size {
       if holds(read(at), operator, read(wanted)) { bits += 1 << at }

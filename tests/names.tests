@@ -1,5 +1,5 @@
 import formulas { Column, NamedCell, Refusal, Sheet, Table }
-import ./helpers { build_blocks, lines }
+import ./helpers { build_blocks, lines, verdict }
 
 fn orders(formula: Str) -> Table {
   Table {
@@ -181,14 +181,8 @@ test "a word that names a column or a cell is never taken for anything else" (ca
 }
 
 test "a mistake in a formula is refused, even in a table with no rows" {
-  message = {
-    _ = build_blocks([:table(Table { ..orders("price *"), rows: [] })])
-    "accepted"
-  } catch refusal {
-    "{refusal}"
-  }
-
-  expect message == "column orders.tax: at offset 7 of its formula, expected a value"
+  expect verdict([:table(Table { ..orders("price *"), rows: [] })])
+    == "column orders.tax: at offset 7 of its formula, expected a value"
 }
 
 const words: List<Text> = [

@@ -1,7 +1,7 @@
-import formulas { Address, Block, Column, NamedCell, Reason, Refusal, Sheet, Table }
-import ./helpers { build_blocks, lines }
-import ./orders { answer, open, type_over }
-import ./spreadsheet { Spreadsheet, divided_by_zero }
+import formulas { Block, Column, NamedCell, Reason, Refusal, Sheet, Table }
+import ./helpers { answer, build_blocks, figures, lines, open, type_over, verdict }
+import ./orders { prices }
+import ./spreadsheet { Reading, Spreadsheet, divided_by_zero }
 
 const true_margin = "round((revenue - cost) / revenue, 3)"
 
@@ -23,48 +23,44 @@ fn sales(total_formula: Str = true_margin) -> Table {
   }
 }
 
-// Returns what a column shows, from its first row to its total. Numbers have the 15 digits that a
-// spreadsheet shows, if they're below 1000.
-fn column(edit sheet: Spreadsheet, table: Str, name: Str) -> Text {
-  area = sheet.book.areas[:column(table, name)]
-  var shown = List<Text>()
-  for row in area.first.row..=area.last.row + 1 {
-    shown.push(match sheet.value(area.sheet, Address { ..area.first, row }) {
-      :number(number) => "{(number * 1e12).round() / 1e12}"
-      :text(text) | :error(text) => text
-      :bool(is_true) => "{is_true}"
-      :blank => "-"
-    })
-  }
+// Writes figures on one line. Numbers have the 15 digits that a spreadsheet shows, if they're below
+// 1000.
+fn as_line(readings: [Reading]) -> Text {
+  words: List<Text> = readings.map(reading => match reading {
+    :number(number) => "{(number * 1e12).round() / 1e12}"
+    :text(text) | :error(text) => text
+    :bool(is_true) => "{is_true}"
+    :blank => "-"
+  })
 
-  shown.join(" ")
+  words.join(" ")
 }
 
 test "each group and the whole table get their true margin, which follows an edit" {
   var sheet = open(sales())
-  expect column(edit sheet, "sales", "margin") == "0.1 0.9 0.108 0.5 0.5 0.173"
+  expect as_line(figures(sheet, "sales", "margin", :all_rows)) == "0.1 0.9 0.108 0.5 0.5 0.173"
 
   type_over(edit sheet, :column("sales", "cost"), 0, :number(496.0))
-  expect column(edit sheet, "sales", "margin") == "0.504 0.9 0.508 0.5 0.5 0.507"
+  expect as_line(figures(sheet, "sales", "margin", :all_rows)) == "0.504 0.9 0.508 0.5 0.5 0.507"
 
   sheet = open(Table { ..sales(), group_by: [] })
-  expect column(edit sheet, "sales", "margin") == "0.1 0.5 0.9 0.173"
+  expect as_line(figures(sheet, "sales", "margin", :all_rows)) == "0.1 0.5 0.9 0.173"
 }
 
 test "a total may name another that's a formula, even one to its right" {
   var table = sales()
   formula = "margin * 100"
   table.columns.insert(3, Column { name: "percent", formula, total_formula: formula })
-  var sheet = open(table)
-  expect column(edit sheet, "sales", "percent") == "10 90 10.8 50 50 17.3"
+  sheet = open(table)
+  expect as_line(figures(sheet, "sales", "percent", :all_rows)) == "10 90 10.8 50 50 17.3"
 }
 
 test "an aggregate in a total still covers every data row" {
   var table = sales()
   formula = "round(revenue / sum(revenue), 3)"
   table.columns.push(Column { name: "share", formula, total_formula: formula })
-  var sheet = open(table)
-  expect column(edit sheet, "sales", "share") == "0.826 0.008 0.835 0.165 0.165 1"
+  sheet = open(table)
+  expect as_line(figures(sheet, "sales", "share", :all_rows)) == "0.826 0.008 0.835 0.165 0.165 1"
 }
 
 fn buys() -> Table {
@@ -88,8 +84,8 @@ fn buys() -> Table {
 }
 
 test "a column of values has its total's formula at every level" {
-  var sheet = open(buys())
-  expect column(edit sheet, "buys", "price") == "2 6 3 1 1 1.8 5 5 5 3.4"
+  sheet = open(buys())
+  expect as_line(figures(sheet, "buys", "price", :all_rows)) == "2 6 3 1 1 1.8 5 5 5 3.4"
 }
 
 test "other formulas never count a subtotal that's a formula" {
@@ -114,8 +110,8 @@ test "a total's formula gives a table its total row, and room for the label" {
   ])
 
   expect lines(book.sheets[0]) == ["|a", "1|1", "2|2", "Total|='Ann''s inputs'!$B$1*100"]
-  var sheet = Spreadsheet { book }
-  expect column(edit sheet, "t", "a") == "1 2 20"
+  sheet = Spreadsheet { book }
+  expect as_line(figures(sheet, "t", "a", :all_rows)) == "1 2 20"
 }
 
 test "in a later column, it needs no extra one" {
@@ -126,8 +122,8 @@ test "in a later column, it needs no extra one" {
 
 test "a table with no rows still has its total's formula" {
   (formula, shown) = each((true_margin, "- #DIV/0!"), ("iferror({true_margin}, 0)", "- 0"))
-  var sheet = open(Table { ..sales(formula), rows: [], group_by: each([], ["region"]) })
-  expect column(edit sheet, "sales", "margin") == shown
+  sheet = open(Table { ..sales(formula), rows: [], group_by: each([], ["region"]) })
+  expect as_line(figures(sheet, "sales", "margin", :all_rows)) == shown
 }
 
 test "a condition tests the data rows, and a name in its value is a total" {
@@ -137,8 +133,8 @@ test "a condition tests the data rows, and a name in its value is a total" {
     (`lookup(region, region <> "East")`, "0.1 0.9 West 0.5 West West"),
   )
 
-  var sheet = open(sales(formula))
-  expect column(edit sheet, "sales", "margin") == shown
+  sheet = open(sales(formula), [:table(prices())])
+  expect as_line(figures(sheet, "sales", "margin", :all_rows)) == shown
 }
 
 test "a mistake is refused, and the refusal names the total" {
@@ -158,12 +154,7 @@ test "a mistake is refused, and the refusal names the total" {
   expect open(table) fails Refusal { place: :total("sales", "margin"), reason }
 }
 
-fn verdict(table: Table, others: [Block] = []) -> Text {
-  _ = open(table, others) catch refusal { return "{refusal}" }
-  "accepted"
-}
-
-expect verdict(sales("region"))
+expect verdict([:table(sales("region"))])
   == "the total of column sales.margin: region stands for that column's total here, and it has none"
 
 test "a name that's also a named cell's is refused in a total too" {
@@ -204,11 +195,16 @@ test "a subtotal can't read a range that it's in, but the last total is outside 
 
 test "nor can it lead back to such a range through a named cell" {
   best = Block.cells([NamedCell.computed("best", "max(sales.margin)")])
-  expect verdict(sales("best"), [best])
+  expect open(sales("best"), [best]) fails Refusal {
+    place: :cell("best"),
+    reason: :circular([:cell("best"), :total("sales", "margin")]),
+  }
+
+  expect verdict([:table(sales("best")), best])
     == "cell best: it's circular: cell best -> the total of column sales.margin -> cell best"
 
-  var sheet = open(Table { ..sales("best"), group_by: [] }, [best])
-  expect column(edit sheet, "sales", "margin") == "0.1 0.5 0.9 0.9"
+  sheet = open(Table { ..sales("best"), group_by: [] }, [best])
+  expect as_line(figures(sheet, "sales", "margin", :all_rows)) == "0.1 0.5 0.9 0.9"
 }
 
 test "a data row reads the subtotals in its ranges, and no others" {
@@ -226,8 +222,8 @@ test "a data row reads the subtotals in its ranges, and no others" {
   table.columns[2].total_formula = total
   table.columns[4].formula = amount
   if is_accepted {
-    var sheet = open(table)
-    expect column(edit sheet, "buys", "price") succeeds
+    sheet = open(table)
+    expect figures(sheet, "buys", "price", :all_rows) succeeds
   } else {
     expect open(table) fails Refusal { reason: :circular(cycle), .. }
       and cycle.has(:total("buys", "price"))
@@ -256,7 +252,8 @@ test "in an .xlsx file, a total's formula has the prefixes too" {
 test "a filter changes the totals that a formula names, and not its aggregates" {
   var sheet = open(sales("revenue & sum(revenue)"))
   sheet.filtered_out.add((0, 2))
-  expect column(edit sheet, "sales", "margin") == "0.1 0.9 101210 0.5 2001210 2101210"
+  expect as_line(figures(sheet, "sales", "margin", :all_rows))
+    == "0.1 0.9 101210 0.5 2001210 2101210"
 }
 
 test "an error in a subtotal's formula spoils a conditional sum, but no aggregate or lookup" {

@@ -1,7 +1,7 @@
-import formulas { Address, Cell, Column, NamedCell, Refusal, Sheet, Table, Value }
+import formulas { Cell, Column, NamedCell, Refusal, Sheet, Table, Value }
 import time
-import ./helpers { build_blocks, lines }
-import ./spreadsheet { Reading, Spreadsheet }
+import ./helpers { build_blocks, figures, lines, numbers }
+import ./spreadsheet { Spreadsheet }
 
 test "a total row follows the data, and no range takes it in" {
   book = build_blocks([
@@ -38,7 +38,7 @@ test "if the first column has a total, a margin makes room for the label" {
     == ["|a|b", "", "'=Summe|=SUM(B2:B2)|"]
 }
 
-fn by_region(formula: Str) -> Table {
+fn grouped_sales(formula: Str) -> Table {
   Table {
     name: "sales",
     columns: [
@@ -56,7 +56,7 @@ fn by_region(formula: Str) -> Table {
 }
 
 test "each group gets a subtotal, which a running sum and the grand total both skip" {
-  grid = build_blocks([:table(by_region("running_sum(amount)"))]).sheets[0]
+  grid = build_blocks([:table(grouped_sales("running_sum(amount)"))]).sheets[0]
   expect lines(grid) == [
     "|region|amount|result",
     `1|East|1|=SUMIFS(C$2:C2,A$2:A2,">0")`,
@@ -81,11 +81,13 @@ test "every aggregate skips subtotals, in the columns that have them" {
     ("counta(region)", "=COUNTA($B$2:$B$6)"),
   )
 
-  expect build_blocks([:table(by_region(source))]).sheets[0].rows[1].cells[3] == :formula(formula)
+  expect build_blocks([:table(grouped_sales(source))]).sheets[0].rows[1].cells[3]
+    == :formula(formula)
 }
 
 test "in an .xlsx file, MINIFS and MAXIFS have a prefix" {
-  table = by_region(`running_min(amount) & running_max(amount) & running_sum(amount) & "MAXIFS("`)
+  table =
+    grouped_sales(`running_min(amount) & running_max(amount) & running_sum(amount) & "MAXIFS("`)
   book = formulas.build([Sheet { name: "Main", blocks: [:table(table)] }], :xlsx)
   ranges = `(C$2:C2,A$2:A2,">0")`
   expect book.sheets[0].rows[1].cells[3] == :formula(
@@ -95,7 +97,7 @@ test "in an .xlsx file, MINIFS and MAXIFS have a prefix" {
 
 test "a named cell's formula has that prefix too" {
   cells = [NamedCell.computed("x", "max(sales.amount)")]
-  sheet = Sheet { name: "Main", blocks: [:cells(cells), :table(by_region("1"))] }
+  sheet = Sheet { name: "Main", blocks: [:cells(cells), :table(grouped_sales("1"))] }
   expect formulas.build([sheet], :xlsx).sheets[0].rows[0].cells[1]
     == :formula(`=_xlfn.MAXIFS($C$4:$C$8,$A$4:$A$8,">0")`)
 }
@@ -111,7 +113,7 @@ test "only equal values share a group, and its label is always text" {
     :number(1.0),
   ]
   rows: List<List<Value>> = keys.map(key => [key, :blank])
-  grid = build_blocks([:table(Table { ..by_region("1"), rows })]).sheets[0]
+  grid = build_blocks([:table(Table { ..grouped_sales("1"), rows })]).sheets[0]
   expect grid.rows.filter(row => row.kind is :subtotal(_)).map(row => row.cells[0])
     == ["1", "1", "(blank)", "=A1", "a", "A"].map(name => Cell.text("{name} Total"))
 }
@@ -139,7 +141,7 @@ test "dates, truth values and numbers are grouped apart, and apart from text tha
 
   var rows: List<List<Value>> = (keys + keys).map(key => [key, :blank])
   rows[keys.size + 6][0] = :number(-0.0)
-  grid = build_blocks([:table(Table { ..by_region("1"), rows })]).sheets[0]
+  grid = build_blocks([:table(Table { ..grouped_sales("1"), rows })]).sheets[0]
   for at, name in names {
     group = grid.rows[1 + 3 * at..4 + 3 * at]
     expect group.map(row => row.kind) == [:data(at), :data(keys.size + at), :subtotal(0)]
@@ -158,24 +160,23 @@ test "a group of empty text or spaces is labeled as a blank one is, and keeps it
   ]
 
   total_label = each("Total", "Sum")
-  book = build_blocks([:table(Table { ..by_region("1"), rows, total_label })])
-  var sheet = Spreadsheet { book }, regions = List<Cell>(), totals = List<(Cell, Reading)>()
-  for at, row in book.sheets[0].rows {
-    if row.kind is :data(_) { regions.push(row.cells[1]) }
-    if row.kind is :subtotal(_) | :total {
-      totals.push((row.cells[0], sheet.value(0, Address { row: at + 1, column: 3 })))
-    }
-  }
-
+  book = build_blocks([:table(Table { ..grouped_sales("1"), rows, total_label })])
+  grid = book.sheets[0]
+  regions = grid.rows.filter(row => row.kind is :data(_)).map(row => row.cells[1])
   expect regions == [:text(""), :text(""), :blank, :text("A"), :text(" "), :text(" B")]
-  expect totals == [
-    (:text("(blank) {total_label}"), :number(17.0)),
-    (:text("(blank) {total_label}"), :number(2.0)),
-    (:text("A {total_label}"), :number(4.0)),
-    (:text("(blank) {total_label}"), :number(8.0)),
-    (:text(" B {total_label}"), :number(32.0)),
-    (:text(total_label), :number(63.0)),
+
+  labels = grid.rows.filter(row => row.kind is :subtotal(_) | :total).map(row => row.cells[0])
+  expect labels == [
+    :text("(blank) {total_label}"),
+    :text("(blank) {total_label}"),
+    :text("A {total_label}"),
+    :text("(blank) {total_label}"),
+    :text(" B {total_label}"),
+    :text(total_label),
   ]
+
+  expect figures(Spreadsheet { book }, "sales", "amount", :total_rows)
+    == numbers([17, 2, 4, 8, 32, 63])
 }
 
 table Spacing     | character: Str {
@@ -192,7 +193,7 @@ test "at every level, a label calls mere spacing blank, and keeps any other text
   middle = each("", "x", "\u{c}", "\u{a0}")
   text = padding + middle + padding
   table = Table {
-    ..by_region("1"),
+    ..grouped_sales("1"),
     rows: [[:text(text), :text(text)]],
     group_by: ["region", "amount"],
   }
@@ -235,7 +236,7 @@ test "groups nest in the order of group_by, and each subtotal is named for its o
 
 test "rows can only be grouped by a column of values" {
   name = each("result", "city")
-  expect build_blocks([:table(Table { ..by_region("1"), group_by: [name] })]) fails Refusal {
+  expect build_blocks([:table(Table { ..grouped_sales("1"), group_by: [name] })]) fails Refusal {
     place: :table("sales"),
     reason: :bad_group(name),
   }
@@ -243,6 +244,6 @@ test "rows can only be grouped by a column of values" {
 
 test "rows can't be grouped by the same column twice" {
   expect build_blocks([
-    :table(Table { ..by_region("1"), group_by: ["region", "amount", "region"] }),
+    :table(Table { ..grouped_sales("1"), group_by: ["region", "amount", "region"] }),
   ]) fails Refusal { place: :table("sales"), reason: :repeated_group("region") }
 }
