@@ -25,7 +25,7 @@ test "text that looks like another value is marked as text" {
 
 expect Cell.of(:text("Unit price (net)")).entry() == "Unit price (net)"
 
-test "other values are typed as they are" {
+test "blanks, numbers, truth values and dates are typed as they are" {
   expect Cell.of(:blank).entry() == ""
   expect Cell.of(:number(-2.5)).entry() == "-2.5"
   expect Cell.of(:number(-0.0)).entry() == "0"

@@ -41,7 +41,7 @@ test "a table with no rows keeps an empty one for ranges to cover" {
   expect lines(book.sheets[0]) == ["amount|result", "", "", "x|=SUM($A$2:$A$2)"]
 }
 
-test "the table and the column have to exist" {
+test "an aggregate's table and column have to exist" {
   expect build_blocks([:table(sales("sum(costs.amount)"))]) fails Refusal {
     reason: :unknown_table("costs"),
     ..,

@@ -17,19 +17,9 @@ test "a column's formula that's too long is refused at that column" {
   ]) fails too_long
 }
 
-test "so is one that only gets too long in a later row, but a bad value is refused at its row" {
-  columns: List<Column> = [
-    Column { name: "a" },
-    Column { name: "w", formula: "a" },
-    Column { name: "x", formula: "a" + "+a".repeat(2_499) },
-  ]
-
+test "a bad value is refused at its row, and not at a formula that reads it" {
+  columns: List<Column> = [Column { name: "a" }, Column { name: "x", formula: "a" }]
   var table = Table { name: "t", columns, rows: List.filled(8, [Value.blank]) }
-  expect build_blocks([:table(table)]) succeeds
-
-  longer = Table { ..table, rows: List.filled(9, [Value.blank]) }
-  expect build_blocks([:table(longer)]) fails too_long
-
   table.rows[2][0] = :text("a".repeat(32_768))
   expect build_blocks([:table(table)]) fails Refusal { place: :row("t", 2), reason: :text_too_long }
 }

@@ -16,13 +16,13 @@ fn regional_summary(form: Str) -> Spreadsheet {
   open(orders(), [:table(summary)])
 }
 
-test "a summary agrees with the subtotals" {
+test "a summary made with sum_if agrees with the subtotals" {
   sheet = regional_summary("sum_if")
   expect figures(sheet, "summary", "x") == numbers([16, 4, 100, 25, 3, 0])
   expect figures(sheet, "summary", "x", :total_rows) == numbers([148])
 }
 
-test "the matching cells are treated as the plain form treats them" {
+test "average_if and the counts treat the matching cells as their plain forms would" {
   (form, expected) = each(
     ("average_if", numbers([8, 4, 100, 25, 3]) + [divided_by_zero]),
     ("count_if", numbers([2, 1, 1, 1, 1, 0])),
@@ -33,7 +33,7 @@ test "the matching cells are treated as the plain form treats them" {
   expect figures(sheet, "summary", "x") == expected
 }
 
-test "editing a key or an amount changes the answers, and filtering doesn't" {
+test "editing a key or an amount changes a sum_if, and filtering doesn't" {
   var sheet = regional_summary("sum_if")
   for row in 2..=6 { sheet.filtered_out.add((0, row)) }
   expect figures(sheet, "summary", "x") == numbers([16, 4, 100, 25, 3, 0])
@@ -45,7 +45,7 @@ test "editing a key or an amount changes the answers, and filtering doesn't" {
   expect figures(sheet, "summary", "x") == numbers([42, 4, 100, 0, 3, 0])
 }
 
-test "no subtotal is counted, and only numbers are put in order" {
+test "sum_if counts no subtotal, and only puts numbers in order" {
   (conditions, sum) = each(
     (`orders.region <> "West"`, 123.0),
     ("orders.amount > 10", 125.0),
@@ -56,7 +56,7 @@ test "no subtotal is counted, and only numbers are put in order" {
   expect answer("sum_if(orders.amount, {conditions})", orders()) == :number(sum)
 }
 
-test "a heading isn't counted, even if it's changed to a number" {
+test "a heading never meets a condition, even if it's changed to a number" {
   table = Table { ..orders(), group_by: each([], ["region"]) }
   formula = "counta_if(orders.sku, orders.sku <> 0) & sum_if(orders.amount, orders.sku <> 0)"
   var sheet = open(table, [:table(beside("a", [:blank], formula))])
@@ -153,7 +153,7 @@ test "a condition has to test the table whose column is totaled" {
   expect open(orders("sum_if(orders.amount, sku = 1) + sum_if(amount, orders.sku = 1)")) succeeds
 }
 
-test "any other shape is refused" {
+test "sum_if is refused unless it has conditions, each a column, a comparison and a value" {
   (source, offset) = each(
     ("sum_if(orders.amount)", 20),
     (`sum_if(orders.amount, "East" = orders.region)`, 22),

@@ -79,9 +79,14 @@ test "a function takes at most 255 values" {
   }
 }
 
-test "a formula's length is measured once its names are addresses" {
+test "a column's formula is measured in each row, once its names are addresses" {
   // With its =, this is 8,192 characters long until its references reach row 10.
-  columns = [Column { name: "amount" }, Column { name: "b", formula: "1" + "+amount".repeat(2730) }]
+  columns = [
+    Column { name: "amount" },
+    Column { name: "a", formula: "amount" },
+    Column { name: "b", formula: "1" + "+amount".repeat(2730) },
+  ]
+
   table = Table { name: "t", columns, rows: List.filled(8, [Value.blank]) }
   _ = build_blocks([:table(table)])
   expect build_blocks([

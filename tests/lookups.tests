@@ -16,7 +16,7 @@ test "an order reads the first price that matches, or the last" {
   expect figures(sheet, "orders", "x") == numbers([2, 4, 9, 3, 0, 2, 5])
 }
 
-test "the last tier that a number has reached" {
+test "lookup_last finds the last tier that a number has reached" {
   tiers = Table {
     name: "tiers",
     columns: [Column { name: "from" }, Column { name: "rate" }],
@@ -34,7 +34,7 @@ test "the last tier that a number has reached" {
     == [:number(0.0), :number(0.05), :number(0.1), not_available, not_available]
 }
 
-test "first and last are among the data rows, as they're shown" {
+test "a lookup's first and last are among the data rows, as they're shown" {
   expect answer("lookup(orders.sku, orders.amount < 10)", orders()) == :text("7")
   expect answer(`lookup(orders.amount, orders.region = "")`, orders()) == :number(3.0)
   expect answer(`lookup(orders.sku, orders.sku <> "x")`, orders()) == :text("A-1")

@@ -9,7 +9,7 @@ fn account(formula: Str) -> Table {
   }
 }
 
-test "the first row has the same formula as the rest, and takes the starting value" {
+test "with previous, the first row has the same formula as the rest, and takes the starting value" {
   book = build_blocks([
     :cells([NamedCell.input("opening", :number(100.0))]),
     :table(account("previous(balance, opening) - paid")),
@@ -30,7 +30,7 @@ test "in a grouped table, the previous row is found by its number" {
   ]
 }
 
-test "the starting value can be any formula, even one that looks up a row itself" {
+test "the starting value of previous can be any formula, even one that looks up a row itself" {
   table = account("previous(balance, 2 * previous(paid, paid + 1))")
   expect lines(build_blocks([:table(table)]).sheets[0])[2]
     == "7|=IF(ROW(B2)=ROW(B$1),2*IF(ROW(A2)=ROW(A$1),A3+1,A2),B2)"

@@ -88,7 +88,7 @@ test "a column of values has its total's formula at every level" {
   expect as_line(figures(sheet, "buys", "price", :all_rows)) == "2 6 3 1 1 1.8 5 5 5 3.4"
 }
 
-test "other formulas never count a subtotal that's a formula" {
+test "aggregates, conditions and lookups never count a subtotal that's a formula" {
   (formula, value) = each(
     ("sum(buys.price)", 14.0),
     ("average(buys.price)", 3.5),
@@ -114,7 +114,7 @@ test "a total's formula gives a table its total row, and room for the label" {
   expect as_line(figures(sheet, "t", "a", :all_rows)) == "1 2 20"
 }
 
-test "in a later column, it needs no extra one" {
+test "a total's formula needs no extra column, unless it's in the first" {
   columns: List<Column> = [Column { name: "a" }, Column { name: "b", total_formula: "=7" }]
   table = Table { name: "t", columns, rows: [[:blank, :number(1.0)]] }
   expect lines(build_blocks([:table(table)]).sheets[0]) == ["a|b", "|1", "Total|=7"]
@@ -137,7 +137,7 @@ test "a condition tests the data rows, and a name in its value is a total" {
   expect as_line(figures(sheet, "sales", "margin", :all_rows)) == shown
 }
 
-test "a mistake is refused, and the refusal names the total" {
+test "a mistake in a total's formula is refused at that total" {
   (formula, reason) = each(
     ("region", Reason.no_total("region")),
     ("sum_if(cost, region = region)", Reason.no_total("region")),
@@ -157,7 +157,7 @@ test "a mistake is refused, and the refusal names the total" {
 expect verdict([:table(sales("region"))])
   == "the total of column sales.margin: region stands for that column's total here, and it has none"
 
-test "a name that's also a named cell's is refused in a total too" {
+test "a name that a column and a cell share is refused in a total's formula" {
   name = each("cost", "region")
   var table = sales(name)
   table.columns[3].formula = "1"
@@ -193,7 +193,7 @@ test "a subtotal can't read a range that it's in, but the last total is outside 
   expect open(Table { ..sales(formula), group_by: [] }) succeeds
 }
 
-test "nor can it lead back to such a range through a named cell" {
+test "a subtotal can't lead back to a range that it's in through a named cell" {
   best = Block.cells([NamedCell.computed("best", "max(sales.margin)")])
   expect open(sales("best"), [best]) fails Refusal {
     place: :cell("best"),
@@ -243,7 +243,7 @@ test "a total's formula is measured in its own row, and named if it's too long" 
   }
 }
 
-test "in an .xlsx file, a total's formula has the prefixes too" {
+test "in an .xlsx file, MAXIFS has a prefix in a total's formula" {
   book =
     formulas.build([Sheet { name: "Main", blocks: [:table(sales("cost / max(cost)"))] }], :xlsx)
   expect book.sheets[0].rows[3].cells[4] == :formula(`=D4/_xlfn.MAXIFS($D$2:$D$6,$A$2:$A$6,">0")`)

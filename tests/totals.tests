@@ -95,7 +95,7 @@ test "in an .xlsx file, MINIFS and MAXIFS have a prefix" {
   )
 }
 
-test "a named cell's formula has that prefix too" {
+test "in an .xlsx file, MAXIFS has a prefix in a named cell's formula" {
   cells = [NamedCell.computed("x", "max(sales.amount)")]
   sheet = Sheet { name: "Main", blocks: [:cells(cells), :table(grouped_sales("1"))] }
   expect formulas.build([sheet], :xlsx).sheets[0].rows[0].cells[1]
