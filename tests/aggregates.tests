@@ -1,5 +1,5 @@
 import formulas { Column, NamedCell, Refusal, Sheet, Table }
-import ./helpers { build_blocks, lines }
+import ./helpers { build_blocks, figures, lines, numbers, open }
 
 fn sales(formula: Str) -> Table {
   Table {
@@ -17,6 +17,20 @@ test "a running sum's range grows, and a whole column's stays put" {
     "2|=SUM(A$2:A3)/SUM($A$2:$A$4)",
     "3|=SUM(A$2:A4)/SUM($A$2:$A$4)",
   ]
+}
+
+test "a running form may only name its table if it has conditions" {
+  formula = each("running_sum(amount)", "running_sum_if(t.amount, t.amount > 0)")
+  var table = Table {
+    name: "t",
+    columns: [Column { name: "amount" }, Column { name: "x", formula }],
+    rows: [[:number(5.0)], [:number(7.0)]],
+  }
+
+  expect figures(open(table), "t", "x") == numbers([5, 12])
+
+  table.columns[1].formula = "running_sum(t.amount)"
+  expect open(table) fails Refusal { place: :column("t", "x"), reason: :bad_formula(13, _) }
 }
 
 test "a column can be summed up from another sheet" {

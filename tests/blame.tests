@@ -2,7 +2,7 @@
 
 import formulas { Column, NamedCell, Place, Refusal, Sheet, Table, Value }
 import time
-import ./helpers { build_blocks }
+import ./helpers { build_blocks, verdict }
 
 const too_long = Refusal { place: :column("t", "x"), reason: :formula_too_long }
 
@@ -23,6 +23,55 @@ test "a bad value is refused at its row, and not at a formula that reads it" {
   table.rows[2][0] = :text("a".repeat(32_768))
   expect build_blocks([:table(table)]) fails Refusal { place: :row("t", 2), reason: :text_too_long }
 }
+
+// Which of several faults is reported.
+
+fn long_formula() -> Text { "-".repeat(8_192) + "1" }
+
+test "of several faults in data rows, the top row's leftmost is reported" {
+  (a, x) = (Column { name: "a" }, Column { name: "x", formula: long_formula() })
+  table = Table { name: "t", columns: [a, x], rows: [[:number(F64.nan())]] }
+  expect build_blocks([:table(table)]) fails Refusal { place: :row("t", 0), reason: :bad_number }
+  expect build_blocks([:table(Table { ..table, columns: [x, a] })]) fails too_long
+
+  rows: List<List<Value>> = [[:number(1.0)], [:number(F64.nan())]]
+  expect build_blocks([:table(Table { ..table, rows })]) fails too_long
+}
+
+test "of two bad rows, the one that would be shown first is reported" {
+  table = Table {
+    name: "t",
+    columns: [Column { name: "region" }, Column { name: "a" }],
+    rows: [
+      [:text("E"), :number(1.0)],
+      [:text("W"), :number(F64.nan())],
+      [:text("E"), :date(time.Date { year: 1899, month: 12, day: 31 })],
+    ],
+  }
+
+  expect build_blocks([:table(table)]) fails Refusal { place: :row("t", 1), reason: :bad_number }
+
+  grouped = Table { ..table, group_by: ["region"] }
+  expect build_blocks([:table(grouped)]) fails Refusal { place: :row("t", 2), reason: :bad_date }
+}
+
+test "a subtotal's label is blamed on its table, but a total's formula is reported first" {
+  (total_formula, wording) = each(
+    ("1", "table t: a cell holds at most 32,767 characters"),
+    (long_formula(), "the total of column t.a: a formula has at most 8,192 characters"),
+  )
+
+  table = Table {
+    name: "t",
+    columns: [Column { name: "region" }, Column { name: "a", total_formula }],
+    rows: [[:text("a".repeat(32_767)), :number(1.0)]],
+    group_by: ["region"],
+  }
+
+  expect verdict([:table(table)]) == wording
+}
+
+// Planting one fault in a sound table.
 
 // Each comes with where it's put.
 type Fault = formula(BadFormula, Index) | total_formula(BadFormula, Index) | value(BadValue, Index)

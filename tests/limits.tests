@@ -1,6 +1,6 @@
 import formulas { Aggregate, Block, Column, NamedCell, Refusal, Table, Value, quote_string }
 import time
-import ./helpers { build_blocks }
+import ./helpers { build_blocks, verdict }
 
 fn holding(value: Value) -> Block {
   :table(Table { name: "t", columns: [Column { name: "a" }], rows: [[:blank], [value]] })
@@ -186,6 +186,16 @@ test "a formula's length is measured once its conditions are written out" {
 
   longer = each("-".repeat(room + 1) + call, call + "%".repeat(room + 1))
   expect build_blocks([testing(longer)]) fails Refusal { reason: :formula_too_long, .. }
+}
+
+test "conditions whose values are too long together are refused before a later mistake is seen" {
+  // Each value is measured as a formula, with an =, so these two come to 8,192 units.
+  first = "-".repeat(4_091) + `"🙂"`
+  second = "-".repeat(4_094) + "1"
+  expect verdict([testing("sum_if(a, a = {first}, a = {second}, a = nothing)")])
+    == "column t.b: nothing that its formula can see is named nothing"
+  expect verdict([testing("sum_if(a, a = {first}, a = -{second}, a = nothing)")])
+    == "column t.b: a formula has at most 8,192 characters"
 }
 
 test "a formula that multiplies as it's written out is refused before it fills memory" {

@@ -41,6 +41,18 @@ test "a lookup's first and last are among the data rows, as they're shown" {
   expect answer(`lookup_last(orders.sku, orders.sku <> "x")`, orders()) == :number(7.0)
 }
 
+test "grouping a table can change which row lookup_last finds" {
+  table = Table {
+    name: "t",
+    columns: [Column { name: "region" }, Column { name: "amount" }],
+    rows: [[:text("E"), :number(10.0)], [:text("W"), :number(20.0)], [:text("E"), :number(30.0)]],
+  }
+
+  formula = "lookup_last(t.amount, t.amount > 0)"
+  expect answer(formula, table) == :number(30.0)
+  expect answer(formula, Table { ..table, group_by: ["region"] }) == :number(20.0)
+}
+
 test "a lookup can be a condition's value" {
   formula = "sum_if(orders.amount, orders.amount > lookup(prices.price, prices.sku = @))"
   expect answer(formula.replace("@", `"7"`), orders(), [:table(prices())]) == :number(141.0)

@@ -1,5 +1,5 @@
 import formulas { Column, NamedCell, Refusal, Sheet, Table }
-import ./helpers { build_blocks, lines, verdict }
+import ./helpers { build_blocks, figures, lines, numbers, open, verdict }
 
 fn orders(formula: Str) -> Table {
   Table {
@@ -125,6 +125,17 @@ test "True is refused in a named cell's formula if a cell has that name, but not
 
   table = Table { name: "t", columns: [Column { name: "True" }], rows: [] }
   expect lines(build_blocks([:cells([reader]), :table(table)]).sheets[0])[0] == "x|=TRUE"
+}
+
+test "a number is a number even if a column has it for a name, unless it's in brackets" {
+  (formula, figure) = each(("2025 - 2024", 1), ("[2025] - [2024]", 5))
+  table = Table {
+    name: "t",
+    columns: [Column { name: "2024" }, Column { name: "2025" }, Column { name: "x", formula }],
+    rows: [[:number(10.0), :number(15.0)]],
+  }
+
+  expect figures(open(table), "t", "x") == numbers([figure])
 }
 
 // Words that mean something else to the parser, to a spreadsheet or to a reader of numbers.

@@ -1,5 +1,5 @@
 import formulas { Block, Column, NamedCell, Reason, Refusal, Sheet, Table }
-import ./helpers { answer, build_blocks, figures, lines, open, type_over, verdict }
+import ./helpers { answer, build_blocks, figures, lines, numbers, open, type_over, verdict }
 import ./orders { prices }
 import ./spreadsheet { Reading, Spreadsheet, divided_by_zero }
 
@@ -254,6 +254,28 @@ test "a filter changes the totals that a formula names, and not its aggregates" 
   sheet.filtered_out.add((0, 2))
   expect as_line(figures(sheet, "sales", "margin", :all_rows))
     == "0.1 0.9 101210 0.5 2001210 2101210"
+}
+
+test "a filter changes a total only if its table is grouped, and never changes count(revenue)" {
+  (group_by, revenue, count) = each<(List<Text>, List<Reading>, List<Reading>)>(
+    (["region"], numbers([50, 50]), numbers([3, 3])),
+    ([], numbers([60]), numbers([3])),
+  )
+
+  var sheet = open(Table {
+    name: "t",
+    columns: [
+      Column { name: "region" },
+      Column { name: "revenue", total: :sum },
+      Column { name: "n", formula: "1", total_formula: "count(revenue)" },
+    ],
+    rows: [[:text("E"), :number(10.0)], [:text("E"), :number(20.0)], [:text("E"), :number(30.0)]],
+    group_by,
+  })
+
+  sheet.filtered_out.add((0, 2))
+  expect figures(sheet, "t", "revenue", :total_rows) == revenue
+  expect figures(sheet, "t", "n", :total_rows) == count
 }
 
 test "an error in a subtotal's formula spoils a conditional sum, but no aggregate or lookup" {
