@@ -9,6 +9,7 @@ import ./core/design
 import ./core/fill { fill }
 import ./core/functions
 import ./core/grid
+import ./core/key
 import ./core/layout { Layout }
 import ./core/promises
 import ./core/quoting
@@ -18,9 +19,6 @@ import ./proofs/contents { Build }
 import ./proofs/copying
 import ./proofs/order
 import ./proofs/totals
-import ./core/key
-
-pub type Key = key.Key
 
 // What you describe.
 pub type Sheet = design.Sheet
@@ -48,6 +46,10 @@ pub type ColumnNumber = address.ColumnNumber
 pub type Refusal = refusal.Refusal
 pub type Place = refusal.Place
 pub type Reason = refusal.Reason
+
+// You won't need this. It has to be exported because Table's spec methods, such as `key_of`, use it
+// to say which groups a row is in.
+pub type Key = key.Key
 
 // Places the blocks, and returns the contents of every cell. Pass :xlsx if the formulas will go
 // straight into an .xlsx file.

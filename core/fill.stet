@@ -8,7 +8,7 @@ import ./design { Table, value_indexes }
 import ./formula { Formula, Piece, Range, Reference, close, comma }
 import ./functions { Aggregate }
 import ./grid { Area, Grid, Row, RowKind, Workbook }
-import ./layout { Layout, PlacedCell, PlacedTable, has_margin, is_grouped }
+import ./layout { Layout, PlacedCell, PlacedTable, has_extra_column, is_grouped }
 import ./limits
 import ./refusal { Place, Refusal }
 import ./resolve { Resolved }
@@ -209,8 +209,8 @@ fn heading_row(placed: PlacedTable) -> Row {
   table_row(placed, :headings, :blank, headings)
 }
 
-fn table_row(placed: PlacedTable, kind: RowKind, take margin: Cell, take cells: List<Cell>) -> Row {
-  Row { kind, cells: if has_margin(placed.table) { [margin] + cells } else { cells } }
+fn table_row(placed: PlacedTable, kind: RowKind, take extra: Cell, take cells: List<Cell>) -> Row {
+  Row { kind, cells: if has_extra_column(placed.table) { [extra] + cells } else { cells } }
 }
 
 // Returns the row that goes just below those from `first` to `last`, and totals them.
@@ -233,11 +233,11 @@ fn total_row(
   for index, column in placed.table.columns {
     invariant spans(Row { kind, cells }, placed) and cells[0] is :text(_)
     invariant every at in 0..placed.table.columns.size {
-      cell = cells[placed.margin_width() + at]
+      cell = cells[placed.extra_width() + at]
       if at < index {
         is_total_cell(cell, placed, formulas, at, first, last)
       } else {
-        cell is :blank or placed.margin_width() + at == 0
+        cell is :blank or placed.extra_width() + at == 0
       }
     }
 

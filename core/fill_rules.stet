@@ -50,7 +50,7 @@ pub spec fn is_area_of(area: Area, placed: PlacedTable, index: Int) -> Bool {
   area.sheet == placed.sheet
     and area.first.row == placed.heading_row + 1
     and area.last.row == placed.last_row
-    and area.first.column == area.last.column == placed.margin_width() + index + 1
+    and area.first.column == area.last.column == placed.extra_width() + index + 1
 }
 
 pub spec fn is_written(
@@ -115,9 +115,9 @@ pub spec fn is_heading_row(row: Row, placed: PlacedTable) -> Bool {
   opaque
   row.kind is :headings
     and spans(row, placed)
-    and (placed.margin_width() == 0 or row.cells[0] is :blank)
+    and (placed.extra_width() == 0 or row.cells[0] is :blank)
     and every index, column in placed.table.columns {
-      row.cells[placed.margin_width() + index] == :text(column.heading else column.name)
+      row.cells[placed.extra_width() + index] == :text(column.heading else column.name)
     }
 }
 
@@ -131,7 +131,7 @@ pub spec fn is_data_row(
   opaque
   table = placed.table
   row.kind == :data(source) and spans(row, placed) and every index, column in table.columns {
-    cell = row.cells[placed.margin_width() + index]
+    cell = row.cells[placed.extra_width() + index]
     if column.formula is none {
       table.value_at(source, index) is some(value) and cell.holds(value)
     } else {
@@ -140,10 +140,10 @@ pub spec fn is_data_row(
   }
 }
 
-// A margin counts the data rows from 1, which is how formulas tell them from subtotals.
+// The extra column counts the data rows from 1, which is how formulas tell them from subtotals.
 pub spec fn is_numbered(row: Row, placed: PlacedTable, rows_down: Int) -> Bool {
   opaque
-  placed.margin_width() == 0
+  placed.extra_width() == 0
     or (0 <= rows_down < placed.lines.size
       and row.cells.first() is some(:number(number))
       and identical(number, F64(placed.lines[..=rows_down].count(line => line is :data(_)))))
@@ -160,7 +160,7 @@ pub spec fn is_total_row(
 ) -> Bool {
   opaque
   spans(row, placed) and row.cells[0] is :text(_) and every index in 0..placed.table.columns.size {
-    is_total_cell(row.cells[placed.margin_width() + index], placed, formulas, index, first, last)
+    is_total_cell(row.cells[placed.extra_width() + index], placed, formulas, index, first, last)
   }
 }
 
@@ -178,9 +178,9 @@ pub spec fn is_total_cell(
   }
 
   aggregate = placed.table.columns.get(index)?.total
-    else return cell is :blank or (cell is :text(_) and placed.margin_width() + index == 0)
+    else return cell is :blank or (cell is :text(_) and placed.extra_width() + index == 0)
   top = Corner {
-    column: placed.margin_width() + index + 1,
+    column: placed.extra_width() + index + 1,
     row: first,
     holds_column: false,
     holds_row: false,
@@ -202,10 +202,10 @@ pub spec fn is_total_cell(
       }
 }
 
-// Whether a row is as wide as its table, with no formula in the margin.
+// Whether a row is as wide as its table, with no formula in the extra column.
 pub spec fn spans(row: Row, placed: PlacedTable) -> Bool {
-  row.cells.size == placed.margin_width() + placed.table.columns.size
-    and (placed.margin_width() == 0 or row.cells[0] is not :formula(_))
+  row.cells.size == placed.extra_width() + placed.table.columns.size
+    and (placed.extra_width() == 0 or row.cells[0] is not :formula(_))
 }
 
 spec fn has_rows_of(

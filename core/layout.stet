@@ -10,7 +10,7 @@ import ./key { Key }
 import ./limits
 import ./refusal { Refusal }
 
-pub const margin_column = 1
+pub const extra_column = 1
 
 // Tables and named cells are each found by a name that's unique in the workbook.
 pub data Layout {
@@ -36,7 +36,8 @@ pub type PlacedTable {
   pub readonly total_row: RowNumber?,
   pub readonly column_indexes: Map<Text, Size>,
 }
-  claim 0 < @table.columns.size and @table.columns.size + Int(has_margin(@table)) <= max_columns
+  claim 0 < @table.columns.size
+    and @table.columns.size + Int(has_extra_column(@table)) <= max_columns
   claim @last_row == @heading_row + max(@lines.size, 1)
   claim match @total_row {
     some(row) => row == @last_row + 1
@@ -169,7 +170,7 @@ fn place_table(table: Table, sheet: Size, edit placed: PlacedSheet) -> PlacedTab
     fail Refusal { place: :table(table.name), reason: :no_columns }
   }
 
-  if table.columns.size + Int(has_margin(table)) > max_columns {
+  if table.columns.size + Int(has_extra_column(table)) > max_columns {
     fail Refusal { place: :table(table.name), reason: :too_many_columns }
   }
 
@@ -187,10 +188,10 @@ fn place_table(table: Table, sheet: Size, edit placed: PlacedSheet) -> PlacedTab
   PlacedTable { table, sheet, heading_row, lines, last_row, total_row, column_indexes }
 }
 
-// The margin is an extra column on the left, which numbers the data rows and labels the totals. A
-// table has one if its first column has no room for a label, or if it's grouped, since formulas
-// then use those numbers to tell data rows from subtotals.
-pub fn has_margin(table: Table) -> Bool {
+// The extra column is on the left. It numbers the data rows and labels the totals. A table has one
+// if its first column has no room for a label, or if it's grouped, since formulas then use those
+// numbers to tell data rows from subtotals.
+pub fn has_extra_column(table: Table) -> Bool {
   is_grouped(table) or (table.columns.first() is some(first) and first.has_total())
 }
 
@@ -254,7 +255,7 @@ fn check_row_sizes(table: Table) {
 pub fn PlacedTable.first_row(self) -> RowNumber { @heading_row + 1 }
 
 pub fn PlacedTable.column_number(self, index: Size) -> ColumnNumber {
-  index + 1 + Int(has_margin(@table))
+  index + 1 + Int(has_extra_column(@table))
 }
 
 // Whether a range down this column could take in a subtotal. In other columns, those rows are

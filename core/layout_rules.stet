@@ -32,7 +32,7 @@ pub spec fn Layout.gives(self, owner: Owner, sheet: Int, row: Int) -> Bool {
   @extent(owner) is some(extent) and extent.sheet == sheet and extent.top <= row <= extent.bottom
 }
 
-pub spec fn PlacedTable.margin_width(self) -> Int { Int(has_margin(@table)) }
+pub spec fn PlacedTable.extra_width(self) -> Int { Int(has_extra_column(@table)) }
 
 pub spec fn PlacedTable.bottom(self) -> Int { @total_row else @last_row }
 

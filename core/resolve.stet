@@ -5,7 +5,7 @@ part resolve_rules
 import ./address { ColumnNumber }
 import ./formula { Formula, Piece, Range, Reference, close, comma }
 import ./functions { Aggregate, Dialect, on_numbered_rows }
-import ./layout { Layout, PlacedTable, is_grouped, margin_column }
+import ./layout { Layout, PlacedTable, is_grouped, extra_column }
 import ./limits { is_longer, max_call_depth, max_formula_length }
 import ./matching { Test, on_matching_rows }
 import ./refusal { Place, Reason, Refusal }
@@ -192,9 +192,9 @@ fn Scope.add_previous(self, edit out: Resolved, name: Str, start: [Term]) {
 
   if is_grouped(table.table) {
     // As in IF($A2=1,start,LOOKUP($A2-1,$A$1:$A1,C$1:C1)), where column A numbers the data rows.
-    margin = Reference { column: margin_column, row: table.heading_row, anchor: :column }
-    number = Piece.range(Range { first: Reference { ..margin, row: table.first_row() } })
-    numbers = Piece.range(Range { first: Reference { ..margin, anchor: :absolute }, last: margin })
+    extra = Reference { column: extra_column, row: table.heading_row, anchor: :column }
+    number = Piece.range(Range { first: Reference { ..extra, row: table.first_row() } })
+    numbers = Piece.range(Range { first: Reference { ..extra, anchor: :absolute }, last: extra })
     values = Piece.range(Range { first: top, last: up_one })
     prove every piece in [number, numbers, values] {
       @is_read(piece, :column(table.table.name, name), :rows_above)
@@ -240,7 +240,7 @@ fn Scope.add_aggregate(
   }
 
   // It reads just the rows that were asked for. If they may have subtotals among them, it reads the
-  // same rows of the margin too.
+  // same rows of the extra column too.
   claim if succeeds { @takes_in(out.added_to(old out), name, span) }
 
   table = @find_table(name)
@@ -248,7 +248,7 @@ fn Scope.add_aggregate(
   values = Piece.range(@range(table, table.column_number(index), span))
   prove @is_read(values, :column(table.table.name, name.column), span.reach)
   call: List<Piece> = if table.has_subtotals_in(index) {
-    numbers = Piece.range(@range(table, margin_column, span))
+    numbers = Piece.range(@range(table, extra_column, span))
     prove @is_read(numbers, :column(table.table.name, name.column), span.reach)
     on_numbered_rows(aggregate, @dialect, values, numbers)
   } else {
@@ -315,7 +315,7 @@ fn Scope.check_length(self, part: Str) {
 fn Scope.data_rows(self, table: PlacedTable, cells: Range, span: Span) -> List<Piece> {
   if table.lines.is_empty() { return [:number("0")] }
   if is_grouped(table.table) {
-    return [:call("ISNUMBER"), :range(@range_from_heading(table, margin_column, span)), close]
+    return [:call("ISNUMBER"), :range(@range_from_heading(table, extra_column, span)), close]
   }
 
   heading = Range { ..cells, last: none }

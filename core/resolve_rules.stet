@@ -1,5 +1,5 @@
 // What's proved of resolved formulas: wherever one is copied to, its ranges only cover what it's
-// recorded to read, or a margin, and each name leads to its own cells.
+// recorded to read, or an extra column, and each name leads to its own cells.
 
 part of resolve
 
@@ -76,7 +76,7 @@ pub spec fn is_read_of(
   (strip_of(layout, place) is some(strip)
       and is_inside(layout, home, range, strip)
       and keeps_to(home, range, reach))
-    or (margin_of(layout, place) is some(margin) and is_inside(layout, home, range, margin))
+    or (extra_strip_of(layout, place) is some(extra) and is_inside(layout, home, range, extra))
 }
 
 // Whether a range is just the cell in the formula's own row, of a column of its own table. `place`
@@ -88,7 +88,7 @@ pub spec fn is_beside(layout: Layout, home: Home, range: Range, place: Place) ->
     and home == home_in(placed, home.is_total)
     and range.sheet is none
     and range.last is none
-    and range.first.column == placed.margin_width() + index + 1
+    and range.first.column == placed.extra_width() + index + 1
     and range.first.row == home.row
     and range.first.anchor is :relative
     and (place is :total(_, _)) == (home.is_total and has_total_formula(layout, table, name))
@@ -108,16 +108,16 @@ pub spec fn strip_of(layout: Layout, place: Place) -> Strip? {
     :column(table, name) => {
       placed = try layout.tables.get(table)
       index = try placed.column_indexes.get(name)
-      strip_in(placed, placed.margin_width() + index + 1)
+      strip_in(placed, placed.extra_width() + index + 1)
     }
     else => none
   }
 }
 
-pub spec fn margin_of(layout: Layout, place: Place) -> Strip? {
+pub spec fn extra_strip_of(layout: Layout, place: Place) -> Strip? {
   :column(table, _) = place else return none
   placed = try layout.tables.get(table)
-  if placed.margin_width() > 0 { strip_in(placed, 1) } else { none }
+  if placed.extra_width() > 0 { strip_in(placed, 1) } else { none }
 }
 
 pub spec fn strip_in(placed: PlacedTable, column: Int) -> Strip {
@@ -192,7 +192,7 @@ spec fn Scope.takes_in(self, pieces: [Piece], name: ColumnName, span: Span) -> B
   table =
     (if name.table is some(other) { @layout.tables.get(other) } else { @table }) else return false
   index = table.column_indexes.get(name.column) else return false
-  column = table.margin_width() + index + 1
+  column = table.extra_width() + index + 1
   described = table.table.columns[index]
   has_subtotals = table.table.group_by.size > 0
     and (described.total is not none or described.total_formula is not none)

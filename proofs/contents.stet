@@ -55,7 +55,7 @@ pub spec fn is_place_of(layout: Layout, place: Place, at: Location) -> Bool {
     :column(table, name) => layout.tables.get(table) is some(placed)
       and placed.column_indexes.get(name) is some(index)
       and at.sheet == placed.sheet
-      and at.column == placed.margin_width() + index + 1
+      and at.column == placed.extra_width() + index + 1
       and placed.heading_row < at.row <= placed.bottom()
     else => false
   }
@@ -74,7 +74,7 @@ pub proof fn formula_has_a_place(build: Build, at: Location) {
     if owner is :table(name) {
       placed = build.layout.tables[name]
       formula_is_in_a_column(build, placed, at)
-      column = placed.table.columns[at.column - 1 - placed.margin_width()]
+      column = placed.table.columns[at.column - 1 - placed.extra_width()]
       prove is_place_of(build.layout, :column(name, column.name), at)
     }
   }
@@ -84,7 +84,7 @@ pub proof fn formula_is_in_a_column(build: Build, placed: PlacedTable, at: Locat
   require build.has_table(placed) and cell_at(build.book, at) is :formula(_)
   require at.sheet == placed.sheet and placed.heading_row <= at.row <= placed.bottom()
 
-  claim placed.table.columns.get(at.column - 1 - placed.margin_width()) is some(column)
+  claim placed.table.columns.get(at.column - 1 - placed.extra_width()) is some(column)
     and match kind_at(build.book, at.sheet, at.row) {
       :data(_) => column.formula is not none and placed.heading_row < at.row <= placed.last_row
       :subtotal(_) => asks_for_total(column) and placed.heading_row < at.row <= placed.last_row
@@ -251,7 +251,7 @@ pub proof fn data_cell_is_there(build: Build, placed: PlacedTable, index: Int, r
   spec cell = cell_at(build.book, Location {
     sheet: placed.sheet,
     row,
-    column: placed.margin_width() + index + 1,
+    column: placed.extra_width() + index + 1,
   })
 
   spec rows_down = row - placed.heading_row - 1
@@ -271,7 +271,7 @@ pub proof fn total_cell_is_there(build: Build, placed: PlacedTable, index: Int, 
   spec cell = cell_at(build.book, Location {
     sheet: placed.sheet,
     row,
-    column: placed.margin_width() + index + 1,
+    column: placed.extra_width() + index + 1,
   })
 
   spec top = placed.heading_row + 1

@@ -11,7 +11,7 @@ import ../core/promises {
 import ../core/refusal { Place }
 import ../core/resolve {
   Home, Reach, Strip, are_recorded, has_total_formula, home_of, is_inside, is_read_of, keeps_to,
-  margin_of, strip_of, subtotals_read,
+  extra_strip_of, strip_of, subtotals_read,
 }
 import ./contents {
   Build, data_cell_is_there, formula_has_a_place, formula_is_in_a_column, is_place_of,
@@ -285,12 +285,12 @@ proof fn range_reads_its_place(
     covers_only_its_strip(build, home, range, strip, reader.row - home.row, source)
   }
 
-  if margin_of(build.layout, place) is some(margin)
-      and is_inside(build.layout, home, range, margin) {
-    covers_only_its_strip(build, home, range, margin, reader.row - home.row, source)
+  if extra_strip_of(build.layout, place) is some(extra)
+      and is_inside(build.layout, home, range, extra) {
+    covers_only_its_strip(build, home, range, extra, reader.row - home.row, source)
   }
 
-  // A heading or a margin has no formula.
+  // A heading or an extra column has no formula.
   if place is :column(table, _) {
     table_is_there(build, table)
     formula_is_in_a_column(build, build.layout.tables[table], source)

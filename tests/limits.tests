@@ -94,7 +94,7 @@ test "a column's formula is measured in each row, once its names are addresses" 
   ]) fails Refusal { place: :column("t", "b"), reason: :formula_too_long }
 }
 
-test "a table can reach column XFD, and its margin counts" {
+test "a table can reach column XFD, and its extra column counts" {
   columns = List.filled_by(16_384, at => Column { name: "c{at}", formula: "c16383" })
   var table = Table { name: "t", columns, rows: [[:blank]] }
   table.columns[16_383].formula = none

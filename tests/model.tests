@@ -233,7 +233,7 @@ fn Model.select(edit self, selection: Selection, spot: Spot, which: Int, last: I
   @pass_over_subtotals(which, selection.column, last)
 
   // README.md says which errors are passed on.
-  var read = [value].map(first => first) + tested + @subtotals(which, selection.tested, last)
+  var read = [value] + tested + @subtotals(which, selection.tested, last)
   if selection.is_sum { read += cells + @subtotals(which, selection.column, last) }
   if read.first_where(each => each is :error(_)) is some(error) { return error }
 

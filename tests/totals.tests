@@ -29,7 +29,7 @@ test "a total row follows the data, and no range takes it in" {
   expect book.sheets[0].rows[3].kind == :total
 }
 
-test "if the first column has a total, a margin makes room for the label" {
+test "if the first column has a total, an extra column makes room for the label" {
   columns = [Column { name: "a", total: :sum }, Column { name: "b", formula: "a" }]
   table = Table { name: "t", columns, rows: [[:number(7.0)]], total_label: "=Summe" }
   expect lines(build_blocks([:table(table)]).sheets[0])
