@@ -2,7 +2,8 @@
 
 part fill_rules
 
-import ./address { Address, RowNumber, max_columns }
+import ./address { Address, ColumnNumber, RowNumber, max_columns }
+import ./blame { Origin, check_row }
 import ./cell { Cell, Value }
 import ./design { Table, value_indexes }
 import ./formula { Formula, Piece, Range, Reference, close, comma }
@@ -32,8 +33,8 @@ pub fn fill(layout: Layout, formulas: Map<Place, Resolved>) -> Workbook fails Re
     }
 
     spec before = sheets
-    edit grid = sheets[note.sheet]
-    put_row(edit grid, note.row, Row { kind: :note, cells: [:text(note.text)] }, :sheet(grid.name))
+    row = Row { kind: :note, cells: [:text(note.text)] }
+    put_row(edit sheets[note.sheet], note.row, row, :note(layout.sheets[note.sheet].name))
     proof keeps_the_others(before, sheets, layout, formulas, :note(index))
   }
 
@@ -98,17 +99,14 @@ fn areas(layout: Layout) -> Map<Place, Area> {
   all
 }
 
-// Every row of the workbook comes through here.
-fn put_row(edit grid: Grid, number: RowNumber, take row: Row, place: Place) {
+// Every row of the workbook comes through here, and is checked nowhere else.
+fn put_row(edit grid: Grid, number: RowNumber, take row: Row, origin: Origin) {
   proved require row.cells.size <= max_columns
 
   claim if succeeds { only_writes(old grid, grid, number, number) }
   claim if succeeds { identical(grid.rows.get(number - 1), some(row)) }
 
-  for cell in row.cells {
-    if limits.defect(cell) is some(reason) { fail Refusal { place, reason } }
-  }
-
+  check_row(row, origin)
   grid.rows[number - 1] = row
 }
 
@@ -146,8 +144,8 @@ fn fill_table(edit grid: Grid, placed: PlacedTable, formulas: Map<Place, Resolve
       and any value in values { limits.defect(Cell.of(value)) == reason }
   }
 
-  place = Place.table(placed.table.name)
-  put_row(edit grid, placed.heading_row, heading_row(placed), place)
+  origin = Origin.table(placed.table)
+  put_row(edit grid, placed.heading_row, heading_row(placed), origin)
 
   sources = sources_of(placed.table, formulas)
   var row_count = 0
@@ -161,7 +159,6 @@ fn fill_table(edit grid: Grid, placed: PlacedTable, formulas: Map<Place, Resolve
       :data(index) => {
         row_count += 1
         cells = sources.map(source => source.cell(placed.table.rows[index], rows_down))
-        check_data_cells(placed.table, index, cells)
         table_row(placed, :data(index), :number(F64(row_count)), cells)
       }
       :subtotal(subtotal) => {
@@ -176,29 +173,14 @@ fn fill_table(edit grid: Grid, placed: PlacedTable, formulas: Map<Place, Resolve
       is_data_row(row, placed, formulas, index, rows_down) and is_numbered(row, placed, rows_down)
     }
 
-    put_row(edit grid, number, row, place)
+    put_row(edit grid, number, row, origin)
   }
 
-  if placed.lines.is_empty() { put_row(edit grid, placed.last_row, empty_row, place) }
+  if placed.lines.is_empty() { put_row(edit grid, placed.last_row, empty_row, origin) }
   if placed.total_row is some(number) {
     label = placed.table.total_label
     row = total_row(placed, formulas, :total, label, placed.first_row(), placed.last_row)
-    put_row(edit grid, number, row, place)
-  }
-}
-
-// put_row would refuse these too, but could only name the table. A value is its row's fault, and a
-// formula is its column's, even if it fits in the rows above.
-fn check_data_cells(table: Table, index: Size, cells: [Cell]) {
-  for at, cell in cells {
-    reason = limits.defect(cell) else continue
-    place: Place = if cell is :formula(_) {
-      :column(table.name, table.columns[at].name)
-    } else {
-      :row(table.name, index)
-    }
-
-    fail Refusal { place, reason }
+    put_row(edit grid, number, row, origin)
   }
 }
 
@@ -222,11 +204,8 @@ fn total_row(
   first: RowNumber,
   last: RowNumber,
 ) -> Row {
-  claim if succeeds {
-    result.kind == kind
-      and spans(result, placed)
-      and is_total_row(result, placed, formulas, first, last)
-  }
+  claim result.kind == kind and spans(result, placed)
+  claim is_total_row(result, placed, formulas, first, last)
 
   var cells = List.filled(placed.column_number(placed.table.columns.size - 1), Cell.blank)
   cells[0] = :text(label)
@@ -242,21 +221,13 @@ fn total_row(
     }
 
     number = placed.column_number(index)
-    if column.total_formula is not none {
-      place = Place.total(placed.table.name, column.name)
-      cell = Cell.formula(formula_at(formulas, place).text(last + 1 - placed.first_row()))
-
-      // put_row would refuse it too, but could only name the table.
-      if limits.defect(cell) is some(reason) { fail Refusal { place, reason } }
-      cells[number - 1] = cell
+    if column.total is some(aggregate) {
+      formula = aggregate_total(placed.table, aggregate, number, first, last)
+      cells[number - 1] = :formula(formula.text())
+    } else if column.total_formula is not none {
+      formula = formula_at(formulas, :total(placed.table.name, column.name))
+      cells[number - 1] = :formula(formula.text(last + 1 - placed.first_row()))
     }
-
-    aggregate = column.total else continue
-    top = Reference { column: number, row: first, anchor: :relative }
-    range = Range { first: top, last: Reference { ..top, row: last } }
-    var formula = Formula()
-    formula.add(total_call(placed.table, aggregate, :range(range)))
-    cells[number - 1] = :formula(formula.text())
   }
 
   Row { kind, cells }
@@ -264,12 +235,24 @@ fn total_row(
 
 // SUBTOTAL skips each cell that calls SUBTOTAL itself, so a total can span the groups inside it.
 // That's exactly their subtotals, since no other formula is given that function.
-fn total_call(table: Table, aggregate: Aggregate, range: Piece) -> List<Piece> {
+fn aggregate_total(
+  table: Table,
+  aggregate: Aggregate,
+  column: ColumnNumber,
+  first: RowNumber,
+  last: RowNumber,
+) -> Formula {
+  top = Reference { column, row: first, anchor: :relative }
+  range = Piece.range(Range { first: top, last: Reference { ..top, row: last } })
+
+  var formula = Formula()
   if is_grouped(table) {
-    [:call("SUBTOTAL"), :number(aggregate.subtotal_code), comma, range, close]
+    formula.add([:call("SUBTOTAL"), :number(aggregate.subtotal_code), comma, range, close])
   } else {
-    [:call(aggregate.function), range, close]
+    formula.add([:call(aggregate.function), range, close])
   }
+
+  formula
 }
 
 fn sources_of(table: Table, formulas: Map<Place, Resolved>) -> List<Source> {
