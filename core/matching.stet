@@ -26,9 +26,8 @@ pub table Comparison | operator: Str {
   equal              | "="
 }
 
-// A condition whose names have been resolved. Its value has no comparison outside parentheses, so
-// it needs none of its own.
-pub data Test { cells: Piece, comparison: Comparison, value: List<Piece> }
+// The value has no comparison outside parentheses, so it needs none of its own.
+pub data ResolvedCondition { cells: Piece, comparison: Comparison, value: List<Piece> }
 
 const open: Piece = :symbol('(')
 const times: Piece = :symbol('*')
@@ -36,16 +35,21 @@ const zero: Piece = :number("0")
 const one_minus: List<Piece> = [open, :number("1"), :symbol('-')]
 
 // Returns a single operand. `is_data` is an array that tells the data rows from the others, and has
-// an item for each cell of `values` and of each test's range.
-pub fn on_matching_rows(form: Form, values: Piece, is_data: [Piece], tests: [Test]) -> List<Piece> {
+// an item for each cell of `values` and of each condition's range.
+pub fn on_matching_rows(
+  form: Form,
+  values: Piece,
+  is_data: [Piece],
+  conditions: [ResolvedCondition],
+) -> List<Piece> {
   claim every piece in result {
     is_fixed(piece)
       or piece == values
       or is_data.has(piece)
-      or any test in tests { test.has(piece) }
+      or any condition in conditions { condition.has(piece) }
   }
 
-  matches = is_data + tests.flat_map(test => [times] + test.holds())
+  matches = is_data + conditions.flat_map(condition => [times] + condition.holds())
 
   // SUMPRODUCT skips the text in a range of its own, where * would fail on it.
   sum = call("SUMPRODUCT", matches + [comma, values])
@@ -56,12 +60,13 @@ pub fn on_matching_rows(form: Form, values: Piece, is_data: [Piece], tests: [Tes
     :count_if => count
     :counta_if =>
       call("SUMPRODUCT", matches + [times] + one_minus + call("ISBLANK", [values]) + [close])
-    :lookup => cell_at(values, "1", matches + unless_in_doubt(is_data, tests), "0")
+    :lookup => cell_at(values, "1", matches + unless_in_doubt(is_data, conditions), "0")
 
     // Division turns the other rows into errors. A search that isn't exact passes over those, and
     // ends at the last number when they're all below the 2 that it wants.
     :lookup_last => {
-      ones = [Piece.number("1"), :symbol('/'), open] + matches + unless_in_doubt(is_data, tests)
+      ones =
+        [Piece.number("1"), :symbol('/'), open] + matches + unless_in_doubt(is_data, conditions)
       cell_at(values, "2", ones + [close], "1")
     }
   }
@@ -79,18 +84,18 @@ fn cell_at(values: Piece, wanted: Numeral, array: [Piece], mode: Numeral) -> Lis
 // MATCH passes over a row whose test is an error. That's right for the other comparisons, which an
 // error doesn't meet, but it might be the row that <> should find. These factors then leave no
 // match at all, and so no wrong one.
-fn unless_in_doubt(is_data: [Piece], tests: [Test]) -> List<Piece> {
+fn unless_in_doubt(is_data: [Piece], conditions: [ResolvedCondition]) -> List<Piece> {
   claim every piece in result {
-    is_fixed(piece) or is_data.has(piece) or any test in tests { test.has(piece) }
+    is_fixed(piece) or is_data.has(piece) or any condition in conditions { condition.has(piece) }
   }
 
-  tests.filter(test => test.comparison is :unequal).flat_map(test => {
-    errors = call("SUMPRODUCT", is_data + [times] + call("ISERROR", [test.cells]))
+  conditions.filter(condition => condition.comparison is :unequal).flat_map(condition => {
+    errors = call("SUMPRODUCT", is_data + [times] + call("ISERROR", [condition.cells]))
     [times, open] + errors + [Piece.symbol('='), zero, close]
   })
 }
 
-fn Test.holds(self) -> List<Piece> {
+fn ResolvedCondition.holds(self) -> List<Piece> {
   claim every piece in result { is_fixed(piece) or @has(piece) }
 
   match @comparison {
@@ -107,11 +112,11 @@ fn Test.holds(self) -> List<Piece> {
 }
 
 // = ignores case, and takes a blank for 0 or FALSE. EXACT does neither, but takes 7 for "7".
-fn Test.is_equal(self) -> List<Piece> {
+fn ResolvedCondition.is_equal(self) -> List<Piece> {
   @compared(:equal) + [times] + call("EXACT", [@cells, comma] + @value)
 }
 
-fn Test.compared(self, comparison: Comparison) -> List<Piece> {
+fn ResolvedCondition.compared(self, comparison: Comparison) -> List<Piece> {
   [open, @cells] + comparison.operator.bytes.map(symbol => Piece.symbol(symbol)) + @value + [close]
 }
 
@@ -122,4 +127,6 @@ fn call(function: Str, arguments: [Piece]) -> List<Piece> {
 // Whether a piece reads no cells, and can't hide its own from a total.
 pub spec fn is_fixed(piece: Piece) -> Bool { piece is not :range(_) and piece.is_harmless() }
 
-pub spec fn Test.has(self, piece: Piece) -> Bool { piece == @cells or @value.has(piece) }
+pub spec fn ResolvedCondition.has(self, piece: Piece) -> Bool {
+  piece == @cells or @value.has(piece)
+}

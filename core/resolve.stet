@@ -7,9 +7,9 @@ import ./formula { Formula, Piece, Range, Reference, close, comma }
 import ./functions { Aggregate, Dialect, on_numbered_rows }
 import ./layout { Layout, PlacedTable, is_grouped, extra_column }
 import ./limits { is_longer, max_call_depth, max_formula_length }
-import ./matching { Test, on_matching_rows }
+import ./matching { ResolvedCondition, on_matching_rows }
 import ./refusal { Place, Reason, Refusal }
-import ./syntax { ColumnName, Selection, Term }
+import ./syntax { AggregateCall, ColumnName, MatchingCall, Span, Term }
 
 // A column's formula, or its total's, is written for the table's first row, and copied from there.
 pub type Resolved {
@@ -124,11 +124,9 @@ fn Scope.add_terms(self, edit out: Resolved, terms: [Term]) {
         if @can_see(word) { fail @refusal(:ambiguous_truth(word)) }
         out.formula.add([:truth(is_true)])
       }
-      :aggregate(aggregate, name) => @add_aggregate(edit out, aggregate, name, :all_rows)
+      :aggregate(call) => @add_aggregate_call(edit out, call)
       :previous(column, start) => @add_previous(edit out, column, start)
-      :running(aggregate, column) =>
-        @add_aggregate(edit out, aggregate, ColumnName { table: none, column }, :rows_so_far)
-      :matching(selection) => @add_selection(edit out, selection)
+      :matching(call) => @add_matching_call(edit out, call)
     }
   }
 }
@@ -219,21 +217,13 @@ fn Scope.add_previous(self, edit out: Resolved, name: Str, start: [Term]) {
   }
 }
 
-// Which of a table's rows an aggregate takes in.
-table Span    | reach: Reach {
-  all_rows    | :any_row
-  rows_so_far | :this_row_and_above
+table reach_of(span: Span) -> Reach {
+  :all_rows    => :any_row
+  :rows_so_far => :this_row_and_above
 }
 
-fn Scope.add_aggregate(
-  self,
-  edit out: Resolved,
-  aggregate: Aggregate,
-  name: ColumnName,
-  span: Span,
-) {
-  proved require @has_recorded(out)
-  proved require span is :all_rows or (name.table is none and not @is_total())
+fn Scope.add_aggregate_call(self, edit out: Resolved, call: AggregateCall) {
+  proved require @has_recorded(out) and not (call.span is :rows_so_far and @is_total())
 
   claim if succeeds {
     @has_recorded(out) and (old out).reads.is_prefix_of(out.reads)
@@ -241,47 +231,48 @@ fn Scope.add_aggregate(
 
   // It reads just the rows that were asked for. If they may have subtotals among them, it reads the
   // same rows of the extra column too.
-  claim if succeeds { @takes_in(out.added_to(old out), name, span) }
+  claim if succeeds { @takes_in(out.added_to(old out), call.column, call.span) }
 
+  AggregateCall { aggregate, span, column: name } = call
   table = @find_table(name)
-  index = @use_column(edit out, table, name.column, span.reach)
+  index = @use_column(edit out, table, name.column, reach_of(span))
   values = Piece.range(@range(table, table.column_number(index), span))
-  prove @is_read(values, :column(table.table.name, name.column), span.reach)
-  call: List<Piece> = if table.has_subtotals_in(index) {
+  prove @is_read(values, :column(table.table.name, name.column), reach_of(span))
+  pieces: List<Piece> = if table.has_subtotals_in(index) {
     numbers = Piece.range(@range(table, extra_column, span))
-    prove @is_read(numbers, :column(table.table.name, name.column), span.reach)
+    prove @is_read(numbers, :column(table.table.name, name.column), reach_of(span))
     on_numbered_rows(aggregate, @dialect, values, numbers)
   } else {
     [:call(aggregate.function), values, close]
   }
 
-  out.formula.add(call)
+  out.formula.add(pieces)
 
   // Naming what was added keeps the proof short.
-  prove out.added_to(old out) == call
+  prove out.added_to(old out) == pieces
 }
 
-fn Scope.add_selection(self, edit out: Resolved, selection: Selection) {
-  proved require @has_recorded(out) and not (selection.is_running and @is_total())
+fn Scope.add_matching_call(self, edit out: Resolved, call: MatchingCall) {
+  proved require @has_recorded(out) and not (call.span is :rows_so_far and @is_total())
 
   claim if succeeds {
     @has_recorded(out) and (old out).reads.is_prefix_of(out.reads)
   }
 
-  span: Span = if selection.is_running { :rows_so_far } else { :all_rows }
-  table = @find_table(selection.column)
-  if selection.is_running and not (@table is some(own) and own.table.name == table.table.name) {
-    fail @refusal(:bad_formula(selection.offset, "a running form can only read its own table"))
+  span = call.span
+  table = @find_table(call.column)
+  if span is :rows_so_far and not (@table is some(own) and own.table.name == table.table.name) {
+    fail @refusal(:bad_formula(call.offset, "a running form can only read its own table"))
   }
 
-  values = @use_from_heading(edit out, table, selection.column.column, span)
+  values = @use_from_heading(edit out, table, call.column.column, span)
 
-  var tests = List<Test>(), all_values = ""
-  for condition in selection.conditions {
+  var conditions = List<ResolvedCondition>(), all_values = ""
+  for condition in call.conditions {
     invariant @has_recorded(out) and (old out).reads.is_prefix_of(out.reads)
-    invariant out.reads.has((:column(table.table.name, selection.column.column), span.reach))
-    invariant every test in tests {
-      @may_add(out, test.cells) and every piece in test.value { @may_add(out, piece) }
+    invariant out.reads.has((:column(table.table.name, call.column.column), reach_of(span)))
+    invariant every each in conditions {
+      @may_add(out, each.cells) and every piece in each.value { @may_add(out, piece) }
     }
 
     if @find_table(condition.column).table.name != table.table.name {
@@ -296,11 +287,15 @@ fn Scope.add_selection(self, edit out: Resolved, selection: Selection) {
     @check_length(all_values)
 
     out.reads.extend(value.reads)
-    tests.push(Test { cells, comparison: condition.comparison, value: value.formula.pieces })
+    conditions.push(ResolvedCondition {
+      cells,
+      comparison: condition.comparison,
+      value: value.formula.pieces,
+    })
   }
 
   is_data = @data_rows(table, values, span)
-  out.formula.add(on_matching_rows(selection.form, :range(values), is_data, tests))
+  out.formula.add(on_matching_rows(call.form, :range(values), is_data, conditions))
   @check_length(out.formula.text())
 }
 
@@ -331,7 +326,7 @@ fn Scope.use_from_heading(
   name: Str,
   span: Span,
 ) -> Range {
-  index = @use_column(edit out, table, name, span.reach)
+  index = @use_column(edit out, table, name, reach_of(span))
   @range_from_heading(table, table.column_number(index), span)
 }
 

@@ -26,15 +26,18 @@ pub type Term =
   | verbatim(Verbatim)
   | name(Text)
   | truth(Text, Bool)  // With the word as it was written, since something may have that name.
-  | aggregate(Aggregate, ColumnName)
-  | running(Aggregate, Text)
+  | aggregate(AggregateCall)
   | previous(Text, List<Term>)  // A column, and what to use in the first row.
-  | matching(Selection)
+  | matching(MatchingCall)
 
 // Whether this means something only in a data row, since it depends on the rows above that one.
 pub fn Term.needs_data_row(self) -> Bool {
-  self is :previous(_, _) | :running(_, _)
-    or (self is :matching(selection) and selection.is_running)
+  match self {
+    :previous(_, _) => true
+    :aggregate(call) => call.span is :rows_so_far
+    :matching(call) => call.span is :rows_so_far
+    :verbatim(_) | :name(_) | :truth(_, _) => false
+  }
 }
 
 // A formula's author can't write a range, or call a function that isn't listed.
@@ -48,12 +51,19 @@ pub type Verbatim = Piece
 // With no table, it's a column of the table that the formula is in.
 pub data ColumnName { table: Text?, column: Text }
 
+// Which of a table's rows a call takes in. A running form stops at the formula's own row.
+pub type Span = all_rows | rows_so_far
+
+// A call such as sum(amount). A running one can't name a table.
+pub data AggregateCall { aggregate: Aggregate, span: Span, column: ColumnName }
+  where span is :all_rows or column.table is none
+
 // A call such as sum_if(amount, region = "East"). Here and below, the offset is where it starts in
 // the formula.
-pub data Selection {
+pub data MatchingCall {
   offset: Size,
   form: Form,
-  is_running: Bool,
+  span: Span,
   column: ColumnName,
   conditions: List<Condition>,
 }
@@ -195,6 +205,8 @@ fn read_word(edit input: Scanner, edit terms: List<Term>) {
 fn read_parentheses(edit input: Scanner, edit terms: List<Term>, function: Str, start: Size) {
   max_depth limits.max_nesting
 
+  lower = function.lower_ascii()
+  (span, stem) = split_span(lower)
   if function.is_empty() {
     terms.push(:verbatim(:symbol('(')))
     read_expression(edit input, edit terms)
@@ -202,13 +214,19 @@ fn read_parentheses(edit input: Scanner, edit terms: List<Term>, function: Str, 
     terms.push(:verbatim(close))
   } else if function == "PREVIOUS" {
     terms.push(read_previous(edit input))
-  } else if read_selection(edit input, function.lower_ascii(), start) is some(selection) {
-    terms.push(:matching(selection))
-  } else if read_column_call(edit input, function.lower_ascii()) is some(term) {
-    terms.push(term)
+  } else if read_matching_call(edit input, stem, span, start) is some(call) {
+    terms.push(:matching(call))
+  } else if read_aggregate_call(edit input, stem, span) is some(call) {
+    terms.push(:aggregate(call))
   } else {
     read_call(edit input, edit terms, function, start)
   }
+}
+
+// Returns the rows that a function's name asks for, and the rest of that name.
+fn split_span(function: Str) -> (Span, Str) {
+  stem = function.strip_prefix("running_") else return (:all_rows, function)
+  (:rows_so_far, stem)
 }
 
 fn is_word_char(char: Char) -> Bool { char == '_' or char.is_digit() or unicode.is_letter(char) }
@@ -237,10 +255,9 @@ fn finish_column(edit input: Scanner, take first: Text) -> ColumnName {
 
 // Reads the rest of a call that takes conditions, whose name began at `start`, from just after its
 // opening parenthesis. It returns none, and reads nothing, if this is some other function.
-fn read_selection(edit input: Scanner, function: Str, start: Size) -> Selection? {
-  is_running = function.starts_with("running_")
-  form = try Form.from_name(function.trim_prefix("running_"))
-  if is_running and not form.can_run { return none }
+fn read_matching_call(edit input: Scanner, stem: Str, span: Span, start: Size) -> MatchingCall? {
+  form = try Form.from_name(stem)
+  if span is :rows_so_far and not form.can_run { return none }
 
   column = finish_column(edit input, read_column_name(edit input))
 
@@ -249,7 +266,7 @@ fn read_selection(edit input: Scanner, function: Str, start: Size) -> Selection?
   if conditions.is_empty() { fail input.error("expected a comma, and then a condition") }
 
   input.expect_token(")")
-  Selection { offset: start, form, is_running, column, conditions }
+  MatchingCall { offset: start, form, span, column, conditions }
 }
 
 fn read_condition(edit input: Scanner) -> Condition {
@@ -283,20 +300,19 @@ fn read_previous(edit input: Scanner) -> Term {
 
 // Reads the rest of a call that takes a column, from just after its opening parenthesis. It returns
 // none, and reads nothing, if this is a call on single values, as max(a, b) is.
-fn read_column_call(edit input: Scanner, function: Str) -> Term? {
-  if function.strip_prefix("running_") is some(rest) {
-    aggregate = try Aggregate.from_name(rest)
-    column = read_column_name(edit input)
+fn read_aggregate_call(edit input: Scanner, stem: Str, span: Span) -> AggregateCall? {
+  aggregate = try Aggregate.from_name(stem)
+  if span is :rows_so_far {
+    column = ColumnName { table: none, column: read_column_name(edit input) }
     input.expect_token(")")
-    return :running(aggregate, column)
+    return AggregateCall { aggregate, span, column }
   }
 
-  aggregate = try Aggregate.from_name(function)
   var ahead = input
-  name = finish_column(edit ahead, try eat_name(edit ahead))
+  column = finish_column(edit ahead, try eat_name(edit ahead))
   if not ahead.eat_token(")") { return none }
   input = ahead
-  :aggregate(aggregate, name)
+  AggregateCall { aggregate, span, column }
 }
 
 // Reads the rest of a call, whose name began at `start`, from just after its opening parenthesis.

@@ -14,10 +14,11 @@ fn parsed(source: Str) -> Text {
       :verbatim(piece) => written(piece)
       :name(name) => "<{name}>"
       :truth(_, is_true) => written(:truth(is_true))
-      :aggregate(aggregate, name) => "<{aggregate.name} of {name.column} in {name.table else "it"}>"
-      :running(aggregate, column) => "<running {aggregate.name} of {column}>"
+      :aggregate(AggregateCall { aggregate, span: :all_rows, column: name }) =>
+        "<{aggregate.name} of {name.column} in {name.table else "it"}>"
+      :aggregate(call) => "<running {call.aggregate.name} of {call.column.column}>"
       :previous(column, start) => "<previous {column} or {start.size} terms>"
-      :matching(selection) => "<{selection.form.name} with {selection.conditions.size} conditions>"
+      :matching(call) => "<{call.form.name} with {call.conditions.size} conditions>"
     })
     .join("")
 }

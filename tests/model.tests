@@ -19,12 +19,12 @@ type Operand =
   | column(ColumnIndex)
   | running(Aggregate, ColumnIndex)
   | previous(ColumnIndex, ColumnIndex)
-  | matching(Selection, Which)
-  | running_matching(Selection)
+  | matching(MatchingCall, Which)
+  | running_matching(MatchingCall)
 
 // Sums or counts a column where another is at most some value. That's this row's cell in a third,
 // or in a named cell it's 1. tests/matching_model.tests has the other forms and comparisons.
-data Selection { is_sum: Bool, column: ColumnIndex, tested: ColumnIndex, value: ColumnIndex }
+data MatchingCall { is_sum: Bool, column: ColumnIndex, tested: ColumnIndex, value: ColumnIndex }
 
 data Difference { left: Operand, right: Operand }
 
@@ -57,18 +57,18 @@ fn source(operand: Operand, setting: Setting) -> Text {
     :constant(number) => "{number}"
     :cell(which) => "x{which}"
     :whole(function, which, column) => "{function.name}(t{which}.c{column})"
-    :matching(selection, which) => selection.source("t{which}.", setting)
+    :matching(call, which) => call.source("t{which}.", setting)
     :column(column) if setting is :total(has_total) and has_total[column] => "c{column}"
     :column(_) | :running(_, _) | :previous(_, _) | :running_matching(_) if setting is not :row =>
       "1"
     :column(column) => "c{column}"
     :running(function, column) => "running_{function.name}(c{column})"
     :previous(column, start) => "previous(c{column}, c{start})"
-    :running_matching(selection) => "running_" + selection.source("", :row)
+    :running_matching(call) => "running_" + call.source("", :row)
   }
 }
 
-fn Selection.source(self, prefix: Str, setting: Setting) -> Text {
+fn MatchingCall.source(self, prefix: Str, setting: Setting) -> Text {
   form = if @is_sum { "sum_if" } else { "count_if" }
   "{form}({prefix}c{@column}, {prefix}c{@tested} <= {source(:column(@value), setting)})"
 }
@@ -198,7 +198,7 @@ fn Model.operand(edit self, operand: Operand, spot: Spot) -> Reading {
       @pass_over_subtotals(which, column, none)
       @over(function, which, column, positions(@design.tables[which].records.size))
     }
-    (:matching(selection, which), _) => @select(selection, spot, which, none)
+    (:matching(call, which), _) => @over_matching(call, spot, which, none)
     (:column(column), :total(which, _, rows)) if @design.tables[which].totals[column] is not none =>
       @value(:total(which, column, rows))
     (_, :cell(_) | :total(_, _, _)) => :number(1.0)
@@ -207,7 +207,7 @@ fn Model.operand(edit self, operand: Operand, spot: Spot) -> Reading {
       @pass_over_subtotals(which, column, at)
       @over(function, which, column, positions(at + 1))
     }
-    (:running_matching(selection), :row(which, _, at)) => @select(selection, spot, which, at)
+    (:running_matching(call), :row(which, _, at)) => @over_matching(call, spot, which, at)
     (:previous(_, start), :row(which, _, 0)) => @value(:row(which, start, 0))
     (:previous(column, start), :row(which, _, at)) => {
       _ = @value(:row(which, start, at))  // Every row's formula names it, so it can close a cycle.
@@ -224,22 +224,28 @@ fn Model.over(edit self, function: Aggregate, which: Int, column: Int, rows: [In
 }
 
 // A running form stops at the position `last`.
-fn Model.select(edit self, selection: Selection, spot: Spot, which: Int, last: Int?) -> Reading {
+fn Model.over_matching(
+  edit self,
+  call: MatchingCall,
+  spot: Spot,
+  which: Int,
+  last: Int?,
+) -> Reading {
   count = if last is some(at) { at + 1 } else { @design.tables[which].records.size }
-  value = @operand(:column(selection.value), spot)
-  tested = positions(count).map(at => @value(:row(which, selection.tested, at)))
-  cells = positions(count).map(at => @value(:row(which, selection.column, at)))
+  value = @operand(:column(call.value), spot)
+  tested = positions(count).map(at => @value(:row(which, call.tested, at)))
+  cells = positions(count).map(at => @value(:row(which, call.column, at)))
 
-  @pass_over_subtotals(which, selection.column, last)
+  @pass_over_subtotals(which, call.column, last)
 
   // README.md says which errors are passed on.
-  var read = [value] + tested + @subtotals(which, selection.tested, last)
-  if selection.is_sum { read += cells + @subtotals(which, selection.column, last) }
+  var read = [value] + tested + @subtotals(which, call.tested, last)
+  if call.is_sum { read += cells + @subtotals(which, call.column, last) }
   if read.first_where(each => each is :error(_)) is some(error) { return error }
 
   found = positions(count).filter(at => (tested[at], value) is (:number(a), :number(b)) and a <= b)
 
-  aggregate(if selection.is_sum { "SUM" } else { "COUNT" }, found.map(at => cells[at]))
+  aggregate(if call.is_sum { "SUM" } else { "COUNT" }, found.map(at => cells[at]))
 }
 
 // A subtotal that's a formula can close a cycle, even where it isn't counted.
