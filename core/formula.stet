@@ -19,6 +19,12 @@ pub data Reference { column: ColumnNumber, row: RowNumber, anchor: Anchor }
 // One cell, or all those from `first` to `last`. With no sheet, they're on the formula's own.
 pub data Range { sheet: Text? = none, first: Reference, last: Reference? = none }
 
+// Returns the same rows of another column.
+pub fn Range.in_column(self, column: ColumnNumber) -> Range {
+  last = @last.map(corner => Reference { ..corner, column })
+  Range { sheet: @sheet, first: Reference { ..@first, column }, last }
+}
+
 // Only a range names any cells, so copying leaves the other pieces alone.
 pub type Piece =
   | symbol(Symbol)
@@ -59,16 +65,20 @@ pub type Formula { pub readonly pieces: List<Piece> = [] }
 
 pub fn Formula.new() -> Formula { Formula {} }
 
-pub fn Formula.add(edit self, pieces: [Piece]) {
-  claim @pieces == old @pieces + pieces
+pub fn Formula.push(edit self, take piece: Piece) {
+  claim @pieces == old @pieces + [old piece]
 
-  for piece in pieces {
-    if @pieces.last() is some(last) and would_merge(last, piece) {
-      panic("an operator, a comma or a closing parenthesis follows each operand")
-    }
-
-    @pieces.push(piece)
+  if @pieces.last() is some(last) and would_merge(last, piece) {
+    panic("an operator, a comma or a closing parenthesis follows each operand")
   }
+
+  @pieces.push(piece)
+}
+
+pub fn Formula.add(edit self, take pieces: List<Piece>) {
+  claim @pieces == old @pieces + old pieces
+
+  for piece in take pieces { @push(piece) }
 }
 
 // Whether two pieces might be read as one, as 1 and E5 would, or LOG10 and a parenthesis.
@@ -90,6 +100,12 @@ pub fn Formula.call_depth(self) -> Int {
   }
 
   deepest
+}
+
+// Returns the length of its text as Excel measures it, in UTF-16 units.
+pub fn Formula.length(self) -> Size {
+  text = @text()
+  if text.is_ascii() { text.size } else { text.utf16_size() }  // The first is much quicker.
 }
 
 // Returns the text of this formula after it has been copied down by some rows. A column's formula

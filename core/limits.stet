@@ -2,7 +2,7 @@
 
 import unicode
 import ./cell { Cell }
-import ./refusal { Reason }
+import ./refusal { Place, Reason, Refusal }
 
 const max_sheet_name_length = 31
 pub const max_text_length = 32_767
@@ -12,7 +12,7 @@ pub const max_formula_length = 8_192
 pub const max_string_length = 255
 
 // This counts only calls, once a formula's names are resolved.
-pub const max_call_depth = 64
+const max_call_depth = 64
 
 // This counts every pair of parentheses in a formula as it's written. The innermost may become two
 // calls, as previous(a) and count(a) can. Only a call that takes conditions becomes more.
@@ -26,6 +26,19 @@ pub fn defect(cell: Cell) -> Reason? {
     :text(text) if is_longer(text, max_text_length) => :text_too_long
     :formula(formula) if is_longer(formula, max_formula_length) => :formula_too_long
     else => none
+  }
+}
+
+// This is for a formula that's still being written. A condition's value is written more than once,
+// so nested calls could make a short formula too large for memory before `defect` saw it.
+pub fn check_length(length: Int, place: Place) {
+  if length > max_formula_length { fail Refusal { place, reason: :formula_too_long } }
+}
+
+pub fn check_call_depth(depth: Int, place: Place) {
+  if depth > max_call_depth {
+    message = "calls can be at most {max_call_depth} deep once conditions are written out"
+    fail Refusal { place, reason: :bad_formula(0, message) }
   }
 }
 

@@ -5,7 +5,8 @@
 // are multiplied. SUMPRODUCT and INDEX work through arrays with no array entry, but an IF or an
 // IFERROR inside them doesn't, so neither may be given a range here.
 
-import ./formula { Numeral, Piece, close, comma }
+import ./formula { Numeral, Piece, Range, close, comma }
+import ./layout { PlacedTable, extra_column, is_grouped }
 
 pub table Form | can_run: Bool {
   sum_if       | true
@@ -70,6 +71,19 @@ pub fn on_matching_rows(
       cell_at(values, "2", ones + [close], "1")
     }
   }
+}
+
+// Returns an array that's true or 1 for just the data rows among some cells of a column, which
+// start at its heading. Any column needs this, since the blank in a subtotal row can match too.
+pub fn data_rows(table: PlacedTable, cells: Range) -> List<Piece> {
+  if table.lines.is_empty() { return [zero] }
+  if is_grouped(table.table) {
+    return call("ISNUMBER", [:range(cells.in_column(extra_column))])
+  }
+
+  rows = call("ROW", [:range(cells)])
+  heading_row = call("ROW", [:range(Range { ..cells, last: none })])
+  [open] + rows + [Piece.symbol('>')] + heading_row + [close]
 }
 
 // As in INDEX(values,MATCH(wanted,INDEX(array,0),mode)), which is #N/A if nothing is found.

@@ -3,11 +3,12 @@
 part resolve_rules
 
 import ./address { ColumnNumber }
-import ./formula { Formula, Piece, Range, Reference, close, comma }
+import ./formula { Formula, Piece, Range, Reference, close }
 import ./functions { Aggregate, Dialect, on_numbered_rows }
-import ./layout { Layout, PlacedTable, is_grouped, extra_column }
-import ./limits { is_longer, max_call_depth, max_formula_length }
-import ./matching { ResolvedCondition, on_matching_rows }
+import ./layout { Layout, PlacedTable, extra_column }
+import ./limits
+import ./matching { ResolvedCondition, data_rows, on_matching_rows }
+import ./previous { on_row_above }
 import ./refusal { Place, Reason, Refusal }
 import ./syntax { AggregateCall, ColumnName, MatchingCall, Span, Term }
 
@@ -94,11 +95,7 @@ fn Scope.resolve(self, source: Str) -> Resolved {
 
   var resolved = Resolved {}
   @add_terms(edit resolved, terms)
-  if resolved.formula.call_depth() > max_call_depth {
-    message = "calls can be at most {max_call_depth} deep once conditions are written out"
-    fail @refusal(:bad_formula(0, message))
-  }
-
+  limits.check_call_depth(resolved.formula.call_depth(), @place)
   resolved
 }
 
@@ -116,13 +113,13 @@ fn Scope.add_terms(self, edit out: Resolved, terms: [Term]) {
       :verbatim(piece) => {
         // The parser only lets listed functions through.
         proof if piece is :call(_) { functions.listed_functions_are_harmless(piece) }
-        out.formula.add([piece])
+        out.formula.push(piece)
       }
       :name(name) => @add_name(edit out, name)
       :truth(word, is_true) => {
         // Choosing either one could silently give the wrong figures.
         if @can_see(word) { fail @refusal(:ambiguous_truth(word)) }
-        out.formula.add([:truth(is_true)])
+        out.formula.push(:truth(is_true))
       }
       :aggregate(call) => @add_aggregate_call(edit out, call)
       :previous(column, start) => @add_previous(edit out, column, start)
@@ -163,7 +160,7 @@ fn Scope.add_name(self, edit out: Resolved, name: Str) {
     first = Reference { column, row: table.first_row(), anchor: :relative }
     prove out.reads.last() is some((place, reach))
       and @is_read(:range(Range { first }), place, reach)
-    out.formula.add([:range(Range { first })])
+    out.formula.push(:range(Range { first }))
     return
   }
 
@@ -171,11 +168,9 @@ fn Scope.add_name(self, edit out: Resolved, name: Str) {
   out.reads.push((:cell(name), :any_row))
   first = Reference { column: placed.address.column, row: placed.address.row, anchor: :absolute }
   cell = Piece.range(Range { sheet: @sheet_name(placed.sheet), first })
-  out.formula.add([cell])
+  out.formula.push(cell)
 }
 
-// The first row, and a row below a subtotal, can't just read the cell above. They can't have
-// formulas of their own either, or copying down would go wrong, so every row allows for both.
 fn Scope.add_previous(self, edit out: Resolved, name: Str, start: [Term]) {
   proved require @has_recorded(out) and not @is_total()
 
@@ -185,36 +180,10 @@ fn Scope.add_previous(self, edit out: Resolved, name: Str, start: [Term]) {
 
   table = @table else fail @refusal(:unknown_column(name))
   column = table.column_number(@use_column(edit out, table, name, :rows_above))
-  top = Reference { column, row: table.heading_row, anchor: :row }
-  up_one = Reference { ..top, anchor: :relative }
-
-  if is_grouped(table.table) {
-    // As in IF($A2=1,start,LOOKUP($A2-1,$A$1:$A1,C$1:C1)), where column A numbers the data rows.
-    extra = Reference { column: extra_column, row: table.heading_row, anchor: :column }
-    number = Piece.range(Range { first: Reference { ..extra, row: table.first_row() } })
-    numbers = Piece.range(Range { first: Reference { ..extra, anchor: :absolute }, last: extra })
-    values = Piece.range(Range { first: top, last: up_one })
-    prove every piece in [number, numbers, values] {
-      @is_read(piece, :column(table.table.name, name), :rows_above)
-    }
-
-    out.formula.add([:call("IF"), number, :symbol('='), :number("1"), comma])
-    @add_terms(edit out, start)
-    out.formula.add([comma, :call("LOOKUP"), number, :symbol('-'), :number("1")])
-    out.formula.add([comma, numbers, comma, values, close, close])
-  } else {
-    // As in IF(ROW(C1)=ROW(C$1),start,C1).
-    above = Piece.range(Range { first: up_one })
-    heading = Piece.range(Range { first: top })
-    prove every piece in [above, heading] {
-      @is_read(piece, :column(table.table.name, name), :rows_above)
-    }
-
-    out.formula.add([:call("IF"), :call("ROW"), above, close, :symbol('=')])
-    out.formula.add([:call("ROW"), heading, close, comma])
-    @add_terms(edit out, start)
-    out.formula.add([comma, above, close])
-  }
+  (before, after) = on_row_above(table, column)
+  out.formula.add(before)
+  @add_terms(edit out, start)
+  out.formula.add(after)
 }
 
 table reach_of(span: Span) -> Reach {
@@ -246,10 +215,11 @@ fn Scope.add_aggregate_call(self, edit out: Resolved, call: AggregateCall) {
     [:call(aggregate.function), values, close]
   }
 
+  spec added = pieces
   out.formula.add(pieces)
 
   // Naming what was added keeps the proof short.
-  prove out.added_to(old out) == pieces
+  prove out.added_to(old out) == added
 }
 
 fn Scope.add_matching_call(self, edit out: Resolved, call: MatchingCall) {
@@ -267,7 +237,7 @@ fn Scope.add_matching_call(self, edit out: Resolved, call: MatchingCall) {
 
   values = @use_from_heading(edit out, table, call.column.column, span)
 
-  var conditions = List<ResolvedCondition>(), all_values = ""
+  var conditions = List<ResolvedCondition>(), length_of_values = 0
   for condition in call.conditions {
     invariant @has_recorded(out) and (old out).reads.is_prefix_of(out.reads)
     invariant out.reads.has((:column(table.table.name, call.column.column), reach_of(span)))
@@ -283,8 +253,8 @@ fn Scope.add_matching_call(self, edit out: Resolved, call: MatchingCall) {
     cells = Piece.range(@use_from_heading(edit out, table, condition.column.column, span))
     var value = Resolved {}
     @add_terms(edit value, condition.value)
-    all_values.add(value.formula.text())
-    @check_length(all_values)
+    length_of_values += value.formula.length()
+    limits.check_length(length_of_values, @place)
 
     out.reads.extend(value.reads)
     conditions.push(ResolvedCondition {
@@ -294,28 +264,9 @@ fn Scope.add_matching_call(self, edit out: Resolved, call: MatchingCall) {
     })
   }
 
-  is_data = @data_rows(table, values, span)
+  is_data = data_rows(table, values)
   out.formula.add(on_matching_rows(call.form, :range(values), is_data, conditions))
-  @check_length(out.formula.text())
-}
-
-// Every cell is measured when it's filled in, but that would be too late. A condition's value is
-// written more than once, so nested calls can make a short formula too large for memory.
-fn Scope.check_length(self, part: Str) {
-  if is_longer(part, max_formula_length) { fail @refusal(:formula_too_long) }
-}
-
-// Returns an array that's true or 1 for just the data rows among some cells of a column, which
-// start at its heading. Any column needs this, since the blank in a subtotal row can match too.
-fn Scope.data_rows(self, table: PlacedTable, cells: Range, span: Span) -> List<Piece> {
-  if table.lines.is_empty() { return [:number("0")] }
-  if is_grouped(table.table) {
-    return [:call("ISNUMBER"), :range(@range_from_heading(table, extra_column, span)), close]
-  }
-
-  heading = Range { ..cells, last: none }
-  [Piece.symbol('('), :call("ROW"), :range(cells), close, :symbol('>')]
-    + [Piece.call("ROW"), :range(heading), close, close]
+  limits.check_length(out.formula.length(), @place)
 }
 
 // Returns a column's range, and records that the formula reads it.
