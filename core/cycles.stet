@@ -4,8 +4,9 @@
 // design is refused if its cells would form a cycle once its tables had enough rows.
 
 import graph { Graph }
+import ./recording { Reach }
 import ./refusal { Place, Refusal }
-import ./resolve { Reach, Resolved }
+import ./resolve { Resolved }
 
 // The formula of one column, total or named cell reads another. Each is known by its number.
 data Dependency { reader: Size, source: Size, reach: Reach }

@@ -3,32 +3,14 @@
 
 part of resolve
 
+import ./formula { Reference }
+import ./scope { Home, home_in, home_of }
+import ./syntax { ColumnName }
+
 pub spec fn are_recorded(layout: Layout, formulas: Map<Place, Resolved>) -> Bool {
   every place, resolved in formulas {
     home_of(layout, place) is some(home) and resolved.is_recorded(layout, home)
   }
-}
-
-// Where a formula is first written, and how many rows it's copied down from there. A total's
-// copies are in the subtotal and total rows among those, and a column's are in the data rows.
-pub spec data Home { sheet: Int, row: Int, copies: Int, is_total: Bool }
-
-pub spec fn home_of(layout: Layout, place: Place) -> Home? {
-  match place {
-    :cell(name) => {
-      placed = try layout.cells.get(name)
-      Home { sheet: placed.sheet, row: placed.address.row, copies: 0, is_total: false }
-    }
-    :column(table, _) => home_in(try layout.tables.get(table), false)
-    :total(table, _) => home_in(try layout.tables.get(table), true)
-    else => none
-  }
-}
-
-pub spec fn home_in(placed: PlacedTable, is_total: Bool) -> Home {
-  row = placed.heading_row + 1
-  bottom = if is_total { placed.bottom() } else { placed.last_row }
-  Home { sheet: placed.sheet, row, copies: bottom - row, is_total }
 }
 
 pub spec fn Resolved.is_recorded(self, layout: Layout, home: Home) -> Bool {
@@ -152,14 +134,14 @@ pub spec fn keeps_to(home: Home, range: Range, reach: Reach) -> Bool {
   }
 }
 
-spec fn Scope.has_recorded(self, resolved: Resolved) -> Bool {
-  home_of(@layout, @place) is some(home) and resolved.is_recorded(@layout, home)
+spec fn has_recorded(scope: Scope, resolved: Resolved) -> Bool {
+  home_of(scope.layout, scope.place) is some(home) and resolved.is_recorded(scope.layout, home)
 }
 
-spec fn Scope.is_read(self, piece: Piece, place: Place, reach: Reach) -> Bool {
+spec fn is_read(scope: Scope, piece: Piece, place: Place, reach: Reach) -> Bool {
   piece is :range(range)
-    and home_of(@layout, @place) is some(home)
-    and is_read_of(@layout, home, range, place, reach)
+    and home_of(scope.layout, scope.place) is some(home)
+    and is_read_of(scope.layout, home, range, place, reach)
 }
 
 spec fn Resolved.added_to(self, earlier: Resolved) -> [Piece] {
@@ -170,27 +152,28 @@ spec fn Resolved.added_to(self, earlier: Resolved) -> [Piece] {
   }
 }
 
-spec fn Scope.leads_to(self, range: Range, name: Text) -> Bool {
-  home = home_of(@layout, @place) else return false
-  if @table is some(table) and strip_of(@layout, :column(table.table.name, name)) is some(strip) {
+spec fn leads_to(scope: Scope, range: Range, name: Text) -> Bool {
+  home = home_of(scope.layout, scope.place) else return false
+  if scope.table is some(table)
+      and strip_of(scope.layout, :column(table.table.name, name)) is some(strip) {
     column = table.table.columns[table.column_indexes[name]]
     bottom = if home.is_total { table.bottom() } else { strip.bottom }
     return range.last is none
       and (not home.is_total or column.total is not none or column.total_formula is not none)
-      and is_inside(@layout, home, range, Strip { ..strip, bottom })
+      and is_inside(scope.layout, home, range, Strip { ..strip, bottom })
       and every rows_down in 0..=home.copies {
         range.first.corner(rows_down).row == home.row + rows_down
       }
   }
 
   range.last is none
-    and strip_of(@layout, :cell(name)) is some(cell)
-    and is_inside(@layout, home, range, cell)
+    and strip_of(scope.layout, :cell(name)) is some(cell)
+    and is_inside(scope.layout, home, range, cell)
 }
 
-spec fn Scope.takes_in(self, pieces: [Piece], name: ColumnName, span: Span) -> Bool {
-  table =
-    (if name.table is some(other) { @layout.tables.get(other) } else { @table }) else return false
+spec fn takes_in(scope: Scope, pieces: [Piece], name: ColumnName, span: Span) -> Bool {
+  table = (if name.table is some(other) { scope.layout.tables.get(other) } else { scope.table })
+    else return false
   index = table.column_indexes.get(name.column) else return false
   column = table.extra_width() + index + 1
   described = table.table.columns[index]
@@ -199,29 +182,30 @@ spec fn Scope.takes_in(self, pieces: [Piece], name: ColumnName, span: Span) -> B
 
   every piece in pieces {
     piece is not :range(_)
-      or @is_span(piece, table, column, span)
-      or (has_subtotals and @is_span(piece, table, 1, span))
+      or is_span(scope, piece, table, column, span)
+      or (has_subtotals and is_span(scope, piece, table, 1, span))
   }
-    and any piece in pieces { @is_span(piece, table, column, span) }
-    and (not has_subtotals or any piece in pieces { @is_span(piece, table, 1, span) })
+    and any piece in pieces { is_span(scope, piece, table, column, span) }
+    and (not has_subtotals or any piece in pieces { is_span(scope, piece, table, 1, span) })
 }
 
-spec fn Scope.is_span(self, piece: Piece, table: PlacedTable, column: Int, span: Span) -> Bool {
-  home = home_of(@layout, @place) else return false
+spec fn is_span(scope: Scope, piece: Piece, table: PlacedTable, column: Int, span: Span) -> Bool {
+  home = home_of(scope.layout, scope.place) else return false
   :range(range) = piece else return false
   last = range.last else return false
-  is_inside(@layout, home, range, strip_in(table, column)) and every rows_down in 0..=home.copies {
-    range.first.corner(rows_down).row == table.heading_row + 1
-      and last.corner(rows_down).row == match span {
-        :all_rows => table.last_row
-        :rows_so_far => home.row + rows_down
-      }
-  }
+  is_inside(scope.layout, home, range, strip_in(table, column))
+    and every rows_down in 0..=home.copies {
+      range.first.corner(rows_down).row == table.heading_row + 1
+        and last.corner(rows_down).row == match span {
+          :all_rows => table.last_row
+          :rows_so_far => home.row + rows_down
+        }
+    }
 }
 
 // Whether a formula could have this piece too, and still read only what it's recorded to.
-spec fn Scope.may_add(self, resolved: Resolved, piece: Piece) -> Bool {
+spec fn may_add(scope: Scope, resolved: Resolved, piece: Piece) -> Bool {
   piece.is_harmless()
     and (piece is not :range(_)
-      or any (place, reach) in resolved.reads { @is_read(piece, place, reach) })
+      or any (place, reach) in resolved.reads { is_read(scope, piece, place, reach) })
 }

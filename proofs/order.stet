@@ -8,11 +8,13 @@ import ../core/layout { Owner, PlacedTable }
 import ../core/promises {
   Chain, Location, cell_at, covers, has_no_cycle, is_chain, kind_at, parts_at, reads,
 }
+import ../core/recording { Reach }
 import ../core/refusal { Place }
 import ../core/resolve {
-  Home, Reach, Strip, are_recorded, has_total_formula, home_of, is_inside, is_read_of, keeps_to,
-  extra_strip_of, strip_of, subtotals_read,
+  Strip, are_recorded, has_total_formula, is_inside, is_read_of, keeps_to, extra_strip_of, strip_of,
+  subtotals_read,
 }
+import ../core/scope { Home, home_of }
 import ./contents {
   Build, data_cell_is_there, formula_has_a_place, formula_is_in_a_column, is_place_of,
   kinds_follow_lines, table_is_there, total_cell_is_there,
