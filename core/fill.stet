@@ -128,7 +128,7 @@ fn fill_cell(edit grid: Grid, placed: PlacedCell, formulas: Map<Place, Resolved>
 }
 
 // Where a column's cells come from.
-type Source = value(Size) | formula(Formula)
+type Source = value(Size) | formula(read Formula)
 
 fn fill_table(edit grid: Grid, placed: PlacedTable, formulas: Map<Place, Resolved>) {
   claim if succeeds {
@@ -286,6 +286,9 @@ fn Source.cell(self, values: [Value], rows_down: Size) -> Cell {
   }
 }
 
-fn formula_at(formulas: Map<Place, Resolved>, place: Place) -> Formula {
-  formulas.get(place)?.formula else panic("every formula has been resolved")
+fn formula_at(formulas: Map<Place, Resolved>, place: Place) -> read Formula {
+  from formulas
+
+  resolved = formulas.get(place) else panic("every formula has been resolved")
+  resolved.formula
 }

@@ -81,9 +81,9 @@ pub fn data_rows(table: PlacedTable, cells: Range) -> List<Piece> {
     return call("ISNUMBER", [:range(cells.in_column(extra_column))])
   }
 
-  rows = call("ROW", [:range(cells)])
-  heading_row = call("ROW", [:range(Range { ..cells, last: none })])
-  [open] + rows + [Piece.symbol('>')] + heading_row + [close]
+  // As in (ROW(C$1:C9)>ROW(C$1)).
+  heading = Piece.range(Range { ..cells, last: none })
+  [open, :call("ROW"), :range(cells), close, :symbol('>'), :call("ROW"), heading, close, close]
 }
 
 // As in INDEX(values,MATCH(wanted,INDEX(array,0),mode)), which is #N/A if nothing is found.

@@ -18,22 +18,10 @@ pub fn on_row_above(table: PlacedTable, column: ColumnNumber) -> (List<Piece>, L
     number = Piece.range(Range { first: Reference { ..extra, row: table.first_row() } })
     numbers = Piece.range(Range { first: Reference { ..extra, anchor: :absolute }, last: extra })
     values = Piece.range(Range { first: top, last: up_one })
-    one = Piece.number("1")
+    (one, minus) = (Piece.number("1"), Piece.symbol('-'))
     (
       [:call("IF"), number, :symbol('='), one, comma],
-      [
-        comma,
-        :call("LOOKUP"),
-        number,
-        :symbol('-'),
-        one,
-        comma,
-        numbers,
-        comma,
-        values,
-        close,
-        close,
-      ],
+      [comma, :call("LOOKUP"), number, minus, one, comma, numbers, comma, values, close, close],
     )
   } else {
     // As in IF(ROW(C1)=ROW(C$1),start,C1).
