@@ -11,6 +11,18 @@ pub type Origin = note(Str) | cell(Str) | table(read Table)
 
 // The leftmost fault is the one that's reported, except that a total's label comes last.
 pub fn check_row(row: Row, origin: Origin) {
+  claim if succeeds {
+    every cell in row.cells { limits.defect(cell) is none }
+  }
+
+  // A row is only blamed for a cell of its own that isn't a formula.
+  claim if fails Refusal { place: :row(name, index), reason } {
+    origin is :table(table)
+      and name == table.name
+      and row.kind == :data(index)
+      and any cell in row.cells { cell is not :formula(_) and limits.defect(cell) == reason }
+  }
+
   start = Int(row.kind is :subtotal(_) | :total)
   for at in start..row.cells.size { check_cell(row, at, origin) }
   if start > 0 { check_cell(row, 0, origin) }

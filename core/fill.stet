@@ -159,6 +159,14 @@ fn fill_table(edit grid: Grid, placed: PlacedTable, formulas: Map<Place, Resolve
       :data(index) => {
         row_count += 1
         cells = sources.map(source => source.cell(placed.table.rows[index], rows_down))
+
+        // Apart from formulas, only the row's own values can be refused. Its number never is.
+        proof limits.counts_are_valid(row_count)
+        prove every cell in cells {
+          cell is :formula(_)
+            or any value in placed.table.rows[index] { identical(cell, Cell.of(value)) }
+        }
+
         table_row(placed, :data(index), :number(F64(row_count)), cells)
       }
       :subtotal(subtotal) => {

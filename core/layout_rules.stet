@@ -28,6 +28,10 @@ pub spec fn Layout.has_tables_by_name(self) -> Bool {
   every name, placed in @tables { placed.table.name == name }
 }
 
+pub spec fn Layout.has_table(self, placed: PlacedTable) -> Bool {
+  identical(@tables.get(placed.table.name), some(placed))
+}
+
 pub spec fn Layout.gives(self, owner: Owner, sheet: Int, row: Int) -> Bool {
   @extent(owner) is some(extent) and extent.sheet == sheet and extent.top <= row <= extent.bottom
 }

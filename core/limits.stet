@@ -45,6 +45,13 @@ pub fn check_call_depth(depth: Int, place: Place) {
 // This is false for NaN too.
 pub fn is_valid_number(number: F64) -> Bool { number.abs() < 1e308 }
 
+pub proof fn counts_are_valid(count: Size) {
+  claim is_valid_number(F64(count))
+
+  // The prover only does arithmetic on floats that are under 1e60.
+  prove F64(count).abs() < 1e18
+}
+
 pub fn is_valid_sheet_name(name: Str) -> Bool {
   not name.is_empty()
     and not is_longer(name, max_sheet_name_length)

@@ -125,6 +125,12 @@ fn Resolver.add_previous(edit self, name: Str, start: [Term]) {
 
   table = @scope.table else fail @scope.refusal(:unknown_column(name))
   (before, after) = on_row_above(table, table.column_number(@use_column(table, name, :rows_above)))
+  prove every piece in before + after {
+    piece.is_harmless()
+      and (piece is not :range(_)
+        or is_read(@scope, piece, :column(table.table.name, name), :rows_above))
+  }
+
   @out.formula.add(before)
   @add_terms(start)
   @out.formula.add(after)
@@ -189,6 +195,10 @@ fn Resolver.add_matching_call(edit self, call: MatchingCall) {
 
 // Returns some terms as a formula of their own, and records that this one reads what they do.
 fn Resolver.resolve_apart(edit self, terms: [Term]) -> Formula {
+  claim if succeeds {
+    every piece in result.pieces { may_add(@scope, @out, piece) }
+  }
+
   var inner = Resolver { scope: @scope, dialect: @dialect }
   inner.add_terms(terms)
   @out.reads.extend(inner.out.reads)
@@ -197,12 +207,16 @@ fn Resolver.resolve_apart(edit self, terms: [Term]) -> Formula {
 
 // Returns a column's range, and records that the formula reads it.
 fn Resolver.use_from_heading(edit self, table: PlacedTable, name: Str, span: Span) -> Range {
+  proved require @scope.layout.has_table(table)
+
   index = @use_column(table, name, reach_of(span))
   @scope.range_from_heading(table, table.column_number(index), span)
 }
 
 // Returns a column's index, and records that the formula reads it.
 fn Resolver.use_column(edit self, table: PlacedTable, name: Str, reach: Reach) -> Size {
+  proved require @scope.layout.has_table(table)
+
   index = @scope.find_column(table, name)
   record_column(edit @out.reads, table, index, reach)
   index

@@ -17,8 +17,7 @@ pub type Scope {
   claim home_of(@layout, @place) is some(home)
     and home.sheet == @sheet
     and if @table is some(table) {
-      home == home_in(table, @place is :total(_, _))
-        and identical(@layout.tables.get(table.table.name), some(table))
+      home == home_in(table, @place is :total(_, _)) and @layout.has_table(table)
     }
 
 pub fn Scope.of_cell(layout: Layout, name: Str, placed: PlacedCell) -> Scope {
