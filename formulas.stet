@@ -15,10 +15,9 @@ import ./core/promises
 import ./core/quoting
 import ./core/refusal
 import ./core/resolve { resolve_all }
+import ./proofs/columns
 import ./proofs/contents { Build }
-import ./proofs/copying
 import ./proofs/order
-import ./proofs/totals
 
 // What you describe.
 pub type Sheet = design.Sheet
@@ -63,13 +62,15 @@ pub fn build(sheets: [Sheet], dialect: Dialect = :typed) -> Workbook fails Refus
   }
 
   // Copying a column's formula down gives the formula of each later row.
-  claim if succeeds { promises.can_be_copied(result, sheets) }
+  claim if succeeds { promises.every_column_has(result, sheets, :one_formula) }
 
   // A total that's a formula is the same one in every subtotal row and in the total row.
-  claim if succeeds { promises.has_its_total_formulas(result, sheets) }
+  claim if succeeds {
+    promises.every_column_has(result, sheets, :one_total_formula)
+  }
 
   // A total counts each of its rows once, and never a subtotal.
-  claim if succeeds { promises.totals_are_right(result, sheets) }
+  claim if succeeds { promises.every_column_has(result, sheets, :right_totals) }
 
   // No cell depends on itself.
   claim if succeeds { promises.has_no_cycle(result) }
@@ -83,9 +84,9 @@ pub fn build(sheets: [Sheet], dialect: Dialect = :typed) -> Workbook fails Refus
   proof {
     contents.no_formula_strays(done)
     contents.everything_is_shown(done)
-    copying.formulas_can_be_copied(done)
-    copying.total_formulas_are_copies(done)
-    totals.totals_count_once(done)
+    columns.promise_is_kept(done, :one_formula)
+    columns.promise_is_kept(done, :one_total_formula)
+    columns.promise_is_kept(done, :right_totals)
     order.no_cell_reads_itself(done)
   }
 

@@ -137,90 +137,77 @@ pub spec fn is_within_limits(book: Workbook) -> Bool {
   }
 }
 
-// Copying a column's formula from any data row to any other gives the formula that's there.
+// The next three promises are each about every column of every table.
 
-pub spec fn can_be_copied(book: Workbook, sheets: [Sheet]) -> Bool {
+pub spec type ColumnPromise = one_formula | one_total_formula | right_totals
+
+pub spec fn every_column_has(book: Workbook, sheets: [Sheet], promise: ColumnPromise) -> Bool {
   every sheet in sheets {
-    every block in sheet.blocks {
-      if block is :table(table) {
-        every column in table.columns {
-          column.formula is none
-            or (book.areas.get(:column(table.name, column.name)) is some(area)
-              and is_one_formula(book, area))
-        }
-      }
+    every block in sheet.blocks { block_has(book, block, promise) }
+  }
+}
+
+pub spec fn block_has(book: Workbook, block: Block, promise: ColumnPromise) -> Bool {
+  :table(table) = block else return true
+  every column in table.columns { column_has(book, table, column, promise) }
+}
+
+pub spec fn column_has(
+  book: Workbook,
+  table: Table,
+  column: Column,
+  promise: ColumnPromise,
+) -> Bool {
+  area = book.areas.get(:column(table.name, column.name)) else return false
+  match promise {
+    :one_formula => column.formula is none or is_one_formula(book, area)
+    :one_total_formula => column.total_formula is none or is_one_total_formula(book, area)
+    :right_totals => match column.total {
+      some(aggregate) => has_right_totals(book, Totaled { table, area, aggregate })
+      none => true
     }
   }
 }
+
+// Copying a column's formula from any data row to any other gives the formula that's there.
 
 pub spec fn is_one_formula(book: Workbook, area: Area) -> Bool {
   every from in area.first.row..=area.last.row {
     every to in area.first.row..=area.last.row {
       if kind_at(book, area.sheet, from) is :data(_) and kind_at(book, area.sheet, to) is :data(_) {
-        parts = parts_at(book, in_column(area, from))
-        not parts.has(:unknown)
-          and parts_at(book, in_column(area, to)) == parts.map(part => part.copied_down(to - from))
+        is_copied(book, area, from, to)
       }
     }
   }
+}
+
+// Whether copying the cell in one row of a column gives the cell in another.
+pub spec fn is_copied(book: Workbook, area: Area, from: Int, to: Int) -> Bool {
+  parts = parts_at(book, in_column(area, from))
+  not parts.has(:unknown)
+    and parts_at(book, in_column(area, to)) == parts.map(part => part.copied_down(to - from))
 }
 
 // A total that's a formula is in the total row and in every subtotal row, and each is a copy of the
 // last. So a name in it leads to the same column in each, and to that copy's own row.
 
-pub spec fn has_its_total_formulas(book: Workbook, sheets: [Sheet]) -> Bool {
-  every sheet in sheets {
-    every block in sheet.blocks {
-      if block is :table(table) { table_has_its_total_formulas(book, table) }
-    }
-  }
-}
-
-pub spec fn table_has_its_total_formulas(book: Workbook, table: Table) -> Bool {
-  every column in table.columns {
-    column.total_formula is none
-      or (book.areas.get(:column(table.name, column.name)) is some(area)
-        and is_one_total_formula(book, area))
-  }
-}
-
 pub spec fn is_one_total_formula(book: Workbook, area: Area) -> Bool {
   last = area.last.row + 1
-  parts = parts_at(book, in_column(area, last))
-  kind_at(book, area.sheet, last) is :total
-    and not parts.has(:unknown)
-    and every row in area.first.row..=last {
-      if kind_at(book, area.sheet, row) is :subtotal(_) | :total {
-        cell_at(book, in_column(area, row)) is :formula(_)
-          and parts_at(book, in_column(area, row))
-            == parts.map(part => part.copied_down(row - last))
-      }
+  kind_at(book, area.sheet, last) is :total and every row in area.first.row..=last {
+    if kind_at(book, area.sheet, row) is :subtotal(_) | :total {
+      cell_at(book, in_column(area, row)) is :formula(_) and is_copied(book, area, last, row)
     }
+  }
 }
 
 // A total counts each of its rows once, and never a subtotal.
-
-pub spec fn totals_are_right(book: Workbook, sheets: [Sheet]) -> Bool {
-  every sheet in sheets {
-    every block in sheet.blocks {
-      if block is :table(table) {
-        every column in table.columns {
-          if column.total is some(aggregate) {
-            book.areas.get(:column(table.name, column.name)) is some(area)
-              and has_its_totals(book, Totaled { table, area, aggregate })
-          }
-        }
-      }
-    }
-  }
-}
 
 // A column that has a total.
 pub spec data Totaled { table: Table, area: Area, aggregate: Aggregate }
 
 // The last total is of every row. Each subtotal is of a group at its own level, and each row's
 // groups all have one.
-pub spec fn has_its_totals(book: Workbook, column: Totaled) -> Bool {
+pub spec fn has_right_totals(book: Workbook, column: Totaled) -> Bool {
   area = column.area
   is_total_of(book, column, area.last.row + 1, [])
     and every row in area.first.row..=area.last.row {

@@ -5,65 +5,29 @@ import ../core/grouping { Line, is_group_inside, membership, subtotals_of, times
 import ../core/key { Key }
 import ../core/layout { PlacedTable, is_grouped }
 import ../core/promises {
-  Totaled, cell_at, has_its_totals, in_column, is_total_of, kind_at, parts_at, times_shown,
-  totals_are_right,
+  Totaled, cell_at, has_right_totals, in_column, is_total_of, kind_at, parts_at, times_shown,
 }
 import ../core/reading { Total, read_total }
 import ./contents {
-  Build, data_cell_is_there, kinds_follow_lines, rows_follow_lines, table_is_there,
-  total_cell_is_there,
+  Build, data_cell_is_there, kinds_follow_lines, rows_follow_lines, total_cell_is_there,
 }
 
-pub proof fn totals_count_once(build: Build) {
-  require build.is_done()
-
-  claim totals_are_right(build.book, build.sheets)
-
-  prove every sheet in build.sheets {
-    every block in sheet.blocks {
-      if block is :table(table) {
-        every column in table.columns {
-          if column.total is some(aggregate) {
-            build.book.areas.get(:column(table.name, column.name)) is some(area)
-              and has_its_totals(build.book, Totaled { table, area, aggregate })
-          }
-        }
-      }
-    }
-  } by {
-    if block is :table(table) { table_has_its_totals(build, table.name) }
-  }
-}
-
-proof fn table_has_its_totals(build: Build, name: Text) {
-  require build.is_done() and build.layout.tables.has(name)
-
-  spec placed = build.layout.tables[name]
-  claim every index, column in placed.table.columns {
-    if column.total is some(aggregate) {
-      build.book.areas.get(:column(name, column.name)) is some(area)
-        and has_its_totals(build.book, Totaled { table: placed.table, area, aggregate })
-    }
-  } by {
-    table_is_there(build, name)
-    if column.total is some(aggregate) {
-      area = build.book.areas[:column(name, column.name)]
-      column_has_its_totals(build, placed, index, Totaled { table: placed.table, area, aggregate })
-    }
-  }
-}
-
-spec fn is_column(build: Build, placed: PlacedTable, index: Int, column: Totaled) -> Bool {
+pub spec fn is_column(build: Build, placed: PlacedTable, index: Int, column: Totaled) -> Bool {
   build.has_table(placed)
     and is_area_of(column.area, placed, index)
     and identical(column.table, placed.table)
     and placed.table.columns.get(index)?.total == column.aggregate
 }
 
-proof fn column_has_its_totals(build: Build, placed: PlacedTable, index: Int, column: Totaled) {
+pub proof fn column_has_right_totals(
+  build: Build,
+  placed: PlacedTable,
+  index: Int,
+  column: Totaled,
+) {
   require is_column(build, placed, index, column)
 
-  claim has_its_totals(build.book, column)
+  claim has_right_totals(build.book, column)
 
   top = placed.heading_row + 1
   total_is_of_its_lines(build, placed, index, column, top, placed.last_row + 1, [])
