@@ -21,7 +21,6 @@ These are the ones that neither SPEC.md nor README.md gives.
 - A sheet's name can't have a control character (U+0000 to U+001F, or U+007F to U+009F), U+FFFE or U+FFFF. A reference to another sheet always quotes its name.
 
 ### Formulas
-- Formulas are written in Excel's English syntax, with A1 references and commas. They work in Excel 2019, with no array entry.
 - A formula may begin with `=`. Its parentheses nest at most 63 deep, counting every pair, even those of `sum(price)` or `pi()`, and a string in it has at most 255 characters.
 - Once it's written out, a formula has at most 8,192 characters, and its calls nest at most 64 deep. A condition's value is written twice, or four times in an average, and each copy counts.
 - A design is circular if it would be with enough rows, in a branch that isn't taken, or through a row that isn't counted, so new data never makes it so. `sum(price)`, `previous(price)`, `sum_if` and all their kin read the subtotals among their rows, but a bare `price` in a data row doesn't.
@@ -31,8 +30,6 @@ These are the ones that neither SPEC.md nor README.md gives.
 - A column is refused if it has both a `total` and a `total_formula`. Either one counts as a total.
 - A grouped table always has subtotal rows and a total row. Any other has a total row if some column has a total, and gets the extra column on its left if the first one does.
 - Grouping compares values exactly, so "a" and "A" are different groups, as are 1 and "1", but 0 and -0 are one. `group_by` can't name a column twice.
-- Running forms and lookups follow the rows as they're shown, and not as they were given.
-- Filtering rows in the spreadsheet changes a grouped table's total rows, where they use SUBTOTAL or name a total that does, and no other formula, unless it makes a subtotal an error.
 - Numbers are floats, as in a spreadsheet, and have to be finite and below 1e308 in size. Dates run from 1900 to 9999.
 
 ### Stated limits
