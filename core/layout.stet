@@ -113,8 +113,6 @@ fn Layout.add_cells(edit self, sheet: Size, cells: [NamedCell]) {
 
   top = @sheets[sheet].add_block(cells.size)
   for offset, cell in cells {
-    invariant @has_cells(sheet, cells[..offset]) and @adds_only_cells(old self, sheet, cells)
-
     // All else on the sheet is above this cell.
     invariant every owner: Owner {
       if @extent(owner) is some(extent) and extent.sheet == sheet { extent.bottom < top + offset }

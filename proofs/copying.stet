@@ -8,7 +8,7 @@ import ../core/promises {
   cell_at, in_column, is_copied, is_one_formula, is_one_total_formula, kind_at,
 }
 import ../core/resolve { Resolved }
-import ./contents { Build, data_cell_is_there, total_cell_is_there }
+import ./contents { Build }
 
 pub proof fn column_has_one_formula(build: Build, placed: PlacedTable, index: Int, area: Area) {
   require build.has_table(placed) and is_area_of(area, placed, index)
@@ -22,8 +22,6 @@ pub proof fn column_has_one_formula(build: Build, placed: PlacedTable, index: In
     if kind_at(build.book, area.sheet, row) is :data(_) {
       has_copy(build.book, area, row, resolved)
     }
-  } by {
-    data_cell_is_there(build, placed, index, row)
   }
 }
 
@@ -44,8 +42,6 @@ pub proof fn column_has_one_total_formula(
     if kind_at(build.book, area.sheet, row) is :subtotal(_) | :total {
       has_copy(build.book, area, row, resolved)
     }
-  } by {
-    total_cell_is_there(build, placed, index, row)
   }
 }
 
