@@ -30,20 +30,20 @@ pub fn resolve_all(layout: Layout, dialect: Dialect) -> Map<Place, Resolved> fai
   var all = Map<Place, Resolved>()
   for name, placed in layout.cells {
     :formula(source) = placed.cell.content else continue
-    scope = Scope.of_cell(layout, name, placed)
-    all[scope.place] = resolve(scope, dialect, source)
+    place = Place.cell(name)
+    all[place] = resolve(Scope.of_cell(layout, place, placed), dialect, source)
   }
 
   for name, placed in layout.tables {
     for column in placed.table.columns {
       if column.formula is some(source) {
-        scope = Scope.in_table(layout, :column(name, column.name), placed)
-        all[scope.place] = resolve(scope, dialect, source)
+        place = Place.column(name, column.name)
+        all[place] = resolve(Scope.in_table(layout, place, placed), dialect, source)
       }
 
       if column.total_formula is some(source) {
-        scope = Scope.in_table(layout, :total(name, column.name), placed)
-        all[scope.place] = resolve(scope, dialect, source)
+        place = Place.total(name, column.name)
+        all[place] = resolve(Scope.in_table(layout, place, placed), dialect, source)
       }
     }
   }

@@ -9,7 +9,7 @@ import ./syntax { ColumnName, Condition, MatchingCall, Span }
 // Where a formula stands, which decides what its names mean.
 pub type Scope {
   pub readonly layout: read Layout,
-  pub readonly place: Place,
+  pub readonly place: read Place,
   pub readonly sheet: Size,
   pub readonly table: read PlacedTable?,
 }
@@ -20,13 +20,14 @@ pub type Scope {
       home == home_in(table, @place is :total(_, _)) and @layout.has_table(table)
     }
 
-pub fn Scope.of_cell(layout: Layout, name: Str, placed: PlacedCell) -> Scope {
-  proved require layout.has_tables_by_name() and identical(layout.cells.get(name), some(placed))
+pub fn Scope.of_cell(layout: Layout, place: Place, placed: PlacedCell) -> Scope {
+  proved require layout.has_tables_by_name()
+  proved require place is :cell(name) and identical(layout.cells.get(name), some(placed))
 
-  Scope { layout, place: :cell(name), sheet: placed.sheet, table: none }
+  Scope { layout, place, sheet: placed.sheet, table: none }
 }
 
-pub fn Scope.in_table(layout: Layout, take place: Place, table: PlacedTable) -> Scope {
+pub fn Scope.in_table(layout: Layout, place: Place, table: PlacedTable) -> Scope {
   proved require layout.has_tables_by_name()
   proved require place is :column(name, _) | :total(name, _)
     and identical(layout.tables.get(name), some(table))

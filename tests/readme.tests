@@ -145,7 +145,7 @@ test "the way round a circular total doesn't take a blank for 0" {
     == List.filled(groups + 1, Reading.number(figure))
 }
 
-test "the way round a circular total gives the figure of a table with no groups, for any values" (
+test "the way round a circular total gives an ungrouped table's figure, for any values" (
   records: List<(Bool, Price)>,
 ) {
   rows: List<List<Value>> = records.map(((region, price)) => [:bool(region), price.value()])
